@@ -1,0 +1,49 @@
+// Times as a coach writes them, and how often a poem's rehearsals ran over.
+
+// The longest time that can be written as minutes and seconds is 59:59.
+pub const max_seconds = 3599
+
+pub type Seconds = Int where 1 <= it <= max_seconds
+
+// Writes 185 seconds as "3:05".
+pub fn clock(seconds: Int) -> Text { "{seconds / 60}:{(seconds % 60).zero_pad(2)}" }
+
+// Reads "3:05". A phone's number pad has no colon, so "3.05" and "3,05" mean the same. The seconds
+// need both digits, since "3.5" could be 3:05, 3:30 or 3:50.
+pub fn read_clock(text: Str) -> Seconds? {
+  spelled = text.trim().replace(".", ":").replace(",", ":")
+  (before, some(after)) = spelled.cut(':') else return none
+  if before.size > 2 or after.size != 2 { return none }
+  minutes = try before.parse_digits(10)
+  seconds = try after.parse_digits(10)
+  if seconds >= 60 { return none }
+  Seconds.of(minutes * 60 + seconds)
+}
+
+// Of a poem's `runs` in rehearsal, `over` ran over.
+pub data Overtime { over: Int, runs: Int }
+
+// A run that ends exactly at the cutoff isn't over.
+pub fn count_overtime(rehearsals: [Seconds], cutoff: Int) -> Overtime {
+  claim result.runs == rehearsals.size
+  claim result.over == rehearsals.count(run => run > cutoff)
+
+  // No poem looks spotless if even one of its runs was too long.
+  claim (result.over == 0) == (every run in rehearsals { run <= cutoff })
+
+  var over = 0
+  for run in rehearsals {
+    if run > cutoff { over += 1 }
+  }
+
+  Overtime { over, runs: rehearsals.size }
+}
+
+// From the safest to the riskiest. A poem that was never timed isn't taken to be safe.
+pub type Risk = spotless | sometimes | untimed | often
+
+pub fn Overtime.risk(self) -> Risk {
+  if @runs == 0 { return :untimed }
+  if @over == 0 { return :spotless }
+  if @over < @runs - @over { :sometimes } else { :often }
+}
