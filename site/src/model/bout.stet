@@ -1,0 +1,129 @@
+// One bout: what has been performed, who is away, and which poems the rules allow next.
+import ./poem { Cast, Kind, Poem, PoemId, PoetId, kind_of }
+import ./rules { Rules }
+
+// This keeps its own cast, so that recasting a poem later doesn't change who was on stage.
+pub data Performance { poem: PoemId, cast: Cast }
+
+pub type Bout {
+  pub rules: Rules,
+  pub readonly performed: List<Performance> = [],
+  pub readonly absent: List<PoetId> = [],
+}
+  claim every later in 0..@performed.size {
+    every earlier in 0..later { @performed[earlier].poem != @performed[later].poem }
+  },
+    "must not have a poem twice"
+
+// Why a poem can't go on next.
+pub type Obstacle =
+  | already_performed
+  | bout_over
+  | absent(PoetId)
+  | out_of_appearances(PoetId)
+  | out_of_solos(PoetId)
+  | no_round_for(Kind)
+
+pub fn Bout.new(rules: Rules) -> Bout { Bout { rules } }
+
+pub fn Bout.rounds_left(self) -> Int { max(0, @rules.rounds - @performed.size) }
+
+pub fn Bout.has_performed(self, poem: PoemId) -> Bool { @performed.any(past => past.poem == poem) }
+
+pub fn Bout.appearances(self, poet: PoetId) -> Int { @performed.count(past => past.cast.has(poet)) }
+
+pub fn Bout.solos(self, poet: PoetId) -> Int {
+  @performed.count(past => past.cast.size == 1 and past.cast.has(poet))
+}
+
+pub fn Bout.rounds_spent_on(self, kind: Kind) -> Int {
+  @performed.count(past => kind_of(past.cast) == kind)
+}
+
+// The rule book. It says whether all of `plan` could be performed on top of what already has been.
+// The rules can be tightened during a bout, so a limit only binds the poems that it's about.
+pub spec fn Bout.permits(self, plan: [Poem]) -> Bool {
+  plan.size <= @rounds_left() and plan.all_distinct(poem => poem.id) and every poem in plan {
+    not @has_performed(poem.id)
+      and @has_rounds_for(plan, kind_of(poem.cast))
+      and every poet in poem.cast {
+        not @absent.has(poet)
+          and @has_appearances_for(plan, poet)
+          and (poem.cast.size > 1 or @has_solos_for(plan, poet))
+      }
+  }
+}
+
+pub spec fn Bout.has_rounds_for(self, plan: [Poem], kind: Kind) -> Bool {
+  @rounds_spent_on(kind) + plan.count(poem => kind_of(poem.cast) == kind) <= @rules.rounds_for(kind)
+}
+
+pub spec fn Bout.has_appearances_for(self, plan: [Poem], poet: PoetId) -> Bool {
+  @appearances(poet) + plan.count(poem => poem.cast.has(poet)) <= @rules.max_appearances
+}
+
+pub spec fn Bout.has_solos_for(self, plan: [Poem], poet: PoetId) -> Bool {
+  @solos(poet) + plan.count(poem => poem.cast.size == 1 and poem.cast.has(poet)) <= @rules.max_solos
+}
+
+pub fn Bout.obstacle(self, poem: Poem) -> Obstacle? {
+  if @has_performed(poem.id) { return :already_performed }
+  if @rounds_left() == 0 { return :bout_over }
+  if poem.cast.first_where(poet => @absent.has(poet)) is some(poet) { return :absent(poet) }
+  if poem.cast.first_where(poet => @appearances(poet) >= @rules.max_appearances) is some(poet) {
+    return :out_of_appearances(poet)
+  }
+
+  if poem.cast is [poet] and @solos(poet) >= @rules.max_solos { return :out_of_solos(poet) }
+  kind = kind_of(poem.cast)
+  if @rounds_spent_on(kind) >= @rules.rounds_for(kind) { return :no_round_for(kind) }
+  none
+}
+
+pub fn Bout.allows(self, poem: Poem) -> Bool {
+  claim result == @permits([poem])
+  claim if result {
+    every past in @performed { past.poem != poem.id }
+  }
+
+  claim if result {
+    every poet in @absent { not poem.cast.has(poet) }
+  }
+
+  @obstacle(poem) is none
+}
+
+// Returns the bout as it would be once this poem had been performed, or none if that isn't allowed.
+pub fn Bout.after(self, poem: Poem) -> Bout? {
+  claim (result is not none) == @allows(poem)
+  claim if result is some(next) { next.follows(self, poem) }
+
+  if not @allows(poem) { return none }
+  Bout { ..self, performed: @performed + [Performance { poem: poem.id, cast: poem.cast }] }
+}
+
+pub spec fn Bout.follows(self, before: Bout, poem: Poem) -> Bool {
+  @rules == before.rules
+    and @absent == before.absent
+    and @performed == before.performed + [Performance { poem: poem.id, cast: poem.cast }]
+}
+
+// Unmarks a poem. Any that came after it move up a round.
+pub fn Bout.take_back(edit self, poem: PoemId) {
+  claim @performed == (old @performed).filter(past => past.poem != poem)
+
+  @performed.retain(past => past.poem != poem)
+}
+
+pub fn Bout.set_present(edit self, poet: PoetId, is_present: Bool) {
+  claim @absent.has(poet) == not is_present
+  claim every other: PoetId {
+    other == poet or @absent.has(other) == (old @absent).has(other)
+  }
+
+  @absent.retain(other => other != poet)
+  if not is_present { @absent.push(poet) }
+}
+
+// Whoever is away stays away, since wrongly counting on a poet is the worse mistake.
+pub fn Bout.start_over(edit self) { @performed.clear() }
