@@ -1,0 +1,118 @@
+// Why the search finds only real lineups, and why its shortcuts never miss one.
+part of lineup
+
+// Any poem of a lineup could go first.
+proof fn each_is_allowed(bout: Bout, plan: [Poem], poem: Poem) {
+  require bout.permits(plan), plan.has(poem)
+  claim bout.allows(poem)
+}
+
+proof fn nothing_allowed(bout: Bout, pool: [Poem]) {
+  require bout.rounds_left() > 0, every poem in pool { not bout.allows(poem) }
+  claim is_unfillable(bout, pool)
+
+  prove every plan: List<Poem> {
+    if is_lineup(bout, pool, plan) { false }
+  } by {
+    each_is_allowed(bout, plan, plan[0])
+  }
+}
+
+// Either a later poem has this poet too, and vouches for their count, or only `first` does.
+proof fn poet_stays_within_limits(
+  bout: Bout,
+  next: Bout,
+  first: Poem,
+  rest: [Poem],
+  poem: Poem,
+  poet: PoetId,
+) {
+  require bout.permits([first]), next.follows(bout, first), next.permits(rest)
+  require poem == first or rest.has(poem), poem.cast.has(poet)
+  claim bout.has_appearances_for([first] + rest, poet)
+  claim poem.cast.size > 1 or bout.has_solos_for([first] + rest, poet)
+
+  count_range(rest, other => other.cast.has(poet))
+  count_range(rest, other => other.cast.size == 1 and other.cast.has(poet))
+}
+
+proof fn lineup_grows(bout: Bout, next: Bout, pool: [Poem], first: Poem, rest: [Poem]) {
+  require pool.has(first),
+    bout.allows(first),
+    next.follows(bout, first),
+    is_lineup(next, pool, rest)
+  claim is_lineup(bout, pool, [first] + rest)
+
+  plan = [first] + rest
+  prove every poem in plan { bout.has_rounds_for(plan, kind_of(poem.cast)) } by {
+    count_range(rest, other => kind_of(other.cast) == kind_of(poem.cast))
+  }
+
+  prove every poem in plan {
+    every poet in poem.cast {
+      bout.has_appearances_for(plan, poet)
+        and (poem.cast.size > 1 or bout.has_solos_for(plan, poet))
+    }
+  } by {
+    poet_stays_within_limits(bout, next, first, rest, poem, poet)
+  }
+}
+
+// `first` can stand in for a poem with the same cast, and the rest of the lineup still works.
+proof fn lineup_shrinks(bout: Bout, next: Bout, pool: [Poem], first: Poem, plan: [Poem], at: Int) {
+  require next.follows(bout, first), is_lineup(bout, pool, plan)
+  require 0 <= at < plan.size, plan[at].cast == first.cast
+  require every i, poem in plan { i == at or poem.id != first.id }
+  claim is_lineup(next, pool, plan.without(at))
+}
+
+proof fn cast_is_unused(bout: Bout, next: Bout, pool: [Poem], first: Poem, plan: List<Poem>) {
+  require has_unique_ids(pool), pool.has(first), next.follows(bout, first)
+  require is_unfillable(next, pool), is_lineup(bout, pool, plan)
+  claim every poem in plan { poem.cast != first.cast }
+
+  if plan.find_where(poem => poem.id == first.id) is some(at) {
+    lineup_shrinks(bout, next, pool, first, plan, at)
+  } else if plan.find_where(poem => poem.cast == first.cast) is some(at) {
+    lineup_shrinks(bout, next, pool, first, plan, at)
+  }
+}
+
+proof fn cast_is_useless(bout: Bout, next: Bout, pool: [Poem], first: Poem, others: [Poem]) {
+  require has_unique_ids(pool),
+    pool.has(first),
+    next.follows(bout, first),
+    is_unfillable(next, pool)
+  require others == pool.filter(poem => poem.cast != first.cast and bout.allows(poem))
+  claim if is_unfillable(bout, others) { is_unfillable(bout, pool) }
+
+  prove every plan: List<Poem> {
+    if is_lineup(bout, pool, plan) { is_lineup(bout, others, plan) }
+  } by {
+    cast_is_unused(bout, next, pool, first, plan)
+    prove every poem in plan { bout.allows(poem) } by { each_is_allowed(bout, plan, poem) }
+  }
+}
+
+proof fn kind_is_bounded(bout: Bout, pool: [Poem], plan: [Poem], kind: Kind) {
+  require is_lineup(bout, pool, plan)
+  claim plan.count(poem => kind_of(poem.cast) == kind) <= most_rounds(bout, pool, kind)
+
+  pigeonhole(
+    plan.filter(poem => kind_of(poem.cast) == kind),
+    poem => poem,
+    pool.filter(poem => kind_of(poem.cast) == kind),
+  )
+}
+
+proof fn too_few_poems(bout: Bout, pool: [Poem]) {
+  require most_rounds(bout, pool, :solo) + most_rounds(bout, pool, :group) < bout.rounds_left()
+  claim is_unfillable(bout, pool)
+
+  prove every plan: List<Poem> {
+    if is_lineup(bout, pool, plan) { false }
+  } by {
+    kind_is_bounded(bout, pool, plan, :solo)
+    kind_is_bounded(bout, pool, plan, :group)
+  }
+}
