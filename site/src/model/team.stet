@@ -1,0 +1,126 @@
+// The team's poets and their repertoire.
+import unicode
+import ./poem { Cast, Mood, Poem, PoemId, PoetId }
+import ./timing { Seconds }
+
+pub data Poet { key id: PoetId, name: Text }
+
+// What a coach writes about a poem, apart from its rehearsals.
+pub data Details { title: Text, first_line: Text = "", cast: List<PoetId>, moods: List<Mood> = [] }
+
+pub table Refusal | message: Str {
+  no_name         | "Type the poet's name."
+  name_taken      | "There's already a poet with that name."
+  no_title        | "Give the poem a title."
+  title_taken     | "There's already a poem with that title."
+  no_cast         | "Choose who performs it."
+  poet_needed     | "That poet is still in a poem."
+  poet_gone       | "That poet has been removed from the team."
+  poem_gone       | "That poem has been deleted."
+}
+
+pub type Team {
+  pub readonly poets: List<Poet> = [],
+  pub readonly poems: List<Poem> = [],
+  next_id: Int = 1,
+}
+  claim @poets.all_distinct(poet => poet.id) and @poems.all_distinct(poem => poem.id)
+  claim every poet in @poets { Int(poet.id) < @next_id }
+  claim every poem in @poems { Int(poem.id) < @next_id }
+  // A performer who wasn't on the team could never be marked as away.
+  claim every poem in @poems {
+    every id in poem.cast { @poets.any(poet => poet.id == id) }
+  }
+
+pub fn Team.new() -> Team { Team {} }
+
+pub fn Team.poem(self, id: PoemId) -> Poem? { @poems.first_where(poem => poem.id == id) }
+
+// A round that has been performed can name a poet who has left since.
+pub fn Team.name_of(self, id: PoetId) -> Text {
+  @poets.first_where(poet => poet.id == id)?.name else "A former poet"
+}
+
+pub fn Team.poems_with(self, id: PoetId) -> List<Poem> { @poems.filter(poem => poem.cast.has(id)) }
+
+pub fn Team.add_poet(edit self, name: Str) -> ignorable PoetId {
+  id = PoetId(@next_id)
+  @poets.push(Poet { id, name: @checked_name(id, name) })
+  @next_id += 1
+  id
+}
+
+pub fn Team.rename_poet(edit self, id: PoetId, name: Str) {
+  at = @poets.find_where(poet => poet.id == id) else fail Refusal.poet_gone
+  @poets[at].name = @checked_name(id, name)
+}
+
+pub fn Team.remove_poet(edit self, id: PoetId) {
+  if @poems.any(poem => poem.cast.has(id)) { fail Refusal.poet_needed }
+  @poets.retain(poet => poet.id != id)
+}
+
+pub fn Team.add_poem(edit self, details: Details, rehearsals: [Seconds]) -> ignorable PoemId {
+  id = PoemId(@next_id)
+  @poems.push(@checked_poem(id, details, rehearsals))
+  @next_id += 1
+  id
+}
+
+pub fn Team.revise_poem(edit self, id: PoemId, details: Details) {
+  // A revised poem is still the same poem to a bout, and keeps its rehearsals.
+  claim @poems.size == old @poems.size
+  claim every at, was in old @poems {
+    @poems[at].id == was.id and @poems[at].rehearsals == was.rehearsals
+  }
+
+  at = @position_of(id)
+  @poems[at] = @checked_poem(id, details, @poems[at].rehearsals)
+}
+
+pub fn Team.remove_poem(edit self, id: PoemId) { @poems.retain(poem => poem.id != id) }
+
+pub fn Team.add_rehearsals(edit self, id: PoemId, runs: [Seconds]) {
+  at = @position_of(id)
+  @poems[at].rehearsals.extend(runs)
+}
+
+// It takes the run's time as well as its place, since another tab may have changed the list.
+pub fn Team.remove_rehearsal(edit self, id: PoemId, place: Int, run: Seconds) {
+  at = @position_of(id)
+  if @poems[at].rehearsals.get(place) == run { _ = @poems[at].rehearsals.remove(place) }
+}
+
+fn Team.position_of(self, id: PoemId) -> Int {
+  @poems.find_where(poem => poem.id == id) else fail Refusal.poem_gone
+}
+
+fn Team.checked_name(self, id: PoetId, typed: Str) -> Text {
+  name = unicode.trim(typed)
+  if name.is_empty() { fail Refusal.no_name }
+  if @poets.any(poet => poet.id != id and is_same_name(poet.name, name)) { fail Refusal.name_taken }
+  name
+}
+
+// Titles have to differ, since a poem that was entered twice could be offered twice.
+fn Team.checked_poem(self, id: PoemId, details: Details, rehearsals: [Seconds]) -> Poem {
+  title = unicode.trim(details.title)
+  if title.is_empty() { fail Refusal.no_title }
+  if @poems.any(poem => poem.id != id and is_same_name(poem.title, title)) {
+    fail Refusal.title_taken
+  }
+
+  // The search for a lineup is quicker when equal casts are written in the same order.
+  cast = Cast.of(details.cast.sorted_by(poet => Int(poet))) else fail Refusal.no_cast
+  if not cast.all(member => @poets.any(poet => poet.id == member)) { fail Refusal.poet_gone }
+  Poem {
+    id,
+    title,
+    first_line: unicode.trim(details.first_line),
+    cast,
+    moods: details.moods,
+    rehearsals,
+  }
+}
+
+fn is_same_name(one: Str, other: Str) -> Bool { unicode.name_key(one) == unicode.name_key(other) }
