@@ -47,3 +47,8 @@ pub fn Overtime.risk(self) -> Risk {
   if @over == 0 { return :spotless }
   if @over < @runs - @over { :sometimes } else { :often }
 }
+
+// A sort key that puts the safest first. Between equal shares, more runs are better evidence.
+pub fn Overtime.rank(self) -> (Int, Int, Int) {
+  (Int(@risk()), @over * 1_000_000 / max(@runs, 1), -@runs)
+}
