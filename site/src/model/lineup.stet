@@ -27,7 +27,7 @@ pub fn find_lineup(bout: Bout, pool: [Poem]) -> List<Poem>? {
   claim if result is none { is_unfillable(bout, pool) }
 
   if bout.rounds_left() == 0 { return List<Poem>() }
-  first = pool.first_where(poem => bout.allows(poem)) else {
+  first = poem_to_try(bout, pool) else {
     proof nothing_allowed(bout, pool)
     return none
   }
@@ -47,6 +47,16 @@ pub fn find_lineup(bout: Bout, pool: [Poem]) -> List<Poem>? {
   }
 
   find_lineup(bout, others)
+}
+
+// Solos are settled first. They have few casts, and once they're out of the way, `most_rounds` can
+// often dismiss all the group pieces at once.
+fn poem_to_try(bout: Bout, pool: [Poem]) -> read Poem? {
+  if pool.first_where(poem => poem.cast.size == 1 and bout.allows(poem)) is some(solo) {
+    return solo
+  }
+
+  pool.first_where(poem => bout.allows(poem))
 }
 
 // The most rounds that one kind of poem could fill, if no poet ran out of appearances.
