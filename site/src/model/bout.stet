@@ -1,4 +1,5 @@
 // One bout: what has been performed, who is away, and which poems the rules allow next.
+import json { Json }
 import ./poem { Cast, Kind, Poem, PoemId, PoetId, kind_of }
 import ./rules { Rules }
 
@@ -14,6 +15,8 @@ pub type Bout {
     every earlier in 0..later { @performed[earlier].poem != @performed[later].poem }
   },
     "must not have a poem twice"
+
+pub Bout is Json
 
 // Why a poem can't go on next.
 pub type Obstacle =

@@ -1,7 +1,7 @@
 // The poems that can go on next, and what each would cost in later rounds.
 import ./bout { Bout }
 import ./lineup { find_lineup, has_unique_ids, is_lineup, is_unfillable }
-import ./poem { Poem }
+import ./poem { Mood, Poem }
 import ./team { Team }
 import ./timing { Overtime, count_overtime }
 
@@ -16,6 +16,14 @@ pub data Choice {
 }
 
 pub fn Choice.is_dead_end(self) -> Bool { @finish is none }
+
+// The moods that this choice would use up or rule out for the rest of the bout.
+pub fn Choice.moods_lost(self) -> List<Mood> {
+  gone = [@poem] + @bars + @strands
+  Mood.all.filter(mood => has_mood(gone, mood) and not has_mood(@leaves, mood))
+}
+
+fn has_mood(poems: [Poem], mood: Mood) -> Bool { poems.any(poem => poem.moods.has(mood)) }
 
 pub spec fn Choice.is_truthful(self, bout: Bout, pool: [Poem]) -> Bool {
   @next.follows(bout, @poem)

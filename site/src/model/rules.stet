@@ -32,3 +32,9 @@ pub fn Rules.rounds_for(self, kind: Kind) -> Int {
     :group => @max_groups
   }
 }
+
+pub type Pace = on_time | in_grace | over
+
+pub fn Rules.pace(self, run: Int) -> Pace {
+  if run > @cutoff() { :over } else if run > @time_limit { :in_grace } else { :on_time }
+}

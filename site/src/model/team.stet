@@ -1,4 +1,5 @@
 // The team's poets and their repertoire.
+import json { Json }
 import unicode
 import ./poem { Cast, Mood, Poem, PoemId, PoetId }
 import ./timing { Seconds }
@@ -31,6 +32,8 @@ pub type Team {
   claim every poem in @poems {
     every id in poem.cast { @poets.any(poet => poet.id == id) }
   }
+
+pub Team is Json
 
 pub fn Team.new() -> Team { Team {} }
 

@@ -1,0 +1,41 @@
+.choice {
+  position: relative;
+  display: grid;
+  grid-row: span 3;
+  grid-template-rows: subgrid;
+  gap: 0.5rem;
+  margin: 0;
+  padding: 1rem 1.1rem;
+  border: 1px solid var(--border);
+  border-radius: 0.8rem;
+  background: var(--card);
+}
+.dead-end { border-color: color-mix(in srgb, var(--stop) 60%, transparent) }
+
+h3 { margin: 0.1rem 0 0.2rem; font: 600 1.3rem/1.2 var(--font-heading); overflow-wrap: anywhere }
+p { margin: 0 }
+.cast { display: flex; align-items: center; gap: 0.4rem; color: var(--muted-foreground) }
+
+footer {
+  display: grid;
+  align-content: start;
+  gap: 0.35rem;
+  padding-top: 0.7rem;
+  border-top: 1px dashed var(--border);
+  color: var(--muted-foreground);
+  font-size: 0.85rem;
+  line-height: 1.4;
+  overflow-wrap: anywhere;
+}
+b { color: var(--foreground); font-weight: 600 }
+em { color: var(--caution); font-style: normal }
+
+.flag {
+  display: flex;
+  align-items: center;
+  gap: 0.6rem;
+  padding: 0.5rem 0.7rem;
+  border-radius: 0.4rem;
+  background: var(--stop);
+  color: var(--ink);
+}

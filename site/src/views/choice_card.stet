@@ -1,0 +1,61 @@
+// One poem that could go on next, with all that a coach needs to judge it at a glance.
+import icons { Icon }
+import ../model/choices { Choice }
+import ../state
+import ./moods { MoodTags }
+import ./timings { Timings }
+import ./wording { cast_names, joined, remaining_rounds }
+
+pub view ChoiceCard(choice: Choice) {
+  <li class="choice" class.dead-end={choice.is_dead_end()}>
+    <header>
+      <MoodTags moods={choice.poem.moods}/>
+      <h3>{choice.poem.title}</h3>
+      <p class="cast">
+        <Icon name={if choice.poem.cast.size == 1 { icons.user } else { icons.users }}/>
+        {cast_names(state.team, choice.poem.cast)}
+      </p>
+    </header>
+    <Timings
+      overtime={choice.overtime}
+      rehearsals={choice.poem.rehearsals}
+      rules={state.bout.rules}
+    />
+    <footer>
+      if choice.next.rounds_left() == 0 {
+        <p class="leaves">"Closes the bout."</p>
+      } else {
+        <Cost choice={choice}/>
+      }
+    </footer>
+  </li>
+}
+
+view Cost(choice: Choice) {
+  live lost = choice.bars + choice.strands
+  live lost_moods = choice.moods_lost().map(mood => "{mood.name}")
+
+  if choice.is_dead_end() {
+    <p class="flag">
+      <Icon name={icons.octagon_alert}/>
+      <span>
+        <strong>"Dead end. "</strong>"Leaves no way to fill {remaining_rounds(choice.next)}."
+      </span>
+    </p>
+  }
+  <p class="rules-out">
+    if @lost.is_empty() {
+      <b>"Rules out nothing"</b>
+    } else {
+      <b>"Rules out {@lost.size}: "</b>
+      {@lost.map(poem => poem.title).join(" · ")}
+    }
+  </p>
+  if not choice.is_dead_end() {
+    <p class="leaves">
+      <b>"Leaves {choice.leaves.size.with_noun("poem", "poems")}"</b>
+      " for {remaining_rounds(choice.next)}"
+      if not @lost_moods.is_empty() { ", but " <em>"nothing {joined(@lost_moods, "or")}"</em> }
+    </p>
+  }
+}

@@ -1,0 +1,10 @@
+.finder { display: grid; gap: 1rem }
+
+.choices {
+  display: grid;
+  grid-template-columns: repeat(auto-fill, minmax(min(18rem, 100%), 1fr));
+  gap: 0.9rem;
+  margin: 0;
+  padding: 0;
+  list-style: none;
+}

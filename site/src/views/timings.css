@@ -1,0 +1,11 @@
+.timings { display: flex; align-items: center; justify-content: space-between; gap: 1rem; min-height: 50px }
+p { display: grid; margin: 0; line-height: 1.35 }
+.spread { color: var(--muted-foreground); font-variant-numeric: tabular-nums }
+
+.risk-spotless { color: var(--go) }
+.risk-sometimes { color: var(--caution) }
+.risk-often { color: var(--stop) }
+
+svg { position: relative; flex: none; width: 110px; height: 50px }
+rect { fill: var(--pace) }
+line { stroke: var(--muted-foreground); stroke-width: 1 }

@@ -1,0 +1,30 @@
+// The sentences that several views share.
+import ../model/bout { Bout }
+import ../model/poem { PoetId }
+import ../model/team { Team }
+import ../model/timing { Overtime }
+
+// Joins words as in "Ana, Bo and Cy".
+pub fn joined(words: [Text], conjunction: Str = "and") -> Text {
+  if words.size < 2 { return words.join("") }
+  last = words.size - 1
+  "{words[..last].join(", ")} {conjunction} {words[last]}"
+}
+
+pub fn cast_names(team: Team, cast: [PoetId]) -> Text { joined(cast.map(id => team.name_of(id))) }
+
+pub fn overtime_summary(overtime: Overtime) -> Text {
+  if overtime.runs == 0 { return "Never timed" }
+  "Over in {overtime.over} of {overtime.runs.with_noun("run", "runs")}"
+}
+
+// Names the rounds that are still to fill, as in "rounds 3 and 4".
+pub fn remaining_rounds(bout: Bout) -> Text {
+  (first, last) = (bout.performed.size + 1, bout.rules.rounds)
+  match bout.rounds_left() {
+    0 => "no rounds"
+    1 => "round {last}"
+    2 => "rounds {first} and {last}"
+    else => "rounds {first} to {last}"
+  }
+}
