@@ -8,3 +8,6 @@
   padding: 0;
   list-style: none;
 }
+
+.narrowing { display: flex; flex-wrap: wrap-reverse; align-items: center; justify-content: space-between; gap: 0.7rem }
+.tally { margin: 0; color: var(--muted-foreground) }

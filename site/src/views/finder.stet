@@ -1,15 +1,39 @@
-// The poems that can go on next.
+// The poems that can go on next, narrowed to what the coach is asking for.
+import ../model/choices { Choice }
+import ../model/wish { Wish }
 import ../state
 import ./choice_card { ChoiceCard }
+import ./wish_bar { CautionPicker, MoodPicker }
 
 pub view Finder() {
+  var wish = Wish {}
+  live shortlist = state.choices.filter(choice => @wish.is_met_by(choice))
+
   <section class="finder">
     <hgroup>
       <p class="eyebrow">"Round {state.bout.performed.size + 1} of {state.bout.rules.rounds}"</p>
       <h2>"What does the room need?"</h2>
     </hgroup>
+    <MoodPicker wish={edit @wish}/>
+    <div class="narrowing">
+      <p class="tally" role="status">{tally(@shortlist)}</p>
+      <CautionPicker caution={edit @wish.caution}/>
+    </div>
+    if @shortlist.is_empty() and not state.choices.is_empty() {
+      <div class="empty">
+        <p>"Nothing like that is left. Try another mood, or more risk."</p>
+        <button on.click={@wish = Wish {}}>"Show all that can go on"</button>
+      </div>
+    }
     <ul class="choices">
-      for choice in state.choices key choice.poem.id { <ChoiceCard choice={choice}/> }
+      for choice in @shortlist key choice.poem.id { <ChoiceCard choice={choice}/> }
     </ul>
   </section>
+}
+
+fn tally(shortlist: [Choice]) -> Text {
+  found = "{shortlist.size.with_noun("poem", "poems")} can go on"
+  dead_ends = shortlist.count(choice => choice.is_dead_end())
+  if dead_ends == 0 { return "{found}." }
+  "{found}, including {dead_ends.with_noun("dead end", "dead ends")}."
 }
