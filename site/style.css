@@ -40,3 +40,44 @@ hgroup h2 { margin: 0; font-size: clamp(1.55rem, 4vw, 2.3rem); line-height: 1.15
 .pace-on_time { --pace: var(--go) }
 .pace-in_grace { --pace: var(--caution) }
 .pace-over { --pace: var(--stop) }
+
+.section-top { display: flex; align-items: baseline; justify-content: space-between; gap: 1rem; margin-bottom: 0.5rem }
+.section-top :is(button, small) { color: var(--muted-foreground); font-size: 0.85rem }
+
+/* A list of titles, each with a remark at the end of its line. */
+.ledger { margin: 0; padding: 0; list-style: none }
+.ledger li {
+  display: flex;
+  flex-wrap: wrap;
+  align-items: baseline;
+  justify-content: space-between;
+  gap: 0 1rem;
+  margin: 0;
+  padding: 0.4rem 0;
+  overflow-wrap: anywhere;
+}
+.ledger li + li { border-top: 1px solid var(--border) }
+.ledger span { font: 1.08rem/1.3 var(--font-heading) }
+.ledger small { color: var(--muted-foreground) }
+
+dialog { width: 35rem; padding-bottom: 0; overflow-wrap: anywhere }
+dialog hgroup { outline: none }
+dialog h2 { font-size: 1.7rem }
+
+/* A dialog's buttons stay in reach while the rest of it scrolls. */
+.dialog-buttons {
+  position: sticky;
+  bottom: 0;
+  display: flex;
+  flex-wrap: wrap;
+  justify-content: end;
+  gap: 0.5rem;
+  margin: 0;
+  padding: 1rem 0 1.25rem;
+  background: var(--popover);
+}
+.dialog-buttons button { min-height: 2.9rem }
+
+@media (max-width: 40rem) {
+  .ledger li { flex-direction: column }
+}

@@ -11,6 +11,7 @@ pub type Bout {
   pub readonly performed: List<Performance> = [],
   pub readonly absent: List<PoetId> = [],
 }
+  // allow(slow-guard): A bout has only a few rounds.
   claim every later in 0..@performed.size {
     every earlier in 0..later { @performed[earlier].poem != @performed[later].poem }
   },
@@ -102,7 +103,10 @@ pub fn Bout.after(self, poem: Poem) -> Bout? {
   claim if result is some(next) { next.follows(self, poem) }
 
   if not @allows(poem) { return none }
-  Bout { ..self, performed: @performed + [Performance { poem: poem.id, cast: poem.cast }] }
+  Bout {
+    ..copy self,
+    performed: copy @performed + [Performance { poem: poem.id, cast: poem.cast }],
+  }
 }
 
 pub spec fn Bout.follows(self, before: Bout, poem: Poem) -> Bool {

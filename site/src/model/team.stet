@@ -29,6 +29,7 @@ pub type Team {
   claim every poet in @poets { Int(poet.id) < @next_id }
   claim every poem in @poems { Int(poem.id) < @next_id }
   // A performer who wasn't on the team could never be marked as away.
+  // allow(slow-guard): A team has only a handful of poets.
   claim every poem in @poems {
     every id in poem.cast { @poets.any(poet => poet.id == id) }
   }

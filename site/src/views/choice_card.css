@@ -10,9 +10,15 @@
   border-radius: 0.8rem;
   background: var(--card);
 }
+.choice:hover { border-color: var(--spotlight) }
 .dead-end { border-color: color-mix(in srgb, var(--stop) 60%, transparent) }
 
 h3 { margin: 0.1rem 0 0.2rem; font: 600 1.3rem/1.2 var(--font-heading); overflow-wrap: anywhere }
+
+/* The title's button covers the whole card, so that a hurried tap can't miss it. */
+h3 button { position: static; font: inherit; text-align: start; white-space: normal }
+h3 button::after { content: ""; position: absolute; inset: 0; z-index: 1 }
+
 p { margin: 0 }
 .cast { display: flex; align-items: center; gap: 0.4rem; color: var(--muted-foreground) }
 

@@ -6,11 +6,11 @@ import ./moods { MoodTags }
 import ./timings { Timings }
 import ./wording { cast_names, joined, remaining_rounds }
 
-pub view ChoiceCard(choice: Choice) {
+pub view ChoiceCard(choice: Choice, on.open) {
   <li class="choice" class.dead-end={choice.is_dead_end()}>
     <header>
       <MoodTags moods={choice.poem.moods}/>
-      <h3>{choice.poem.title}</h3>
+      <h3><button class="plain" on.click={on.open()}>{choice.poem.title}</button></h3>
       <p class="cast">
         <Icon name={if choice.poem.cast.size == 1 { icons.user } else { icons.users }}/>
         {cast_names(state.team, choice.poem.cast)}
@@ -36,12 +36,7 @@ view Cost(choice: Choice) {
   live lost_moods = choice.moods_lost().map(mood => "{mood.name}")
 
   if choice.is_dead_end() {
-    <p class="flag">
-      <Icon name={icons.octagon_alert}/>
-      <span>
-        <strong>"Dead end. "</strong>"Leaves no way to fill {remaining_rounds(choice.next)}."
-      </span>
-    </p>
+    <DeadEndFlag choice={choice}/>
   }
   <p class="rules-out">
     if @lost.is_empty() {
@@ -58,4 +53,13 @@ view Cost(choice: Choice) {
       if not @lost_moods.is_empty() { ", but " <em>"nothing {joined(@lost_moods, "or")}"</em> }
     </p>
   }
+}
+
+pub view DeadEndFlag(choice: Choice) {
+  <p class="flag">
+    <Icon name={icons.octagon_alert}/>
+    <span>
+      <strong>"Dead end. "</strong>"Leaves no way to fill {remaining_rounds(choice.next)}."
+    </span>
+  </p>
 }

@@ -1,13 +1,24 @@
 // The poems that can go on next, narrowed to what the coach is asking for.
 import ../model/choices { Choice }
+import ../model/poem { PoemId }
 import ../model/wish { Wish }
 import ../state
 import ./choice_card { ChoiceCard }
+import ./choice_dialog { ChoiceDialog }
 import ./wish_bar { CautionPicker, MoodPicker }
 
 pub view Finder() {
   var wish = Wish {}
+  var opened: PoemId? = none
   live shortlist = state.choices.filter(choice => @wish.is_met_by(choice))
+  live inspected = state.choices.first_where(choice => choice.poem.id == @opened)
+
+  // If another tab rules out the poem that's open, it mustn't spring open again later.
+  task forget_withdrawn_poem {
+    run while @opened is not none and @inspected is none
+
+    @opened = none
+  }
 
   <section class="finder">
     <hgroup>
@@ -26,8 +37,13 @@ pub view Finder() {
       </div>
     }
     <ul class="choices">
-      for choice in @shortlist key choice.poem.id { <ChoiceCard choice={choice}/> }
+      for choice in @shortlist key choice.poem.id {
+        <ChoiceCard choice={choice} on.open={@opened = choice.poem.id}/>
+      }
     </ul>
+    if @inspected is some(choice) {
+      <ChoiceDialog choice={choice} on.close={@opened = none}/>
+    }
   </section>
 }
 

@@ -1,4 +1,5 @@
 import test_tabs { css, open_tab }
+import ./helpers { offered }
 
 with test_tabs
 
@@ -6,7 +7,7 @@ test "a mood narrows the poems, and its button says to how many" {
   tab = open_tab("/")
   expect tab.texts(css(".mood-picker small")) == ["11", "3", "3", "5", "3", "2", "4", "1"]
   tab.click("Fierce")
-  expect tab.texts(css(".choice h3")) == ["Say My Whole Name", "Random Screening", "Fire Drill"]
+  expect offered(tab) == ["Say My Whole Name", "Random Screening", "Fire Drill"]
   expect tab.is_visible("3 poems can go on, including 1 dead end.")
   tab.click("Any")
   expect tab.count(css(".choice")) == 11
@@ -23,11 +24,10 @@ test "less risk drops the poems that ran over, and those that were never timed" 
   tab = open_tab("/")
   tab.click("Grieving")
   tab.click("Mostly under")
-  expect tab.texts(css(".choice h3"))
-    == ["Inventory of My Brother's Room", "Abuela Reviews the Afterlife"]
+  expect offered(tab) == ["Inventory of My Brother's Room", "Abuela Reviews the Afterlife"]
   expect tab.texts(css(".mood-picker small")) == ["8", "2", "3", "3", "2", "2", "3", "0"]
   tab.click("Never over")
-  expect tab.texts(css(".choice h3")) == ["Inventory of My Brother's Room"]
+  expect offered(tab) == ["Inventory of My Brother's Room"]
 }
 
 test "when nothing fits, one tap brings everything back" {

@@ -6,6 +6,6 @@ p { display: grid; margin: 0; line-height: 1.35 }
 .risk-sometimes { color: var(--caution) }
 .risk-often { color: var(--stop) }
 
-svg { position: relative; flex: none; width: 110px; height: 50px }
+svg { flex: none; width: 110px; height: 50px }
 rect { fill: var(--pace) }
 line { stroke: var(--muted-foreground); stroke-width: 1 }

@@ -44,7 +44,6 @@ view RunChart(rehearsals: [Seconds], rules: Rules) {
         width={@slot * 0.7}
         height={length}
         rx="1.5"
-        data-tip={clock(run)}
       />
     }
     <line x1="0" x2={chart_width} y1="0" y2="0"/>

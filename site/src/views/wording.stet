@@ -1,5 +1,5 @@
 // The sentences that several views share.
-import ../model/bout { Bout }
+import ../model/bout { Bout, Obstacle }
 import ../model/poem { PoetId }
 import ../model/team { Team }
 import ../model/timing { Overtime }
@@ -26,5 +26,17 @@ pub fn remaining_rounds(bout: Bout) -> Text {
     1 => "round {last}"
     2 => "rounds {first} and {last}"
     else => "rounds {first} to {last}"
+  }
+}
+
+pub fn explain(obstacle: Obstacle, team: Team) -> Text {
+  match obstacle {
+    :already_performed => "Already performed"
+    :bout_over => "Every round is filled"
+    :absent(poet) => "{team.name_of(poet)} is away"
+    :out_of_appearances(poet) => "{team.name_of(poet)} has no appearances left"
+    :out_of_solos(poet) => "{team.name_of(poet)} has no solos left"
+    :no_round_for(:group) => "No more group pieces are allowed"
+    :no_round_for(:solo) => "Every round that's left is owed to a group piece"
   }
 }

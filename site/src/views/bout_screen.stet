@@ -1,0 +1,30 @@
+// The screen that a coach has open during a bout.
+import icons { Icon }
+import ../state
+import ./finder { Finder }
+import ./set_list { SetList }
+
+pub view BoutScreen() {
+  <div class="bout" id="bout" tabindex="-1">
+    <aside>
+      <SetList/>
+    </aside>
+    if state.bout.rounds_left() == 0 {
+      <Curtain/>
+    } else {
+      // The key gives each round a fresh start, with no mood left over from the last.
+      <Finder key={state.bout.performed.size}/>
+    }
+  </div>
+}
+
+view Curtain() {
+  <section class="center-stage">
+    <Icon name={icons.mic_vocal}/>
+    <hgroup>
+      <h2>"That's the bout."</h2>
+      <p>"Every round is filled. The rest is up to the judges."</p>
+    </hgroup>
+    <button class="primary" on.click={state.start_new_bout()}>"Start a new bout"</button>
+  </section>
+}

@@ -1,0 +1,81 @@
+import test_tabs { css, open_tab }
+import ./helpers { dead_ends, offered, perform, performed }
+
+with test_tabs
+
+test "a bout is played to its end, and then a new one begins" {
+  tab = open_tab("/")
+  perform(tab, "Duet for One Umbrella")
+  expect tab.is_visible("Round 3 of 4")
+  expect tab.texts(css(".set-list .open > *")) == ["3", "Up next", "4", "Open"]
+  perform(tab, "Random Screening")
+  expect offered(tab) == ["Abuela Reviews the Afterlife", "What the River Kept"]
+  expect tab.texts(css(".choice footer")) == ["Closes the bout.", "Closes the bout."]
+  perform(tab, "What the River Kept")
+  expect tab.is_visible("That's the bout.") and offered(tab).is_empty()
+  expect tab.texts(css(".tape b")) == ["1", "2", "3", "4"]
+  expect tab.texts(css(".tape small")) == ["Imani, Dev and Theo", "Imani and Theo", "Dev", "Rosa"]
+
+  tab.click("Start a new bout")
+  expect performed(tab).is_empty() and offered(tab).size == 12 and dead_ends(tab).is_empty()
+}
+
+test "a closer look gives the reasons and a way to finish, and marks nothing" {
+  tab = open_tab("/")
+  tab.click("Two Truths and a Landlord")
+  expect tab.is_visible("Dev and Rosa, in round 2")
+  expect tab.texts(css(".ruled-out li > *")) == [
+    "Fire Drill", "Dev has no appearances left",
+    "Ode to My Father's Voicemail", "Dev has no appearances left",
+    "Duet for One Umbrella", "No more group pieces are allowed",
+    "Random Screening", "Dev has no appearances left",
+  ]
+  expect tab.texts(css(".finish span")) == ["Hot Comb Gospel", "Inventory of My Brother's Room"]
+  tab.press("escape")
+  expect tab.count(css("dialog")) == 0 and performed(tab) == ["Group Chat, 3 A.M."]
+}
+
+test "a poem that would turn into a dead end counts as ruled out" {
+  tab = open_tab("/")
+  tab.click("New bout")
+  expect tab.texts(css(".choice:first-child :is(h3, .rules-out)"))
+    == ["Fire Drill", "Rules out 1: Group Chat, 3 A.M."]
+  tab.click("Fire Drill")
+  expect tab.texts(css(".ruled-out small")) == ["With both, a round would go unfilled"]
+}
+
+test "a dead end is flagged again before it's marked, and can be taken back" {
+  tab = open_tab("/")
+  before = offered(tab)
+  tab.click("Fire Drill")
+  expect tab.texts(css("dialog .flag")) == ["Dead end. Leaves no way to fill rounds 3 and 4."]
+  tab.press("enter")
+  expect performed(tab).size == 1
+  tab.click("Mark performed anyway")
+  expect dead_ends(tab) == ["Abuela Reviews the Afterlife", "What the River Kept"]
+  tab.click("Take back Fire Drill")
+  expect offered(tab) == before and tab.count(css("dialog")) == 0
+}
+
+test "the next round doesn't keep the last one's mood" {
+  tab = open_tab("/")
+  tab.click("Strange")
+  perform(tab, "The Moth Explains Himself")
+  expect offered(tab).size == 7
+}
+
+test "a bout outlasts a reload" {
+  tab = open_tab("/")
+  perform(tab, "Hot Comb Gospel")
+  tab.reload()
+  expect performed(tab) == ["Group Chat, 3 A.M.", "Hot Comb Gospel"]
+}
+
+test "two tabs that have the same poem open can't both mark it" {
+  (tab, other) = (open_tab("/"), open_tab("/"))
+  other.click("What the River Kept")
+  expect other.is_visible("Mark performed")
+  perform(tab, "What the River Kept")
+  expect not other.is_visible("Mark performed")
+  expect performed(other) == ["Group Chat, 3 A.M.", "What the River Kept"]
+}
