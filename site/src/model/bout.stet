@@ -36,6 +36,10 @@ pub fn Bout.has_performed(self, poem: PoemId) -> Bool { @performed.any(past => p
 
 pub fn Bout.appearances(self, poet: PoetId) -> Int { @performed.count(past => past.cast.has(poet)) }
 
+pub fn Bout.appearances_left(self, poet: PoetId) -> Int {
+  max(0, @rules.max_appearances - @appearances(poet))
+}
+
 pub fn Bout.solos(self, poet: PoetId) -> Int {
   @performed.count(past => past.cast.size == 1 and past.cast.has(poet))
 }

@@ -2,12 +2,14 @@
 import icons { Icon }
 import ../state
 import ./finder { Finder }
+import ./roll_call { RollCall }
 import ./set_list { SetList }
 
 pub view BoutScreen() {
   <div class="bout" id="bout" tabindex="-1">
     <aside>
       <SetList/>
+      <RollCall/>
     </aside>
     if state.bout.rounds_left() == 0 {
       <Curtain/>

@@ -5,7 +5,9 @@ import ../model/wish { Wish }
 import ../state
 import ./choice_card { ChoiceCard }
 import ./choice_dialog { ChoiceDialog }
+import ./sidelined { Sidelined }
 import ./wish_bar { CautionPicker, MoodPicker }
+import ./wording { remaining_rounds }
 
 pub view Finder() {
   var wish = Wish {}
@@ -25,14 +27,15 @@ pub view Finder() {
       <p class="eyebrow">"Round {state.bout.performed.size + 1} of {state.bout.rules.rounds}"</p>
       <h2>"What does the room need?"</h2>
     </hgroup>
+    if not state.can_finish { <Shortfall/> }
     <MoodPicker wish={edit @wish}/>
     <div class="narrowing">
-      <p class="tally" role="status">{tally(@shortlist)}</p>
+      <p class="tally" role="status">{tally(@shortlist, @wish)}</p>
       <CautionPicker caution={edit @wish.caution}/>
     </div>
     if @shortlist.is_empty() and not state.choices.is_empty() {
       <div class="empty">
-        <p>"Nothing like that is left. Try another mood, or more risk."</p>
+        <p>"Try another mood, or allow more risk."</p>
         <button on.click={@wish = Wish {}}>"Show all that can go on"</button>
       </div>
     }
@@ -41,14 +44,25 @@ pub view Finder() {
         <ChoiceCard choice={choice} on.open={@opened = choice.poem.id}/>
       }
     </ul>
+    <Sidelined/>
     if @inspected is some(choice) {
       <ChoiceDialog choice={choice} on.close={@opened = none}/>
     }
   </section>
 }
 
-fn tally(shortlist: [Choice]) -> Text {
-  found = "{shortlist.size.with_noun("poem", "poems")} can go on"
+view Shortfall() {
+  <div class="shortfall alert danger" role="alert">
+    <p>
+      <strong>"There's no way to fill {remaining_rounds(state.bout)}."</strong>
+      " Whatever you choose, the team will come up short. Check who's here, the set list and the rules."
+    </p>
+  </div>
+}
+
+fn tally(shortlist: [Choice], wish: Wish) -> Text {
+  poems = if shortlist.is_empty() { "No poem" } else { shortlist.size.with_noun("poem", "poems") }
+  found = if wish == Wish {} { "{poems} can go on" } else { "{poems} like that can go on" }
   dead_ends = shortlist.count(choice => choice.is_dead_end())
   if dead_ends == 0 { return "{found}." }
   "{found}, including {dead_ends.with_noun("dead end", "dead ends")}."

@@ -8,7 +8,7 @@ test "a mood narrows the poems, and its button says to how many" {
   expect tab.texts(css(".mood-picker small")) == ["11", "3", "3", "5", "3", "2", "4", "1"]
   tab.click("Fierce")
   expect offered(tab) == ["Say My Whole Name", "Random Screening", "Fire Drill"]
-  expect tab.is_visible("3 poems can go on, including 1 dead end.")
+  expect tab.is_visible("3 poems like that can go on, including 1 dead end.")
   tab.click("Any")
   expect tab.count(css(".choice")) == 11
 }
@@ -16,7 +16,7 @@ test "a mood narrows the poems, and its button says to how many" {
 test "later rounds can still use the poems that a mood hides" {
   tab = open_tab("/")
   tab.click("Strange")
-  expect tab.is_visible("1 poem can go on.")
+  expect tab.is_visible("1 poem like that can go on.")
   expect tab.texts(css(".leaves")) == ["Leaves 7 poems for rounds 3 and 4, but nothing strange"]
 }
 
