@@ -60,7 +60,8 @@ hgroup h2 { margin: 0; font-size: clamp(1.55rem, 4vw, 2.3rem); line-height: 1.15
 .ledger span { font: 1.08rem/1.3 var(--font-heading) }
 .ledger small { color: var(--muted-foreground) }
 
-dialog { width: 35rem; padding-bottom: 0; overflow-wrap: anywhere }
+dialog { overflow-wrap: anywhere }
+dialog:has(.dialog-buttons) { width: 35rem; padding-bottom: 0 }
 dialog hgroup { outline: none }
 dialog h2 { font-size: 1.7rem }
 

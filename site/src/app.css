@@ -4,3 +4,4 @@
 h1 { display: flex; align-items: center; gap: 0.5rem; margin: 0; font-size: 1.3rem; font-style: italic; white-space: nowrap }
 h1 :global(svg) { color: var(--spotlight) }
 main { padding: 0 }
+.undo { margin-inline-start: auto }

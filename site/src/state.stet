@@ -1,30 +1,62 @@
 // The coach's notebook, which is saved in the browser. Views read it here, and can change it only
-// through the functions here.
+// through the functions here, each of which is one step for Undo.
 import storage
+import extra/undo { History }
+import widgets/dialog
 import widgets/toasts
 import ./model/choices { list_choices }
+import ./model/notebook { Notebook }
 import ./model/poem { Poem, PoemId }
 import ./model/sample { sample_notebook }
 import ./model/team { Poet }
 
-live saved = storage.slot("notebook", sample_notebook(), area: :unsent)
+// The notebook as it was before a change, and words for that change which can follow "Undid".
+data Step { notebook: Notebook, description: Text }
+
+var history = History<Step>.new(max_steps: 100)
+
+// Undo would erase another tab's work, so that work ends this tab's history.
+live saved =
+  storage.slot("notebook", sample_notebook(), area: :unsent, on.outside_change: @history.clear())
 
 pub live team = @saved.value.team
 pub live bout = @saved.value.bout
 pub live choices = list_choices(@bout, @team)
 pub live can_finish = @bout.rounds_left() == 0 or @choices.any(choice => not choice.is_dead_end())
+pub live can_undo = @history.can_undo()
 
-pub fn perform(poem: Poem) {
+fn change<E>(description: Str, make_change: pure fn(edit Notebook) fails E) fails E {
+  before = Step { notebook: @saved.value, description }
+  @saved.change(make_change)
+  if @saved.value != before.notebook { @history.record(before) }
+}
+
+pub fn undo_last_change() {
+  var step = Step { notebook: @saved.value, description: "" }
+  if not @history.undo(edit step) { return }
+  @saved.set(step.notebook)
+  toasts.show("Undid {step.description}.")
+}
+
+pub fn mark_performed(poem: Poem) {
   // Another tab may have changed the bout since the poem was offered.
-  if not @saved.change(it => it.perform(poem.id)) {
+  change("marking “{poem.title}”", it => it.perform(poem.id)) catch _ {
     toasts.show("“{poem.title}” can no longer go on.", kind: :warning)
   }
 }
 
-pub fn take_back(id: PoemId) { @saved.change(it => it.bout.take_back(id)) }
+pub fn take_back(id: PoemId) { change("taking a poem back", it => it.bout.take_back(id)) }
 
-pub fn start_new_bout() { @saved.change(it => it.bout.start_over()) }
+pub action start_new_bout() {
+  skip if running
+
+  detail = "This clears the set list. The rules stay, and so does who's away."
+  if await dialog.confirm("Start a new bout?", detail: detail, accept: "Clear the set list") {
+    change("starting a new bout", it => it.bout.start_over())
+  }
+}
 
 pub fn set_present(poet: Poet, is_present: Bool) {
-  @saved.change(it => it.bout.set_present(poet.id, is_present))
+  description = "marking {poet.name} as {if is_present { "here" } else { "away" }}"
+  change(description, it => it.bout.set_present(poet.id, is_present))
 }

@@ -10,9 +10,10 @@ pub Notebook is Json
 
 pub fn Notebook.blank() -> Notebook { Notebook { team: Team(), bout: Bout(Rules {}) } }
 
-// Marks a poem as performed in the next round, and returns false if it isn't allowed.
-pub fn Notebook.perform(edit self, id: PoemId) -> Bool {
-  poem = @team.poem(id) else return false
-  @bout = @bout.after(poem) else return false
-  true
+pub data NotAllowed {}
+
+// Marks a poem as performed in the next round.
+pub fn Notebook.perform(edit self, id: PoemId) {
+  poem = @team.poem(id) else fail NotAllowed {}
+  @bout = @bout.after(poem) else fail NotAllowed {}
 }

@@ -132,7 +132,7 @@ fn build() -> Notebook {
 
   var notebook = Notebook { ..Notebook.blank(), team, is_sample: true }
   notebook.bout.set_present(june, false)
-  _ = notebook.perform(opener)
+  notebook.perform(opener)
   notebook
 }
 

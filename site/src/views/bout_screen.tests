@@ -17,6 +17,7 @@ test "a bout is played to its end, and then a new one begins" {
   expect tab.texts(css(".tape small")) == ["Imani, Dev and Theo", "Imani and Theo", "Dev", "Rosa"]
 
   tab.click("Start a new bout")
+  tab.click("Clear the set list")
   expect performed(tab).is_empty() and offered(tab).size == 12 and dead_ends(tab).is_empty()
 }
 
@@ -38,6 +39,7 @@ test "a closer look gives the reasons and a way to finish, and marks nothing" {
 test "a poem that would turn into a dead end counts as ruled out" {
   tab = open_tab("/")
   tab.click("New bout")
+  tab.click("Clear the set list")
   expect tab.texts(css(".choice:first-child :is(h3, .rules-out)"))
     == ["Fire Drill", "Rules out 1: Group Chat, 3 A.M."]
   tab.click("Fire Drill")

@@ -9,7 +9,7 @@ import ./wording { cast_names, explain, remaining_rounds }
 
 pub view ChoiceDialog(choice: Choice, on.close) {
   fn mark_performed() {
-    state.perform(choice.poem)
+    state.mark_performed(choice.poem)
     on.close()
     Window.scroll_to("bout")
   }
