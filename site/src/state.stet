@@ -7,6 +7,7 @@ import widgets/toasts
 import ./model/choices { list_choices }
 import ./model/notebook { Notebook }
 import ./model/poem { Poem, PoemId }
+import ./model/rules { Rules }
 import ./model/sample { sample_notebook }
 import ./model/team { Poet }
 
@@ -60,3 +61,5 @@ pub fn set_present(poet: Poet, is_present: Bool) {
   description = "marking {poet.name} as {if is_present { "here" } else { "away" }}"
   change(description, it => it.bout.set_present(poet.id, is_present))
 }
+
+pub fn set_rules(rules: Rules) { change("changing the rules", it => it.bout.rules = rules) }

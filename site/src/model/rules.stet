@@ -8,7 +8,7 @@ pub const max_grace = 60
 
 pub type Count = Int where 0 <= it <= max_rounds
 pub type PositiveCount = Int where 1 <= it <= max_rounds
-pub type Grace = Int where 0 <= it <= max_grace, "The grace period is from 0 to 60 seconds."
+pub type Grace = Int where 0 <= it <= max_grace
 
 // The limits on appearances and solos are for each poet, and those on group pieces for the team.
 pub data Rules {

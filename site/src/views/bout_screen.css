@@ -25,3 +25,7 @@ aside { display: grid; gap: 1.6rem }
   .bout { grid-template-columns: minmax(0, 1fr) }
   aside { gap: 0.9rem }
 }
+
+@media (width > 56rem) {
+  aside { position: sticky; top: 0.5rem; max-height: calc(100dvh - 1rem); margin: -0.4rem; padding: 0.4rem; overflow-y: auto }
+}

@@ -3,6 +3,7 @@ import icons { Icon }
 import ../state
 import ./finder { Finder }
 import ./roll_call { RollCall }
+import ./rules_panel { RulesPanel }
 import ./set_list { SetList }
 
 pub view BoutScreen() {
@@ -10,6 +11,7 @@ pub view BoutScreen() {
     <aside>
       <SetList/>
       <RollCall/>
+      <RulesPanel/>
     </aside>
     if state.bout.rounds_left() == 0 {
       <Curtain/>

@@ -6,6 +6,7 @@ import ../state
 import ./choice_card { ChoiceCard }
 import ./choice_dialog { ChoiceDialog }
 import ./sidelined { Sidelined }
+import ./timings { Legend }
 import ./wish_bar { CautionPicker, MoodPicker }
 import ./wording { remaining_rounds }
 
@@ -31,6 +32,7 @@ pub view Finder() {
     <MoodPicker wish={edit @wish}/>
     <div class="narrowing">
       <p class="tally" role="status">{tally(@shortlist, @wish)}</p>
+      <Legend rules={state.bout.rules}/>
       <CautionPicker caution={edit @wish.caution}/>
     </div>
     if @shortlist.is_empty() and not state.choices.is_empty() {

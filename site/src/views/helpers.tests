@@ -11,3 +11,9 @@ pub fn perform(tab: BrowserTab, title: Str) {
   tab.click(title)
   tab.click("Mark performed")
 }
+
+pub fn set_rule(tab: BrowserTab, field: Str, typed: Str) {
+  tab.click("Edit rules")
+  tab.type(field, typed)
+  tab.click("Save rules")
+}

@@ -49,3 +49,12 @@ view RunChart(rehearsals: [Seconds], rules: Rules) {
     <line x1="0" x2={chart_width} y1="0" y2="0"/>
   </svg>
 }
+
+pub view Legend(rules: Rules) {
+  <div class="legend">
+    "Rehearsals:"
+    <span class="pace-on_time">"within {clock(rules.time_limit)}"</span>
+    if rules.grace > 0 { <span class="pace-in_grace">"in the grace"</span> }
+    <span class="pace-over">"over {clock(rules.cutoff())}"</span>
+  </div>
+}

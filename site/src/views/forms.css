@@ -1,0 +1,1 @@
+.problem { flex-basis: 100%; margin: 0; color: var(--stop) }
