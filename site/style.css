@@ -82,3 +82,7 @@ dialog h2 { font-size: 1.7rem }
 @media (max-width: 40rem) {
   .ledger li { flex-direction: column }
 }
+
+/* A form that is one field and its button. */
+.one-line { display: flex; flex-flow: row wrap; align-items: end; gap: 0.5rem; max-width: none }
+.one-line label { flex: 1 1 8rem }

@@ -63,3 +63,15 @@ pub fn set_present(poet: Poet, is_present: Bool) {
 }
 
 pub fn set_rules(rules: Rules) { change("changing the rules", it => it.bout.rules = rules) }
+
+pub fn add_poet(name: Str) {
+  change("adding {name.trim()}", it => _ = it.team.add_poet(name))
+}
+
+pub fn rename_poet(poet: Poet, name: Str) {
+  change("renaming {poet.name}", it => it.team.rename_poet(poet.id, name))
+}
+
+pub fn remove_poet(poet: Poet) {
+  change("removing {poet.name}", it => it.team.remove_poet(poet.id))
+}

@@ -4,7 +4,6 @@
   align-items: start;
   gap: 1.4rem 2.5rem;
   outline: none;
-  scroll-margin-top: 20rem;
 }
 aside { display: grid; gap: 1.6rem }
 

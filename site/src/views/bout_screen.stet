@@ -7,7 +7,7 @@ import ./rules_panel { RulesPanel }
 import ./set_list { SetList }
 
 pub view BoutScreen() {
-  <div class="bout" id="bout" tabindex="-1">
+  <div class="bout" tabindex="-1">
     <aside>
       <SetList/>
       <RollCall/>

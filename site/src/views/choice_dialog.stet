@@ -1,6 +1,7 @@
 // A last look at a choice, before it's marked as performed.
 import widgets/dialog
 import ../model/choices { Choice }
+import ../navigation
 import ../state
 import ./choice_card { DeadEndFlag }
 import ./moods { MoodTags }
@@ -11,7 +12,7 @@ pub view ChoiceDialog(choice: Choice, on.close) {
   fn mark_performed() {
     state.mark_performed(choice.poem)
     on.close()
-    Window.scroll_to("bout")
+    navigation.scroll_to_top()
   }
 
   <dialog.Dialog class="choice-dialog" aria-label={choice.poem.title} on.close={on.close()}>

@@ -1,0 +1,15 @@
+// Which of the page's screens is showing.
+
+pub table Screen | label: Str {
+  bout           | "Bout"
+  team           | "Team"
+}
+
+pub var screen = Screen.bout
+
+pub fn go_to(destination: Screen) {
+  @screen = destination
+  scroll_to_top()
+}
+
+pub fn scroll_to_top() { Window.scroll_to("top") }

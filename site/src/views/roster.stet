@@ -1,0 +1,110 @@
+// Adds, renames and removes poets.
+import avatar { Avatar }
+import icons { Icon }
+import widgets/dialog
+import widgets/toasts
+import ../model/team { Poet }
+import ../state
+import ./forms { FormButtons, Problem }
+import ./wording { joined }
+
+pub view Roster() {
+  <section class="stack">
+    <hgroup>
+      <p class="eyebrow">{state.team.poets.size.with_noun("poet", "poets")}</p>
+      <h2>"The team"</h2>
+    </hgroup>
+    <ul class="list" tabindex="-1">
+      for poet in state.team.poets { <PoetRow poet={poet}/> }
+    </ul>
+    <NewPoetForm/>
+  </section>
+}
+
+view PoetRow(poet: Poet) {
+  var is_renaming = false
+  live poems = state.team.poems_with(poet.id)
+  live solos = @poems.count(poem => poem.cast.size == 1)
+  live groups = @poems.size - @solos
+
+  fn remove() {
+    state.remove_poet(poet) catch _ {
+      titles = joined(@poems.map(poem => "“{poem.title}”"))
+      toasts.show(
+        "{poet.name} is still in {titles}. Recast or delete each one first.",
+        duration: 10s,
+      )
+    }
+  }
+
+  <li>
+    <Avatar name={poet.name}/>
+    <div class="poet">
+      <b>{poet.name}</b>
+      <small>
+        "{@solos.with_noun("solo", "solos")}, {@groups.with_noun("group piece", "group pieces")}"
+      </small>
+    </div>
+    <button
+      class="ghost icon"
+      aria-label="Rename {poet.name}"
+      data-tip="Rename"
+      on.click={@is_renaming = true}
+    >
+      <Icon name={icons.pencil}/>
+    </button>
+    <button
+      class="ghost icon"
+      aria-label="Remove {poet.name}"
+      data-tip="Remove"
+      on.click={remove()}
+    >
+      <Icon name={icons.trash_2}/>
+    </button>
+    if @is_renaming {
+      <RenameDialog poet={poet} on.close={@is_renaming = false}/>
+    }
+  </li>
+}
+
+view RenameDialog(poet: Poet, on.close) {
+  var name = poet.name
+  var problem: Text? = none
+
+  fn save() {
+    state.rename_poet(poet, @name) catch refusal {
+      @problem = refusal.message
+      return
+    }
+
+    on.close()
+  }
+
+  <dialog.Dialog aria-label="Rename a poet" on.close={on.close()}>
+    <form on.submit={save()}>
+      <h2>"Rename {poet.name}"</h2>
+      <label>"Name" <input autocomplete="off" value={edit @name}/></label>
+      <FormButtons submit="Save name" problem={@problem} on.cancel={on.close()}/>
+    </form>
+  </dialog.Dialog>
+}
+
+view NewPoetForm() {
+  var name = ""
+  var problem: Text? = none
+
+  fn add() {
+    state.add_poet(@name) catch refusal {
+      @problem = refusal.message
+      return
+    }
+
+    (@name, @problem) = ("", none)
+  }
+
+  <form class="one-line" on.submit={add()}>
+    <label>"New poet's name" <input autocomplete="off" value={edit @name}/></label>
+    <button class="primary">"Add poet"</button>
+    <Problem message={@problem}/>
+  </form>
+}

@@ -1,0 +1,50 @@
+import test_tabs { css, open_tab }
+
+with test_tabs
+
+test "each poet's solos and group pieces are counted" {
+  tab = open_tab("/")
+  tab.click("Team")
+  expect tab.texts(css(".poet small")) == [
+    "2 solos, 3 group pieces",
+    "2 solos, 3 group pieces",
+    "2 solos, 3 group pieces",
+    "2 solos, 3 group pieces",
+    "1 solo, 1 group piece",
+  ]
+}
+
+test "a poet is added once, however often the form is sent" {
+  tab = open_tab("/")
+  tab.click("Team")
+  tab.type("New poet's name", "Kai")
+  tab.click("Add poet")
+  tab.click("Add poet")
+  expect tab.is_visible("Type the poet's name.")
+  tab.type("New poet's name", "kai ")
+  tab.click("Add poet")
+  expect tab.is_visible("There's already a poet with that name.") and tab.is_visible("6 poets")
+  tab.click("Remove Kai")
+  expect tab.texts(css(".poet b")) == ["Imani", "Dev", "Rosa", "Theo", "June"]
+}
+
+test "a poet who is in a poem can't be removed" {
+  tab = open_tab("/")
+  tab.click("Team")
+  tab.click("Remove June")
+  expect tab.has_text(css(".toast"), "“Call and Response” and “Self-Portrait as Vending Machine”")
+  expect tab.is_visible("5 poets")
+}
+
+test "a renamed poet is still away" {
+  tab = open_tab("/")
+  tab.click("Team")
+  tab.click("Rename June")
+  tab.type("Name", "Dev")
+  tab.click("Save name")
+  expect tab.is_visible("There's already a poet with that name.")
+  tab.type("Name", "Juniper")
+  tab.click("Save name")
+  tab.click("Bout")
+  expect not tab.is_checked("Juniper is here") and tab.is_checked("Dev is here")
+}
