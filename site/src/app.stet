@@ -7,6 +7,7 @@ import widgets/tooltips
 import ./navigation { Screen }
 import ./state
 import ./views/bout_screen { BoutScreen }
+import ./views/poems_screen { PoemsScreen }
 import ./views/team_screen { TeamScreen }
 
 view Page() {
@@ -31,6 +32,7 @@ view Page() {
       <tabs.Panel id="screens" class="screen">
         match navigation.screen {
           :bout => <BoutScreen/>
+          :poems => <PoemsScreen/>
           :team => <TeamScreen/>
         }
       </tabs.Panel>

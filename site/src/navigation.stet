@@ -2,6 +2,7 @@
 
 pub table Screen | label: Str {
   bout           | "Bout"
+  poems          | "Poems"
   team           | "Team"
 }
 

@@ -54,7 +54,7 @@ pub fn list_choices(bout: Bout, team: Team) -> List<Choice> {
   claim every choice in result { bout.performed.all(past => past.poem != choice.poem.id) }
   claim every choice in result { bout.absent.all(poet => not choice.poem.cast.has(poet)) }
 
-  pool = team.poems.sorted_by(poem => count_overtime(poem.rehearsals, bout.rules.cutoff()).rank())
+  pool = team.safest_first(bout.rules.cutoff())
   workable = workable_poems(bout, pool)
   choices = pool.filter(poem => bout.allows(poem)).map(poem => weigh(poem, bout, pool, workable))
   prove every choice in choices { choice.is_truthful(bout, team.poems) } by {

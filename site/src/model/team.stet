@@ -2,7 +2,7 @@
 import json { Json }
 import unicode
 import ./poem { Cast, Mood, Poem, PoemId, PoetId }
-import ./timing { Seconds }
+import ./timing { Seconds, count_overtime }
 
 pub data Poet { key id: PoetId, name: Text }
 
@@ -46,6 +46,10 @@ pub fn Team.name_of(self, id: PoetId) -> Text {
 }
 
 pub fn Team.poems_with(self, id: PoetId) -> List<Poem> { @poems.filter(poem => poem.cast.has(id)) }
+
+pub fn Team.safest_first(self, cutoff: Int) -> List<Poem> {
+  @poems.sorted_by(poem => count_overtime(poem.rehearsals, cutoff).rank())
+}
 
 pub fn Team.add_poet(edit self, name: Str) -> ignorable PoetId {
   id = PoetId(@next_id)
