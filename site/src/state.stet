@@ -9,7 +9,8 @@ import ./model/notebook { Notebook }
 import ./model/poem { Poem, PoemId }
 import ./model/rules { Rules }
 import ./model/sample { sample_notebook }
-import ./model/team { Poet }
+import ./model/team { Details, Poet }
+import ./model/timing { Seconds }
 
 // The notebook as it was before a change, and words for that change which can follow "Undid".
 data Step { notebook: Notebook, description: Text }
@@ -74,4 +75,27 @@ pub fn rename_poet(poet: Poet, name: Str) {
 
 pub fn remove_poet(poet: Poet) {
   change("removing {poet.name}", it => it.team.remove_poet(poet.id))
+}
+
+pub fn add_poem(details: Details, rehearsals: [Seconds]) {
+  change("adding “{details.title.trim()}”", it => _ = it.team.add_poem(details, rehearsals))
+}
+
+pub fn revise_poem(poem: Poem, details: Details) {
+  change("editing “{poem.title}”", it => it.team.revise_poem(poem.id, details))
+}
+
+pub action delete_poem(poem: Poem) {
+  skip if running
+
+  // If a performed poem were deleted and then entered again, it could be offered twice.
+  if @bout.has_performed(poem.id) {
+    toasts.show("“{poem.title}” is on this bout's set list, so it can't be deleted yet.")
+    return
+  }
+
+  question = "Delete “{poem.title}” and its rehearsals?"
+  if await dialog.confirm(question, accept: "Delete it", is_destructive: true) {
+    change("deleting “{poem.title}”", it => it.delete_unless_performed(poem.id))
+  }
 }

@@ -17,3 +17,7 @@ pub fn Notebook.perform(edit self, id: PoemId) {
   poem = @team.poem(id) else fail NotAllowed {}
   @bout = @bout.after(poem) else fail NotAllowed {}
 }
+
+pub fn Notebook.delete_unless_performed(edit self, id: PoemId) {
+  if not @bout.has_performed(id) { @team.remove_poem(id) }
+}

@@ -9,6 +9,10 @@ pub data Poet { key id: PoetId, name: Text }
 // What a coach writes about a poem, apart from its rehearsals.
 pub data Details { title: Text, first_line: Text = "", cast: List<PoetId>, moods: List<Mood> = [] }
 
+pub fn Details.of(poem: Poem) -> Details {
+  Details { title: poem.title, first_line: poem.first_line, cast: poem.cast, moods: poem.moods }
+}
+
 pub table Refusal | message: Str {
   no_name         | "Type the poet's name."
   name_taken      | "There's already a poet with that name."

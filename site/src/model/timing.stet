@@ -20,6 +20,26 @@ pub fn read_clock(text: Str) -> Seconds? {
   Seconds.of(minutes * 60 + seconds)
 }
 
+pub data UnclearTime { word: Text }
+
+// Reads several times, with spaces or commas between them. If any is unclear, it reads none.
+pub fn read_clocks(text: Str) -> List<Seconds> {
+  var times = List<Seconds>()
+  for word in text.words() {
+    // The comma in "3,05" is part of a time, but the one in "3:05,2:58" is between two.
+    if read_clock(word) is some(time) {
+      times.push(time)
+      continue
+    }
+
+    for piece in word.split(',') {
+      if not piece.is_empty() { times.push(read_clock(piece) else fail UnclearTime { word }) }
+    }
+  }
+
+  times
+}
+
 // Of a poem's `runs` in rehearsal, `over` ran over.
 pub data Overtime { over: Int, runs: Int }
 

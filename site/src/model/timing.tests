@@ -24,3 +24,9 @@ test "a poem is often over once half of its runs are" {
   expect count_overtime([191, 100, 100], 190).risk() == :sometimes
   expect count_overtime([191, 100], 190).risk() == :often
 }
+
+test "several times are read together, or not at all" {
+  expect read_clocks(" 3:05,2:58, 3,05  3.05") == [185, 178, 185, 185]
+  expect read_clocks(" ").is_empty()
+  expect read_clocks("3:05 3,5") fails UnclearTime { word: "3,5" }
+}

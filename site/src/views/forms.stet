@@ -1,4 +1,17 @@
 // Parts that the forms share.
+import icons { Icon }
+
+pub view IconButton(icon: icons.Drawing, verb: Str, subject: Str, on.click) {
+  <button
+    type="button"
+    class="ghost icon"
+    aria-label="{verb} {subject}"
+    data-tip={verb}
+    on.click={on.click()}
+  >
+    <Icon name={icon}/>
+  </button>
+}
 
 pub view Problem(message: Text?) {
   if message is some(text) { <p class="problem" role="alert">{text}</p> }

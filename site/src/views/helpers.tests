@@ -17,3 +17,17 @@ pub fn set_rule(tab: BrowserTab, field: Str, typed: Str) {
   tab.type(field, typed)
   tab.click("Save rules")
 }
+
+pub fn pick_performer(tab: BrowserTab, name: Str) {
+  tab.type(css("#performers"), name)
+  tab.click(css("[role=option]", text: name))
+}
+
+pub fn add_poem(tab: BrowserTab, title: Str, cast: [Str], moods: [Str], times: Str) {
+  tab.click("Add a poem")
+  tab.type("Title", title)
+  for name in cast { pick_performer(tab, name) }
+  for mood in moods { tab.click(mood) }
+  tab.type("Rehearsal times (optional)", times)
+  tab.click("Save poem")
+}

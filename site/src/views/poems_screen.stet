@@ -1,11 +1,14 @@
 // The whole repertoire, as a table to search and sort.
 import fields
+import icons { Icon }
 import extra/data_table { DataTable }
 import ../model/poem { Poem }
 import ../model/team { Team }
 import ../model/timing { Overtime, count_overtime }
 import ../state
+import ./forms { IconButton }
 import ./moods { MoodTags }
+import ./poem_dialog { PoemDialog }
 import ./timings { Timings }
 import ./wording { cast_names }
 
@@ -37,13 +40,18 @@ fn poem_rows(team: Team, cutoff: Int) -> List<PoemRow> {
   rows
 }
 
+// What the open dialog is for.
+type Errand = add | revise(Poem)
+
 pub view PoemsScreen() {
+  var errand: Errand? = none
   live rows = poem_rows(state.team, state.bout.rules.cutoff())
   live columns = [
     data_table.column("title", "Poem", cell_class: "wrap", also_shows: ["poem.first_line"]),
     data_table.column("cast", "Performers", cell_class: "wrap"),
     data_table.column("moods", "Moods"),
     data_table.column("safety_rank", "Overtime", searchable: false),
+    data_table.actions_column("Actions", width: 140),
   ]
   live table = data_table.table(@rows, row => "{Int(row.poem.id)}", @columns, default_sort: "title")
 
@@ -53,18 +61,42 @@ pub view PoemsScreen() {
         <p class="eyebrow">{state.team.poems.size.with_noun("poem", "poems")}</p>
         <h2>"The repertoire"</h2>
       </hgroup>
+      <button class="primary" on.click={@errand = :add}>
+        <Icon name={icons.plus}/>"Add a poem"
+      </button>
     </header>
     <DataTable table={@table} label="Repertoire" empty="No poems yet.">
-      view cell(row, field) { <PoemCell row={row} field={field}/> }
+      view cell(row, field) {
+        <PoemCell row={row} field={field} on.start={@errand = value}/>
+      }
     </DataTable>
+    match @errand {
+      some(:add) => <PoemDialog key="new" poem={none} on.close={@errand = none}/>
+      some(:revise(poem)) => <PoemDialog key={poem.id} poem={poem} on.close={@errand = none}/>
+      none => {}
+    }
   </section>
 }
 
-view PoemCell(row: PoemRow, field: Str) {
+view PoemCell(row: PoemRow, field: Str, on.start: Errand) {
   match field {
     "title" => <p class="title"><b>{row.title}</b><small>{row.poem.first_line}</small></p>
     "cast" => <span class="cast">{row.cast}</span>
     "moods" => <MoodTags moods={row.poem.moods}/>
+    "actions" => <div class="actions">
+      <IconButton
+        icon={icons.pencil}
+        verb="Edit"
+        subject={row.title}
+        on.click={on.start(:revise(row.poem))}
+      />
+      <IconButton
+        icon={icons.trash_2}
+        verb="Delete"
+        subject={row.title}
+        on.click={state.delete_poem(row.poem)}
+      />
+    </div>
     else => <Timings
       overtime={row.overtime}
       rehearsals={row.poem.rehearsals}

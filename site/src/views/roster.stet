@@ -1,11 +1,11 @@
 // Adds, renames and removes poets.
 import avatar { Avatar }
-import icons { Icon }
+import icons
 import widgets/dialog
 import widgets/toasts
 import ../model/team { Poet }
 import ../state
-import ./forms { FormButtons, Problem }
+import ./forms { FormButtons, IconButton, Problem }
 import ./wording { joined }
 
 pub view Roster() {
@@ -45,22 +45,13 @@ view PoetRow(poet: Poet) {
         "{@solos.with_noun("solo", "solos")}, {@groups.with_noun("group piece", "group pieces")}"
       </small>
     </div>
-    <button
-      class="ghost icon"
-      aria-label="Rename {poet.name}"
-      data-tip="Rename"
+    <IconButton
+      icon={icons.pencil}
+      verb="Rename"
+      subject={poet.name}
       on.click={@is_renaming = true}
-    >
-      <Icon name={icons.pencil}/>
-    </button>
-    <button
-      class="ghost icon"
-      aria-label="Remove {poet.name}"
-      data-tip="Remove"
-      on.click={remove()}
-    >
-      <Icon name={icons.trash_2}/>
-    </button>
+    />
+    <IconButton icon={icons.trash_2} verb="Remove" subject={poet.name} on.click={remove()}/>
     if @is_renaming {
       <RenameDialog poet={poet} on.close={@is_renaming = false}/>
     }

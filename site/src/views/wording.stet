@@ -40,3 +40,7 @@ pub fn explain(obstacle: Obstacle, team: Team) -> Text {
     :no_round_for(:solo) => "Every round that's left is owed to a group piece"
   }
 }
+
+pub fn unreadable_time(word: Str) -> Text {
+  "“{word}” isn't a time. Write minutes and seconds, such as 3:05."
+}

@@ -1,0 +1,1 @@
+.cast-field { display: grid; gap: 0.4rem }

@@ -1,0 +1,90 @@
+// The form for a new poem, or for changing one.
+import text_search
+import widgets/combobox
+import widgets/dialog
+import ../model/poem { Poem, PoetId }
+import ../model/team { Details, Poet }
+import ../model/timing { Seconds, read_clocks }
+import ../state
+import ./forms { FormButtons }
+import ./moods { MoodChecks }
+import ./wording { unreadable_time }
+
+pub view PoemDialog(poem: Poem?, on.close) {
+  var details = if poem is some(known) {
+    Details.of(known)
+  } else {
+    Details { title: "", cast: [] }
+  }
+
+  var times = ""
+  var problem: Text? = none
+  live heading = if poem is none { "A new poem" } else { "Edit the poem" }
+
+  fn store(rehearsals: [Seconds]) {
+    if poem is some(known) {
+      state.revise_poem(known, @details)
+    } else {
+      state.add_poem(@details, rehearsals)
+    }
+  }
+
+  fn save() {
+    rehearsals = read_clocks(@times) catch unclear {
+      @problem = unreadable_time(unclear.word)
+      return
+    }
+
+    store(rehearsals) catch refusal {
+      @problem = refusal.message
+      return
+    }
+
+    on.close()
+  }
+
+  <dialog.AlertDialog aria-label={@heading} on.close={on.close()}>
+    <form on.submit={save()}>
+      <h2>{@heading}</h2>
+      <label>"Title" <input autocomplete="off" value={edit @details.title}/></label>
+      <label>
+        "First line (optional)" <input autocomplete="off" value={edit @details.first_line}/>
+      </label>
+      <CastField cast={edit @details.cast}/>
+      <MoodChecks moods={edit @details.moods}/>
+      if poem is none {
+        <label>
+          "Rehearsal times (optional)"
+          <input autocomplete="off" placeholder="Such as 2:58, 3:12, 3:04" value={edit @times}/>
+        </label>
+      }
+      <FormButtons submit="Save poem" problem={@problem} on.cancel={on.close()}/>
+    </form>
+  </dialog.AlertDialog>
+}
+
+view CastField(edit cast: List<PoetId>) {
+  var search = ""
+  live chosen = state.team.poets.filter(poet => @cast.has(poet.id))
+  live matches = state.team.poets.filter(poet => text_search.contains(poet.name, @search))
+
+  fn choose(options: [combobox.Option]) {
+    @cast = state.team.poets.filter(poet => options.has(option_for(poet))).map(poet => poet.id)
+  }
+
+  <div class="cast-field">
+    <label for="performers">"Performers"</label>
+    <combobox.MultiSelect
+      id="performers"
+      chosen={@chosen.map(option_for)}
+      options={@matches.map(option_for)}
+      no_options="Nobody else has that name. Add poets under Team."
+      on.search={@search = value}
+      on.change={choose(value)}
+    />
+  </div>
+}
+
+fn option_for(poet: Poet) -> combobox.Option {
+  combobox.Option { value: "{Int(poet.id)}", label: poet.name }
+}

@@ -1,0 +1,75 @@
+import test_tabs { css, open_tab }
+import ./helpers { add_poem, offered, pick_performer }
+
+with test_tabs
+
+test "a new poem is offered under its moods, with its overtime" {
+  tab = open_tab("/")
+  tab.click("Poems")
+  add_poem(tab, "Salt", ["Theo", "Rosa"], ["Joyful", "Strange", "Joyful"], "3:11, 3:11 2:50")
+  tab.click("Bout")
+  tab.click("Strange")
+  expect tab.texts(css(".choice:last-child :is(.mood, h3, .cast, .overtime)"))
+    == ["Strange", "Salt", "Rosa and Theo", "Over in 2 of 3 runs"]
+}
+
+test "a form with a mistake saves nothing, and keeps what was typed" {
+  tab = open_tab("/")
+  tab.click("Poems")
+  add_poem(tab, "fire drill", [], [], "3:05 3:5")
+  expect tab.is_visible("“3:5” isn't a time. Write minutes and seconds, such as 3:05.")
+  tab.type("Rehearsal times (optional)", "")
+  tab.click("Save poem")
+  expect tab.is_visible("There's already a poem with that title.")
+  tab.type("Title", "Salt")
+  tab.click("Save poem")
+  expect tab.is_visible("Choose who performs it.")
+  tab.click("Cancel")
+  expect tab.is_visible("14 poems") and tab.is_disabled("Undo")
+  tab.click("Add a poem")
+  expect tab.value("Title") == ""
+}
+
+test "recasting a poem with an absent poet withdraws it" {
+  tab = open_tab("/")
+  tab.click("Poems")
+  tab.click("Edit Hot Comb Gospel")
+  pick_performer(tab, "June")
+  tab.click("Save poem")
+  tab.click("Bout")
+  expect offered(tab).size == 10 and not offered(tab).has("Hot Comb Gospel")
+}
+
+test "saving a poem as it was changes nothing" {
+  tab = open_tab("/")
+  tab.click("Poems")
+  tab.click("Edit What the River Kept")
+  tab.click("Save poem")
+  expect tab.count(css("dialog")) == 0 and tab.is_disabled("Undo")
+}
+
+test "a performed poem can't be freed by renaming, recasting or deleting it" {
+  tab = open_tab("/")
+  before = offered(tab)
+  tab.click("Poems")
+  tab.click("Edit Group Chat, 3 A.M.")
+  tab.type("Title", "Read Receipts")
+  pick_performer(tab, "Rosa")
+  tab.click("Save poem")
+  tab.click("Delete Read Receipts")
+  expect tab.is_visible("“Read Receipts” is on this bout's set list, so it can't be deleted yet.")
+  tab.click("Bout")
+  expect tab.texts(css(".tape p > *")) == ["Read Receipts", "Imani, Dev and Theo"]
+  expect offered(tab) == before
+}
+
+test "a deleted poem is no longer offered, until that's undone" {
+  tab = open_tab("/")
+  tab.click("Poems")
+  tab.click("Delete Fire Drill")
+  tab.click("Delete it")
+  tab.click("Bout")
+  expect not offered(tab).has("Fire Drill")
+  tab.click("Undo")
+  expect offered(tab).has("Fire Drill")
+}
