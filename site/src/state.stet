@@ -99,3 +99,11 @@ pub action delete_poem(poem: Poem) {
     change("deleting “{poem.title}”", it => it.delete_unless_performed(poem.id))
   }
 }
+
+pub fn add_rehearsals(poem: Poem, runs: [Seconds]) {
+  change("timing “{poem.title}”", it => it.team.add_rehearsals(poem.id, runs))
+}
+
+pub fn remove_rehearsal(poem: Poem, place: Int, run: Seconds) {
+  change("removing a run of “{poem.title}”", it => it.team.remove_rehearsal(poem.id, place, run))
+}

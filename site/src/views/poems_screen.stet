@@ -2,13 +2,14 @@
 import fields
 import icons { Icon }
 import extra/data_table { DataTable }
-import ../model/poem { Poem }
+import ../model/poem { Poem, PoemId }
 import ../model/team { Team }
 import ../model/timing { Overtime, count_overtime }
 import ../state
 import ./forms { IconButton }
 import ./moods { MoodTags }
 import ./poem_dialog { PoemDialog }
+import ./rehearsal_dialog { RehearsalDialog }
 import ./timings { Timings }
 import ./wording { cast_names }
 
@@ -41,7 +42,7 @@ fn poem_rows(team: Team, cutoff: Int) -> List<PoemRow> {
 }
 
 // What the open dialog is for.
-type Errand = add | revise(Poem)
+type Errand = add | revise(Poem) | rehearse(PoemId)
 
 pub view PoemsScreen() {
   var errand: Errand? = none
@@ -73,6 +74,9 @@ pub view PoemsScreen() {
     match @errand {
       some(:add) => <PoemDialog key="new" poem={none} on.close={@errand = none}/>
       some(:revise(poem)) => <PoemDialog key={poem.id} poem={poem} on.close={@errand = none}/>
+      some(:rehearse(id)) => if state.team.poem(id) is some(poem) {
+        <RehearsalDialog key={id} poem={poem} on.close={@errand = none}/>
+      }
       none => {}
     }
   </section>
@@ -84,6 +88,12 @@ view PoemCell(row: PoemRow, field: Str, on.start: Errand) {
     "cast" => <span class="cast">{row.cast}</span>
     "moods" => <MoodTags moods={row.poem.moods}/>
     "actions" => <div class="actions">
+      <IconButton
+        icon={icons.timer}
+        verb="Rehearse"
+        subject={row.title}
+        on.click={on.start(:rehearse(row.poem.id))}
+      />
       <IconButton
         icon={icons.pencil}
         verb="Edit"

@@ -1,0 +1,80 @@
+// A poem's recorded rehearsals, with ways to add to them and correct them.
+import icons { Icon }
+import widgets/dialog
+import ../model/poem { Poem }
+import ../model/timing { Seconds, clock, count_overtime, read_clocks }
+import ../state
+import ./forms { Problem, is_first_click }
+import ./timings { Legend, Timings }
+import ./wording { unreadable_time }
+
+pub view RehearsalDialog(poem: Poem, on.close) {
+  var typed = ""
+  var problem: Text? = none
+  live overtime = count_overtime(poem.rehearsals, state.bout.rules.cutoff())
+
+  fn add_typed() {
+    runs = read_clocks(@typed) catch unclear {
+      @problem = unreadable_time(unclear.word)
+      return
+    }
+
+    state.add_rehearsals(poem, runs)
+    (@typed, @problem) = ("", none)
+  }
+
+  action leave() {
+    skip if running
+
+    is_all_saved = @typed.is_blank()
+    if is_all_saved
+        or await dialog.confirm(
+          "Leave without recording that run?",
+          accept: "Leave",
+          decline: "Stay",
+        ) {
+      await on.close()
+    }
+  }
+
+  <dialog.AlertDialog aria-label="Rehearsals" on.close={leave()}>
+    <div class="stack">
+      <hgroup tabindex="-1" autofocus>
+        <p class="eyebrow">"Rehearsals"</p>
+        <h2>{poem.title}</h2>
+      </hgroup>
+      <form class="one-line" on.submit={add_typed()}>
+        <label>
+          "Type a time"
+          <input
+            inputmode="decimal"
+            autocomplete="off"
+            placeholder="Such as 3:05"
+            value={edit @typed}
+          />
+        </label>
+        <button disabled={@typed.is_blank()}>"Add run"</button>
+        <Problem message={@problem}/>
+      </form>
+      <Timings overtime={@overtime} rehearsals={poem.rehearsals} rules={state.bout.rules}/>
+      <ol class="runs" tabindex="-1">
+        for place, run in poem.rehearsals key place { <Run poem={poem} place={place} run={run}/> }
+      </ol>
+      <Legend rules={state.bout.rules}/>
+    </div>
+    <footer class="dialog-buttons"><button on.click={leave()}>"Done"</button></footer>
+  </dialog.AlertDialog>
+}
+
+view Run(poem: Poem, place: Int, run: Seconds) {
+  <li class="pace-{state.bout.rules.pace(run).name}">
+    <span>{clock(run)}</span>
+    <button
+      class="ghost icon small"
+      aria-label="Remove run {place + 1}, {clock(run)}"
+      on.click={if is_first_click(event) { state.remove_rehearsal(poem, place, run) }}
+    >
+      <Icon name={icons.x}/>
+    </button>
+  </li>
+}

@@ -1,0 +1,44 @@
+import test_tabs { BrowserTab, css, open_tab }
+
+with test_tabs
+
+fn rehearse(title: Str) -> BrowserTab {
+  tab = open_tab("/")
+  tab.click("Poems")
+  tab.click("Rehearse {title}")
+  tab
+}
+
+test "typed runs are counted at once, here and in the bout" {
+  tab = rehearse("The Moth Explains Himself")
+  tab.type("Type a time", "3:10 3:11 3.11")
+  tab.click("Add run")
+  expect tab.texts(css(".runs span")) == ["3:10", "3:11", "3:11"] and tab.is_disabled("Add run")
+  expect tab.texts(css(".runs .pace-over span")) == ["3:11", "3:11"]
+  expect tab.texts(css("dialog .overtime")) == ["Over in 2 of 3 runs"]
+  tab.click("Done")
+  tab.click("Bout")
+  tab.click("Strange")
+  expect tab.texts(css(".overtime")) == ["Over in 2 of 3 runs"]
+}
+
+test "a run that's removed no longer counts, and a double click removes only one" {
+  tab = rehearse("Random Screening")
+  tab.double_click("Remove run 2, 3:14")
+  expect tab.texts(css(".runs span")) == ["3:05", "3:08", "3:19", "3:23"]
+  expect tab.texts(css("dialog .overtime")) == ["Over in 2 of 4 runs"]
+}
+
+test "an unclear time records nothing, and isn't dropped without asking" {
+  tab = rehearse("The Moth Explains Himself")
+  tab.type("Type a time", "3:05 305")
+  tab.click("Add run")
+  expect tab.is_visible("“305” isn't a time. Write minutes and seconds, such as 3:05.")
+  expect tab.count(css(".runs li")) == 0
+  tab.click("Done")
+  tab.click("Stay")
+  expect tab.value("Type a time") == "3:05 305"
+  tab.click("Done")
+  tab.click("Leave")
+  expect tab.count(css("dialog")) == 0
+}
