@@ -25,7 +25,3 @@ pub view FormButtons(submit: Str, problem: Text?, on.cancel) {
     <button class="primary">{submit}</button>
   </footer>
 }
-
-// The first half of a double click can put a different button under the pointer, which then
-// shouldn't act on the second half.
-pub fn is_first_click(click: PointerEvent) -> Bool { click.click_count <= 1 }

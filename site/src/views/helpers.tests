@@ -1,5 +1,5 @@
 // Steps and questions that the page tests share.
-import test_tabs { BrowserTab, css }
+import test_tabs { BrowserTab, css, open_tab }
 
 pub fn offered(tab: BrowserTab) -> List<Text> { tab.texts(css(".choice h3")) }
 
@@ -30,4 +30,11 @@ pub fn add_poem(tab: BrowserTab, title: Str, cast: [Str], moods: [Str], times: S
   for mood in moods { tab.click(mood) }
   tab.type("Rehearsal times (optional)", times)
   tab.click("Save poem")
+}
+
+pub fn rehearse(title: Str) -> BrowserTab {
+  tab = open_tab("/")
+  tab.click("Poems")
+  tab.click("Rehearse {title}")
+  tab
 }

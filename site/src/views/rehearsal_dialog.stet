@@ -4,11 +4,13 @@ import widgets/dialog
 import ../model/poem { Poem }
 import ../model/timing { Seconds, clock, count_overtime, read_clocks }
 import ../state
-import ./forms { Problem, is_first_click }
+import ./forms { Problem }
+import ./stopwatch { Stopwatch, Watch }
 import ./timings { Legend, Timings }
 import ./wording { unreadable_time }
 
 pub view RehearsalDialog(poem: Poem, on.close) {
+  var watch = Watch.idle
   var typed = ""
   var problem: Text? = none
   live overtime = count_overtime(poem.rehearsals, state.bout.rules.cutoff())
@@ -26,7 +28,7 @@ pub view RehearsalDialog(poem: Poem, on.close) {
   action leave() {
     skip if running
 
-    is_all_saved = @typed.is_blank()
+    is_all_saved = @watch is :idle and @typed.is_blank()
     if is_all_saved
         or await dialog.confirm(
           "Leave without recording that run?",
@@ -43,6 +45,11 @@ pub view RehearsalDialog(poem: Poem, on.close) {
         <p class="eyebrow">"Rehearsals"</p>
         <h2>{poem.title}</h2>
       </hgroup>
+      <Stopwatch
+        watch={edit @watch}
+        rules={state.bout.rules}
+        on.record={state.add_rehearsals(poem, [value])}
+      />
       <form class="one-line" on.submit={add_typed()}>
         <label>
           "Type a time"
@@ -66,13 +73,14 @@ pub view RehearsalDialog(poem: Poem, on.close) {
   </dialog.AlertDialog>
 }
 
+// Once a run is removed, its button belongs to the next one. So a double click only counts once.
 view Run(poem: Poem, place: Int, run: Seconds) {
   <li class="pace-{state.bout.rules.pace(run).name}">
     <span>{clock(run)}</span>
     <button
       class="ghost icon small"
       aria-label="Remove run {place + 1}, {clock(run)}"
-      on.click={if is_first_click(event) { state.remove_rehearsal(poem, place, run) }}
+      on.click={if event.click_count <= 1 { state.remove_rehearsal(poem, place, run) }}
     >
       <Icon name={icons.x}/>
     </button>

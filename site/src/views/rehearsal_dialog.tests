@@ -1,13 +1,7 @@
-import test_tabs { BrowserTab, css, open_tab }
+import test_tabs { css }
+import ./helpers { rehearse }
 
 with test_tabs
-
-fn rehearse(title: Str) -> BrowserTab {
-  tab = open_tab("/")
-  tab.click("Poems")
-  tab.click("Rehearse {title}")
-  tab
-}
 
 test "typed runs are counted at once, here and in the bout" {
   tab = rehearse("The Moth Explains Himself")
