@@ -11,6 +11,7 @@ import ./model/rules { Rules }
 import ./model/sample { sample_notebook }
 import ./model/team { Details, Poet }
 import ./model/timing { Seconds }
+import ./navigation
 
 // The notebook as it was before a change, and words for that change which can follow "Undid".
 data Step { notebook: Notebook, description: Text }
@@ -21,8 +22,9 @@ var history = History<Step>.new(max_steps: 100)
 live saved =
   storage.slot("notebook", sample_notebook(), area: :unsent, on.outside_change: @history.clear())
 
-pub live team = @saved.value.team
-pub live bout = @saved.value.bout
+pub live notebook = @saved.value
+pub live team = @notebook.team
+pub live bout = @notebook.bout
 pub live choices = list_choices(@bout, @team)
 pub live can_finish = @bout.rounds_left() == 0 or @choices.any(choice => not choice.is_dead_end())
 pub live can_undo = @history.can_undo()
@@ -106,4 +108,30 @@ pub fn add_rehearsals(poem: Poem, runs: [Seconds]) {
 
 pub fn remove_rehearsal(poem: Poem, place: Int, run: Seconds) {
   change("removing a run of “{poem.title}”", it => it.team.remove_rehearsal(poem.id, place, run))
+}
+
+pub action restore(backup: Notebook) {
+  skip if running
+
+  poets = backup.team.poets.size.with_noun("poet", "poets")
+  poems = backup.team.poems.size.with_noun("poem", "poems")
+  detail = "It has {poets} and {poems}, and replaces the team and the bout that are here now."
+  if await dialog.confirm("Restore this backup?", detail: detail, accept: "Restore it") {
+    change("restoring a backup", it => it = copy backup)
+  }
+}
+
+pub action start_empty_team() {
+  skip if running
+
+  detail = "This clears every poet, poem and rehearsal, and resets the bout and its rules."
+  if await dialog.confirm(
+    "Start an empty team?",
+    detail: detail,
+    accept: "Clear it all",
+    is_destructive: true,
+  ) {
+    change("clearing the team", it => it = Notebook.blank())
+    navigation.go_to(:team)
+  }
 }

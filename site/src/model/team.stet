@@ -29,7 +29,14 @@ pub type Team {
   pub readonly poems: List<Poem> = [],
   next_id: Int = 1,
 }
-  claim @poets.all_distinct(poet => poet.id) and @poems.all_distinct(poem => poem.id)
+  // allow(slow-guard): A team has only a handful of poets.
+  claim every at, poet in @poets {
+    every earlier in 0..at { @poets[earlier].id != poet.id }
+  }
+  // allow(slow-guard): A repertoire has only some dozens of poems.
+  claim every at, poem in @poems {
+    every earlier in 0..at { @poems[earlier].id != poem.id }
+  }
   claim every poet in @poets { Int(poet.id) < @next_id }
   claim every poem in @poems { Int(poem.id) < @next_id }
   // A performer who wasn't on the team could never be marked as away.

@@ -1,8 +1,10 @@
-// The team's poets.
+// The team's poets, and its backups.
+import ./backup { Backup }
 import ./roster { Roster }
 
 pub view TeamScreen() {
   <div class="team">
     <Roster/>
+    <Backup/>
   </div>
 }

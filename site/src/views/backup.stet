@@ -1,0 +1,52 @@
+// Moves the notebook in and out of this browser.
+import browser
+import icons { Icon }
+import json
+import ../model/notebook { Notebook }
+import ../state
+import ./forms { Problem }
+
+pub view Backup() {
+  var problem: Text? = none
+  var files_read = 0
+
+  fn download() {
+    Files.download(File([json.encode(state.notebook)], "slam-team.json"))
+  }
+
+  action restore(file: File) {
+    skip if running
+
+    text = await Files.read_text(file)
+    @files_read += 1  // A new key replaces the field, so that the same file can be chosen again.
+    if text is some(contents) and json.try_decode<Notebook>(contents) is some(restored) {
+      @problem = none
+      state.restore(restored)
+    } else {
+      @problem = "That file isn't a backup from this page. Nothing was changed."
+    }
+  }
+
+  <section class="stack">
+    <hgroup>
+      <h2>"Take it with you"</h2>
+      <p>
+        "All of this is saved in this browser alone. Keep a backup, or restore one on the phone that you take backstage."
+      </p>
+    </hgroup>
+    <div class="row">
+      <button on.click={download()}><Icon name={icons.download}/>"Download a backup"</button>
+      <button class="ghost end" on.click={state.start_empty_team()}>"Start an empty team"</button>
+    </div>
+    <label>
+      "Restore a backup"
+      <input
+        type="file"
+        accept=".json,application/json"
+        key={@files_read}
+        on.change={for file in event.files { restore(file) }}
+      />
+    </label>
+    <Problem message={@problem}/>
+  </section>
+}

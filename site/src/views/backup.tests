@@ -1,0 +1,57 @@
+import test_tabs { BrowserTab, css, open_tab }
+import ../model/sample { sample_notebook }
+import ./helpers { offered, perform, performed, set_rule }
+
+with test_tabs
+
+fn choose_backup(tab: BrowserTab, contents: [u8]) {
+  tab.click("Team")
+  tab.add_file("team.json", "application/json", contents)
+  tab.type("Restore a backup", "team.json")
+}
+
+test "a backup carries the team, the rules and the bout to another browser" {
+  laptop = open_tab("/")
+  set_rule(laptop, "Rounds", "5")
+  perform(laptop, "What the River Kept")
+  before = offered(laptop)
+  laptop.click("Team")
+  laptop.click("Download a backup")
+
+  phone = open_tab("/", browser: "phone")
+  choose_backup(phone, laptop.downloads()[0].body)
+  expect phone.has_text(css("dialog"), "It has 5 poets and 14 poems")
+  phone.click("Restore it")
+  phone.click("Bout")
+  expect phone.is_visible("Round 3 of 5") and offered(phone) == before
+}
+
+test "a file that's damaged, or that breaks a rule, is refused" {
+  good = json.encode(sample_notebook())
+  bad = each(
+    "{good[..200]}",
+    "{`{}`}",
+    good.replace(`"performed":[`, `"performed":[{"poem":6,"cast":[1]},`),
+    good.replace(`"cast":[5]`, `"cast":[99]`),
+    good.replace(`"cast":[5]`, `"cast":[]`),
+    good.replace(`"id":7`, `"id":6`),
+    good.replace(`"rounds":4`, `"rounds":40`),
+  )
+  tab = open_tab("/")
+  choose_backup(tab, bad)
+  expect tab.is_visible("That file isn't a backup from this page. Nothing was changed.")
+  expect tab.is_disabled("Undo")
+}
+
+test "emptying the team is asked about first, and can be undone" {
+  tab = open_tab("/")
+  tab.click("Team")
+  tab.click("Start an empty team")
+  tab.click("Cancel")
+  expect tab.is_visible("5 poets")
+  tab.click("Start an empty team")
+  tab.click("Clear it all")
+  expect tab.is_visible("0 poets")
+  tab.click("Undo")
+  expect tab.is_visible("5 poets")
+}
