@@ -1,12 +1,15 @@
 .backstage { max-width: 86rem; margin: 0 auto; padding: 0 clamp(0.9rem, 3vw, 2rem) 6rem; background: none }
 
-.masthead { display: flex; align-items: center; gap: 0 2.5rem; padding: 0.9rem 0 1.5rem }
+.masthead { display: flex; align-items: center; gap: 0 2.5rem; padding: 0.9rem 0 1.1rem }
 h1 { display: flex; flex: 0 1 18rem; align-items: center; gap: 0.5rem; margin: 0; font-size: 1.3rem; font-style: italic; white-space: nowrap }
 h1 :global(svg) { color: var(--spotlight) }
 .undo { margin-inline-start: auto }
 .screens { margin: 0; border: 0; box-shadow: none }
 .screens :global([role="tab"]) { font-weight: 600 }
 main, .screen { padding: 0 }
+
+.unreadable, .sample { margin: 0 0 1.1rem }
+.sample { padding: 0.4rem 0.9rem; border-radius: 0.5rem; background: #f2b54414; font-size: 0.9rem; text-align: center }
 
 /* On a phone, the tabs move to where a thumb can reach them. */
 @media (max-width: 44rem) {

@@ -8,6 +8,7 @@ import ./navigation { Screen }
 import ./state
 import ./views/bout_screen { BoutScreen }
 import ./views/poems_screen { PoemsScreen }
+import ./views/spotlight { EmptyStage }
 import ./views/team_screen { TeamScreen }
 
 view Page() {
@@ -29,8 +30,11 @@ view Page() {
       </button>
     </header>
     <main>
+      <Notices/>
       <tabs.Panel id="screens" class="screen">
         match navigation.screen {
+          :bout if state.team.poems.is_empty() => <EmptyStage/>
+          :poems if state.team.poets.is_empty() => <EmptyStage/>
           :bout => <BoutScreen/>
           :poems => <PoemsScreen/>
           :team => <TeamScreen/>
@@ -41,4 +45,19 @@ view Page() {
     <toasts.ToastList class="notices"/>
     <tooltips.Tooltips/>
   </div>
+}
+
+view Notices() {
+  if state.is_unreadable {
+    <p class="unreadable alert danger" role="alert">
+      "The team that was saved here can't be read. If you have a backup, restore it under Team."
+    </p>
+  }
+  if state.is_sample {
+    <p class="sample">
+      "This is a sample team. "
+      <span class="wide-only">"Tap a mood, and then a poem, to play out its bout. "</span>
+      <button class="link" on.click={state.start_empty_team()}>"Start your own"</button>
+    </p>
+  }
 }

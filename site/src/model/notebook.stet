@@ -5,7 +5,7 @@ import ./poem { PoemId }
 import ./rules { Rules }
 import ./team { Team }
 
-pub data Notebook { team: Team, bout: Bout, is_sample: Bool = false }
+pub data Notebook { team: Team, bout: Bout }
 pub Notebook is Json
 
 pub fn Notebook.blank() -> Notebook { Notebook { team: Team(), bout: Bout(Rules {}) } }

@@ -130,7 +130,7 @@ fn build() -> Notebook {
     [158, 166, 161],
   )
 
-  var notebook = Notebook { ..Notebook.blank(), team, is_sample: true }
+  var notebook = Notebook { ..Notebook.blank(), team }
   notebook.bout.set_present(june, false)
   notebook.perform(opener)
   notebook

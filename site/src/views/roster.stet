@@ -4,6 +4,7 @@ import icons
 import widgets/dialog
 import widgets/toasts
 import ../model/team { Poet }
+import ../navigation
 import ../state
 import ./forms { FormButtons, IconButton, Problem }
 import ./wording { joined }
@@ -18,6 +19,12 @@ pub view Roster() {
       for poet in state.team.poets { <PoetRow poet={poet}/> }
     </ul>
     <NewPoetForm/>
+    if state.team.poems.is_empty() and not state.team.poets.is_empty() {
+      <p>
+        "Is that everyone? "
+        <button class="link" on.click={navigation.go_to(:poems)}>"Add their poems"</button>
+      </p>
+    }
   </section>
 }
 

@@ -1,0 +1,57 @@
+import test_tabs { css, open_tab }
+import ./views/helpers { add_poem, dead_ends, offered, perform, performed, set_rule }
+
+with test_tabs
+
+test "a coach goes from the sample to a bout with her own team" {
+  tab = open_tab("/")
+  tab.click("Start your own")
+  tab.click("Clear it all")
+  expect not tab.is_visible("Start your own")
+
+  // Both of the empty screens lead her to the poets first.
+  tab.click(each("Bout", "Poems"))
+  tab.click("Add your poets")
+  for name in ["Ana", "Bo"] {
+    tab.type("New poet's name", name)
+    tab.press("enter")
+  }
+
+  tab.click("Add their poems")
+  add_poem(tab, "Salt", ["Ana"], ["Fierce"], "3:00")
+  add_poem(tab, "Tide", ["Bo"], [], "")
+  add_poem(tab, "Salt Tide", ["Ana", "Bo"], ["Tender"], "2:40")
+  tab.click("Bout")
+  expect tab.is_visible("There's no way to fill rounds 1 to 4.")
+  set_rule(tab, "Rounds", "2")
+  set_rule(tab, "Appearances a poet", "1")
+  tab.reload()
+  expect offered(tab) == ["Salt", "Tide", "Salt Tide"] and dead_ends(tab) == ["Salt Tide"]
+  expect tab.texts(css(".flag")) == ["Dead end. Leaves no way to fill round 2."]
+  perform(tab, "Tide")
+  perform(tab, "Salt")
+  expect performed(tab) == ["Tide", "Salt"] and tab.is_visible("That's the bout.")
+}
+
+test "the page says so if what was saved can't be read" {
+  tab = open_tab("/")
+  expect tab.count(css(".unreadable")) == 0
+  tab.store(:unsent, "notebook", "scribbles")
+  tab.reload()
+  expect tab.count(css(".unreadable")) == 1
+}
+
+test "random use never breaks the page" {
+  tab = open_tab("/")
+  tab.click(each("Bout", "Poems", "Team"))
+  tab.run_random_steps(60)
+}
+
+test "every screen fits a small phone" {
+  tab = open_tab("/")
+  tab.resize(340, 700)
+  for screen in ["Poems", "Team", "Bout"] {
+    tab.click(screen)
+    expect not tab.overflows_horizontally(css("html"))
+  }
+}
