@@ -13,11 +13,6 @@
   --stop: #ff8a7a;
 }
 
-body {
-  min-height: 100dvh;
-  background: radial-gradient(70rem 30rem at 60% -8rem, #f2b54424, transparent) no-repeat, var(--background);
-}
-
 h2 { font-family: var(--font-heading) }
 hgroup h2 { margin: 0; font-size: clamp(1.55rem, 4vw, 2.3rem); line-height: 1.15 }
 
@@ -81,8 +76,10 @@ dialog h2 { font-size: 1.7rem }
 
 @media (max-width: 40rem) {
   .ledger li { flex-direction: column }
+  .dialog-buttons button { flex: 1 1 auto }
 }
 
 /* A form that is one field and its button. */
 .one-line { display: flex; flex-flow: row wrap; align-items: end; gap: 0.5rem; max-width: none }
 .one-line label { flex: 1 1 8rem }
+.one-line button { align-self: end }

@@ -1,4 +1,4 @@
-.backstage { max-width: 86rem; margin: 0 auto; padding: 0 clamp(0.9rem, 3vw, 2rem) 6rem; background: none }
+.backstage { max-width: 86rem; margin: 0 auto; padding: 0 clamp(0.9rem, 3vw, 2rem) 6rem; isolation: isolate }
 
 .masthead { display: flex; align-items: center; gap: 0 2.5rem; padding: 0.9rem 0 1.1rem }
 h1 { display: flex; flex: 0 1 18rem; align-items: center; gap: 0.5rem; margin: 0; font-size: 1.3rem; font-style: italic; white-space: nowrap }

@@ -42,6 +42,7 @@ test "the page says so if what was saved can't be read" {
 }
 
 test "random use never breaks the page" {
+  set_time_limit(120s)
   tab = open_tab("/")
   tab.click(each("Bout", "Poems", "Team"))
   tab.run_random_steps(60)

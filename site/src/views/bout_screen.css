@@ -8,8 +8,8 @@
 aside { display: grid; gap: 1.6rem }
 
 @media (max-width: 56rem) {
-  .bout { grid-template-columns: minmax(0, 1fr) }
-  aside { gap: 0.9rem }
+  .bout { grid-template-columns: minmax(0, 1fr); gap: 1rem }
+  aside { display: contents }
 }
 
 @media (width > 56rem) {

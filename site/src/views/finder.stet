@@ -24,6 +24,7 @@ pub view Finder() {
   }
 
   <section class="finder">
+    <div class="wash mood-{@wish.mood?.name else "none"}"></div>
     <hgroup>
       <p class="eyebrow">"Round {state.bout.performed.size + 1} of {state.bout.rules.rounds}"</p>
       <h2>"What does the room need?"</h2>
@@ -32,7 +33,6 @@ pub view Finder() {
     <MoodPicker wish={edit @wish}/>
     <div class="narrowing">
       <p class="tally" role="status">{tally(@shortlist, @wish)}</p>
-      <Legend rules={state.bout.rules}/>
       <CautionPicker caution={edit @wish.caution}/>
     </div>
     if @shortlist.is_empty() and not state.choices.is_empty() {
@@ -46,6 +46,7 @@ pub view Finder() {
         <ChoiceCard choice={choice} on.open={@opened = choice.poem.id}/>
       }
     </ul>
+    if not @shortlist.is_empty() { <Legend rules={state.bout.rules}/> }
     <Sidelined/>
     if @inspected is some(choice) {
       <ChoiceDialog choice={choice} on.close={@opened = none}/>

@@ -51,7 +51,7 @@ pub view PoemsScreen() {
     data_table.column("title", "Poem", cell_class: "wrap", also_shows: ["poem.first_line"]),
     data_table.column("cast", "Performers", cell_class: "wrap"),
     data_table.column("moods", "Moods"),
-    data_table.column("safety_rank", "Overtime", searchable: false),
+    data_table.column("safety_rank", "Overtime", cell_class: "timing-cell", searchable: false),
     data_table.actions_column("Actions", width: 140),
   ]
   live table = data_table.table(@rows, row => "{Int(row.poem.id)}", @columns, default_sort: "title")

@@ -20,5 +20,8 @@ b { font: 700 1.3rem/1 var(--font-heading) }
 .tape button { display: grid; flex: none; place-content: center; width: 2.4rem; height: 2.4rem; color: #5a4a33; outline-color: var(--ink) }
 
 @media (max-width: 56rem) {
-  .open { flex: 1 1 auto; gap: 0.5rem; min-height: 2.2rem; padding-block: 0 }
+  ol { gap: 0.35rem }
+  li { gap: 0.5rem; min-height: 2.2rem; padding-block: 0 }
+  .open { flex: 1 1 auto }
+  .tape small { display: none }
 }
