@@ -17,6 +17,7 @@ pub view PoemDialog(poem: Poem?, on.close) {
     Details { title: "", cast: [] }
   }
 
+  var search = ""
   var times = ""
   var problem: Text? = none
   live heading = if poem is none { "A new poem" } else { "Edit the poem" }
@@ -30,6 +31,12 @@ pub view PoemDialog(poem: Poem?, on.close) {
   }
 
   fn save() {
+    // If this name were dropped, the poem could be offered while that poet was away.
+    if not @search.is_blank() {
+      @problem = "Pick “{@search.trim()}” from the list of performers, or clear it."
+      return
+    }
+
     rehearsals = read_clocks(@times) catch unclear {
       @problem = unreadable_time(unclear.word)
       return
@@ -50,7 +57,7 @@ pub view PoemDialog(poem: Poem?, on.close) {
       <label>
         "First line (optional)" <input autocomplete="off" value={edit @details.first_line}/>
       </label>
-      <CastField cast={edit @details.cast}/>
+      <CastField cast={edit @details.cast} search={edit @search}/>
       <MoodChecks moods={edit @details.moods}/>
       if poem is none {
         <label>
@@ -63,8 +70,7 @@ pub view PoemDialog(poem: Poem?, on.close) {
   </dialog.AlertDialog>
 }
 
-view CastField(edit cast: List<PoetId>) {
-  var search = ""
+view CastField(edit cast: List<PoetId>, edit search: Text) {
   live chosen = state.team.poets.filter(poet => @cast.has(poet.id))
   live matches = state.team.poets.filter(poet => text_search.contains(poet.name, @search))
 

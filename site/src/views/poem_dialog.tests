@@ -73,3 +73,17 @@ test "a deleted poem is no longer offered, until that's undone" {
   tab.click("Undo")
   expect offered(tab).has("Fire Drill")
 }
+
+test "a performer whose name is half typed isn't silently left out" {
+  tab = open_tab("/")
+  tab.click("Poems")
+  tab.click("Edit Hot Comb Gospel")
+  tab.type(css("#performers"), "Jun")
+  tab.click("Save poem")
+  expect tab.is_visible("Pick “Jun” from the list of performers, or clear it.")
+  expect tab.value(css("#performers")) == "Jun"
+  tab.type(css("#performers"), "June")
+  tab.press("enter")
+  tab.click("Save poem")
+  expect tab.is_visible("Imani and June")
+}
