@@ -2,13 +2,13 @@
 import browser
 import icons { Icon }
 import json
+import uploads
 import ../model/notebook { Notebook }
 import ../state
 import ./forms { Problem }
 
 pub view Backup() {
   var problem: Text? = none
-  var files_read = 0
 
   fn download() {
     Files.download(File([json.encode(state.notebook)], "slam-team.json"))
@@ -18,7 +18,6 @@ pub view Backup() {
     skip if running
 
     text = await Files.read_text(file)
-    @files_read += 1  // A new key replaces the field, so that the same file can be chosen again.
     if text is some(contents) and json.try_decode<Notebook>(contents) is some(restored) {
       @problem = none
       state.restore(restored)
@@ -36,17 +35,15 @@ pub view Backup() {
     </hgroup>
     <div class="row">
       <button on.click={download()}><Icon name={icons.download}/>"Download a backup"</button>
+      <uploads.FileButton
+        accept=".json"
+        multiple={false}
+        on.files={for file in value { restore(file) }}
+      >
+        <Icon name={icons.upload}/>"Restore a backup"
+      </uploads.FileButton>
       <button class="ghost end" on.click={state.start_empty_team()}>"Start an empty team"</button>
     </div>
-    <label>
-      "Restore a backup"
-      <input
-        type="file"
-        accept=".json,application/json"
-        key={@files_read}
-        on.change={for file in event.files { restore(file) }}
-      />
-    </label>
     <Problem message={@problem}/>
   </section>
 }

@@ -7,7 +7,7 @@ with test_tabs
 fn choose_backup(tab: BrowserTab, contents: [u8]) {
   tab.click("Team")
   tab.add_file("team.json", "application/json", contents)
-  tab.type("Restore a backup", "team.json")
+  tab.type(css("input[type=file]"), "team.json")
 }
 
 test "a backup carries the team, the rules and the bout to another browser" {
