@@ -26,10 +26,10 @@ test "a closer look gives the reasons and a way to finish, and marks nothing" {
   tab.click("Two Truths and a Landlord")
   expect tab.is_visible("Dev and Rosa, in round 2")
   expect tab.texts(css(".ruled-out li > *")) == [
-    "Fire Drill", "Dev has no appearances left",
-    "Ode to My Father's Voicemail", "Dev has no appearances left",
-    "Duet for One Umbrella", "No more group pieces are allowed",
-    "Random Screening", "Dev has no appearances left",
+    "Fire Drill", "Dev would have no appearances left",
+    "Ode to My Father's Voicemail", "Dev would have no appearances left",
+    "Duet for One Umbrella", "No more group pieces would be allowed",
+    "Random Screening", "Dev would have no appearances left",
   ]
   expect tab.texts(css(".finish span")) == ["Hot Comb Gospel", "Inventory of My Brother's Room"]
   tab.press("escape")
@@ -80,4 +80,14 @@ test "two tabs that have the same poem open can't both mark it" {
   perform(tab, "What the River Kept")
   expect not other.is_visible("Mark performed")
   expect performed(other) == ["Group Chat, 3 A.M.", "What the River Kept"]
+}
+
+test "a reason is given as a forecast before the choice, and as a fact after it" {
+  tab = open_tab("/")
+  tab.click("What the River Kept")
+  expect tab.texts(css(".ruled-out small")) == ["Rosa would have no solos left"]
+  tab.click("Mark performed")
+  tab.click("3 poems can't go on")
+  expect tab.texts(css(".sidelined small"))
+    == ["June is away", "Rosa has no solos left", "June is away"]
 }

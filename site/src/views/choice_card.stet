@@ -6,6 +6,9 @@ import ./moods { MoodTags }
 import ./timings { Timings }
 import ./wording { cast_names, joined, remaining_rounds }
 
+// A card names this many of the poems that it rules out, and the closer look has them all.
+const titles_shown = 6
+
 pub view ChoiceCard(choice: Choice, on.open) {
   <li class="choice" class.dead-end={choice.is_dead_end()}>
     <header>
@@ -43,7 +46,8 @@ view Cost(choice: Choice) {
       <b>"Rules out nothing"</b>
     } else {
       <b>"Rules out {@lost.size}: "</b>
-      {@lost.map(poem => poem.title).join(" · ")}
+      {@lost.first_items(titles_shown).map(poem => poem.title).join(" · ")}
+      if @lost.size > titles_shown { " · and {@lost.size - titles_shown} more" }
     }
   </p>
   if not choice.is_dead_end() {

@@ -53,3 +53,11 @@ test "the chart has a bar for each run, above the line only if it was over" {
     "pace-over -13 13",
   ]
 }
+
+test "a long list is cut short on the card, and is whole in the closer look" {
+  tab = open_tab("/")
+  line = tab.texts(css(".dead-end .rules-out"))[0]
+  expect line.starts_with("Rules out 8: ") and line.ends_with("Say My Whole Name · and 2 more")
+  tab.click("Fire Drill")
+  expect tab.count(css(".ruled-out li")) == 8
+}

@@ -52,7 +52,9 @@ view RuledOut(choice: Choice) {
     <ul class="ledger">
       for poem in choice.bars {
         obstacle = choice.next.obstacle(poem) else continue
-        <li><span>{poem.title}</span><small>{explain(obstacle, state.team)}</small></li>
+        <li>
+          <span>{poem.title}</span><small>{explain(obstacle, state.team, is_foreseen: true)}</small>
+        </li>
       }
       for poem in choice.strands {
         <li><span>{poem.title}</span><small>"With both, a round would go unfilled"</small></li>

@@ -29,15 +29,17 @@ pub fn remaining_rounds(bout: Bout) -> Text {
   }
 }
 
-pub fn explain(obstacle: Obstacle, team: Team) -> Text {
+// An obstacle is foreseen if it would only arise from a choice that hasn't been made yet.
+pub fn explain(obstacle: Obstacle, team: Team, is_foreseen: Bool = false) -> Text {
+  (has, are) = if is_foreseen { ("would have", "would be") } else { ("has", "are") }
   match obstacle {
     :already_performed => "Already performed"
     :bout_over => "Every round is filled"
     :absent(poet) => "{team.name_of(poet)} is away"
-    :out_of_appearances(poet) => "{team.name_of(poet)} has no appearances left"
-    :out_of_solos(poet) => "{team.name_of(poet)} has no solos left"
-    :no_round_for(:group) => "No more group pieces are allowed"
-    :no_round_for(:solo) => "Every round that's left is owed to a group piece"
+    :out_of_appearances(poet) => "{team.name_of(poet)} {has} no appearances left"
+    :out_of_solos(poet) => "{team.name_of(poet)} {has} no solos left"
+    :no_round_for(:group) => "No more group pieces {are} allowed"
+    :no_round_for(:solo) => "The remaining rounds {are} owed to group pieces"
   }
 }
 
