@@ -1,5 +1,6 @@
 // A backstage finder for a poetry slam team's next poem.
 import icons { Icon }
+import site
 import widgets/dialog
 import widgets/tabs
 import widgets/toasts
@@ -10,6 +11,9 @@ import ./views/bout_screen { BoutScreen }
 import ./views/poems_screen { PoemsScreen }
 import ./views/spotlight { EmptyStage }
 import ./views/team_screen { TeamScreen }
+
+// There may be no signal backstage, so the page keeps a copy of itself.
+const config = site.Config { base: "./", offline: site.Offline { files: ["icon.svg"] } }
 
 view Page() {
   <div class="backstage dark" id="top">

@@ -1,4 +1,4 @@
-import test_tabs { css, open_tab }
+import test_tabs { css, open_tab, wait }
 import ./views/helpers { add_poem, dead_ends, offered, perform, performed, set_rule }
 
 with test_tabs
@@ -55,4 +55,14 @@ test "every screen fits a small phone" {
     tab.click(screen)
     expect not tab.overflows_horizontally(css("html"))
   }
+}
+
+test "the page opens again with no signal" {
+  tab = open_tab("/")
+  perform(tab, "Hot Comb Gospel")
+  wait(5s)
+  tab.set_network(:offline)
+  tab.reload()
+  perform(tab, "Random Screening")
+  expect performed(tab).size == 3
 }
