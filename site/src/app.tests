@@ -24,7 +24,7 @@ test "a coach goes from the sample to a bout with her own team" {
   tab.click("Bout")
   expect tab.is_visible("There's no way to fill rounds 1 to 4.")
   set_rule(tab, "Rounds", "2")
-  set_rule(tab, "Appearances a poet", "1")
+  set_rule(tab, "Appearances per poet", "1")
   tab.reload()
   expect offered(tab) == ["Salt", "Tide", "Salt Tide"] and dead_ends(tab) == ["Salt Tide"]
   expect tab.texts(css(".flag")) == ["Dead end. Leaves no way to fill round 2."]

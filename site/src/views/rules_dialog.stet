@@ -31,13 +31,13 @@ pub view RulesDialog(on.close) {
         <label>"Time limit" <input inputmode="decimal" value={edit @time_limit}/></label>
         <label>"Seconds of grace" <input inputmode="numeric" value={edit @grace}/></label>
         <CountField
-          label="Appearances a poet"
+          label="Appearances per poet"
           least={1}
           count={@rules.max_appearances}
           on.pick={@rules.max_appearances = value}
         />
         <CountField
-          label="Solos a poet"
+          label="Solos per poet"
           least={0}
           count={@rules.max_solos}
           on.pick={@rules.max_solos = value}

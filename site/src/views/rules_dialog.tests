@@ -4,9 +4,9 @@ import ./helpers { dead_ends, offered, perform, set_rule }
 with test_tabs
 
 const usual: List<Text> = [
-  "3:00 a poem, with 10 seconds of grace",
-  "Up to 2 appearances a poet",
-  "Up to 1 solo a poet",
+  "3:00 per poem, with 10 seconds of grace",
+  "Up to 2 appearances per poet",
+  "Up to 1 solo per poet",
   "Up to 2 group pieces",
 ]
 
@@ -26,17 +26,17 @@ test "the summary and the legend follow the rules" {
   tab = open_tab("/")
   expect tab.texts(css(".rules li")) == usual
   expect tab.texts(css(".legend span")) == ["within 3:00", "in the grace", "over 3:10"]
-  set_rule(tab, "Appearances a poet", "3")
-  set_rule(tab, "Solos a poet", "0")
+  set_rule(tab, "Appearances per poet", "3")
+  set_rule(tab, "Solos per poet", "0")
   set_rule(tab, "Fewest group pieces", "1")
   set_rule(tab, "Most group pieces", "4")
   expect tab.texts(css(".rules li"))[1..]
-    == ["Up to 3 appearances a poet", "No solos", "1 to 4 group pieces"]
+    == ["Up to 3 appearances per poet", "No solos", "1 to 4 group pieces"]
 }
 
 test "another appearance, or one round fewer, gets out of the dead end" {
   tab = open_tab("/")
-  set_rule(tab, each("Appearances a poet", "Rounds"), "3")
+  set_rule(tab, each("Appearances per poet", "Rounds"), "3")
   expect dead_ends(tab).is_empty() and offered(tab).size == 11
 }
 

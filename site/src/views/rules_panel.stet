@@ -22,12 +22,12 @@ pub view RulesPanel() {
 fn in_brief(rules: Rules) -> List<Text> {
   appearances = rules.max_appearances.with_noun("appearance", "appearances")
   [
-    "{clock(rules.time_limit)} a poem, with {rules.grace.with_noun("second", "seconds")} of grace",
-    "Up to {appearances} a poet",
+    "{clock(rules.time_limit)} per poem, with {rules.grace.with_noun("second", "seconds")} of grace",
+    "Up to {appearances} per poet",
     if rules.max_solos == 0 {
       "No solos"
     } else {
-      "Up to {rules.max_solos.with_noun("solo", "solos")} a poet"
+      "Up to {rules.max_solos.with_noun("solo", "solos")} per poet"
     },
     group_rule(rules),
   ]

@@ -2,7 +2,7 @@ ol { display: flex; flex-wrap: wrap; gap: 0.5rem; margin: 0; padding: 0; list-st
 li { display: flex; flex: 1 1 100%; align-items: center; gap: 0.75rem; min-height: 2.9rem; margin: 0; padding: 0.35rem 0.9rem }
 b { font: 700 1.3rem/1 var(--font-heading) }
 
-.open { border: 1px dashed var(--border); border-radius: 0.3rem; color: var(--muted-foreground) }
+.open { border: 1px dashed #ffffff30; border-radius: 0.3rem; color: var(--muted-foreground) }
 .open[aria-current] { border-color: var(--spotlight); color: var(--spotlight) }
 
 /* The polygon tears the tape's two ends. */
