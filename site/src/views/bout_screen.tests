@@ -1,4 +1,4 @@
-import test_tabs { css, open_tab }
+import test_tabs { css, open_tab, wait }
 import ./helpers { dead_ends, offered, perform, performed }
 
 with test_tabs
@@ -90,4 +90,12 @@ test "a reason is given as a forecast before the choice, and as a fact after it"
   tab.click("3 poems can't go on")
   expect tab.texts(css(".sidelined small"))
     == ["June is away", "Rosa has no solos left", "June is away"]
+}
+
+test "a double tap takes back only one poem" {
+  tab = open_tab("/")
+  perform(tab, "Hot Comb Gospel")
+  wait(1s)
+  tab.double_click("Take back Group Chat, 3 A.M.")
+  expect performed(tab) == ["Hot Comb Gospel"] and tab.is_visible("Round 2 of 4")
 }
