@@ -27,10 +27,7 @@ pub fn find_lineup(bout: Bout, pool: [Poem]) -> List<Poem>? {
   claim if result is none { is_unfillable(bout, pool) }
 
   if bout.rounds_left() == 0 { return List<Poem>() }
-  first = poem_to_try(bout, pool) else {
-    proof nothing_allowed(bout, pool)
-    return none
-  }
+  first = poem_to_try(bout, pool) else return none
 
   next = bout.after(first) else panic("this poem was just allowed")
   if find_lineup(next, pool) is some(rest) {

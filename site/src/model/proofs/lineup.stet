@@ -7,17 +7,6 @@ proof fn each_is_allowed(bout: Bout, plan: [Poem], poem: Poem) {
   claim bout.allows(poem)
 }
 
-proof fn nothing_allowed(bout: Bout, pool: [Poem]) {
-  require bout.rounds_left() > 0, every poem in pool { not bout.allows(poem) }
-  claim is_unfillable(bout, pool)
-
-  prove every plan: List<Poem> {
-    if is_lineup(bout, pool, plan) { false }
-  } by {
-    each_is_allowed(bout, plan, plan[0])
-  }
-}
-
 // Either a later poem has this poet too, and vouches for their count, or only `first` does.
 proof fn poet_stays_within_limits(
   bout: Bout,
@@ -112,7 +101,10 @@ proof fn too_few_poems(bout: Bout, pool: [Poem]) {
   prove every plan: List<Poem> {
     if is_lineup(bout, pool, plan) { false }
   } by {
+    // A lineup is its solos and its group pieces, and there are only so many solos.
     kind_is_bounded(bout, pool, plan, :solo)
+
+    // The group pieces can't make up the difference.
     kind_is_bounded(bout, pool, plan, :group)
   }
 }
