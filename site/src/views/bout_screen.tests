@@ -31,7 +31,10 @@ test "a closer look gives the reasons and a way to finish, and marks nothing" {
     "Duet for One Umbrella", "No more group pieces would be allowed",
     "Random Screening", "Dev would have no appearances left",
   ]
+  expect tab.texts(css("dialog :is(.overtime, .spread)")) == ["Over in 1 of 5 runs", "2:57 to 3:18"]
+  expect tab.texts(css(".finish h3")) == ["One way to fill rounds 3 and 4"]
   expect tab.texts(css(".finish span")) == ["Hot Comb Gospel", "Inventory of My Brother's Room"]
+  expect tab.texts(css(".finish small")) == ["Imani", "Theo"]
   tab.press("escape")
   expect tab.count(css("dialog")) == 0 and performed(tab) == ["Group Chat, 3 A.M."]
 }

@@ -36,3 +36,10 @@ test "an unclear time records nothing, and isn't dropped without asking" {
   tab.click("Leave")
   expect tab.count(css("dialog")) == 0
 }
+
+test "the grace starts just after the limit, and takes in its own last second" {
+  tab = rehearse("The Moth Explains Himself")
+  tab.type("Type a time", "3:00 3:01 3:10 3:11")
+  tab.click("Add run")
+  expect tab.texts(css(".runs .pace-in_grace span")) == ["3:01", "3:10"]
+}

@@ -64,3 +64,11 @@ test "rules that make no sense are refused, and Cancel forgets them" {
   tab.click("Edit rules")
   expect tab.value(field) != typed
 }
+
+test "a bout can't be made too short for the group pieces that it owes" {
+  tab = open_tab("/")
+  set_rule(tab, "Fewest group pieces", "2")
+  expect tab.is_visible("Exactly 2 group pieces")
+  set_rule(tab, "Rounds", "1")
+  expect tab.is_visible("Those rules ask for more group pieces than they allow.")
+}
