@@ -24,8 +24,12 @@
   color: var(--ink);
 }
 
-@media (max-width: 40rem) {
+/* One row is too tight on a phone, and also beside the set list on a tablet. */
+@media (max-width: 40rem), (56rem < width < 68rem) {
   .mood-picker { grid-template-columns: repeat(4, 1fr); gap: 0.4rem }
+}
+
+@media (max-width: 40rem) {
   .segmented { width: 100% }
   .segmented button { flex: 1 }
 }
