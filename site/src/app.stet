@@ -15,6 +15,9 @@ import ./views/team_screen { TeamScreen }
 // There may be no signal backstage, so the page keeps a copy of itself.
 const config = site.Config { base: "./", offline: site.Offline { files: ["icon.svg"] } }
 
+// No screen restores a backup that hasn't been checked.
+claim before state.restore(backup) { backup.is_sound() }
+
 view Page() {
   <div class="backstage dark" id="top">
     <header class="masthead">

@@ -44,10 +44,47 @@ pub type Team {
   claim every poem in @poems {
     every id in poem.cast { @poets.any(poet => poet.id == id) }
   }
+  // No change makes two titles or two names the same. Backups weren't always checked for that, so
+  // a saved team may have such a pair, and it still has to open.
+  claim every method {
+    if (old self).has_distinct_titles() { @has_distinct_titles() }
+  }
+  claim every method {
+    if (old self).has_distinct_names() { @has_distinct_names() }
+  }
 
 pub Team is Json
 
-pub fn Team.new() -> Team { Team {} }
+pub fn Team.new() -> Team {
+  claim result.poets.is_empty() and result.poems.is_empty()
+
+  Team {}
+}
+
+pub spec fn Team.has_distinct_titles(self) -> Bool {
+  every one in @poems {
+    every other in @poems {
+      one.id == other.id or unicode.name_key(one.title) != unicode.name_key(other.title)
+    }
+  }
+}
+
+pub spec fn Team.has_distinct_names(self) -> Bool {
+  every one in @poets {
+    every other in @poets {
+      one.id == other.id or unicode.name_key(one.name) != unicode.name_key(other.name)
+    }
+  }
+}
+
+// Says whether any poem but this one has that title.
+pub fn Team.is_title_taken(self, id: PoemId, title: Str) -> Bool {
+  @poems.any(poem => poem.id != id and is_same_name(poem.title, title))
+}
+
+pub fn Team.is_name_taken(self, id: PoetId, name: Str) -> Bool {
+  @poets.any(poet => poet.id != id and is_same_name(poet.name, name))
+}
 
 pub fn Team.poem(self, id: PoemId) -> Poem? { @poems.first_where(poem => poem.id == id) }
 
@@ -117,7 +154,7 @@ fn Team.position_of(self, id: PoemId) -> Int {
 fn Team.checked_name(self, id: PoetId, typed: Str) -> Text {
   name = unicode.trim(typed)
   if name.is_empty() { fail Refusal.no_name }
-  if @poets.any(poet => poet.id != id and is_same_name(poet.name, name)) { fail Refusal.name_taken }
+  if @is_name_taken(id, name) { fail Refusal.name_taken }
   name
 }
 
@@ -125,9 +162,7 @@ fn Team.checked_name(self, id: PoetId, typed: Str) -> Text {
 fn Team.checked_poem(self, id: PoemId, details: Details, rehearsals: [Seconds]) -> Poem {
   title = unicode.trim(details.title)
   if title.is_empty() { fail Refusal.no_title }
-  if @poems.any(poem => poem.id != id and is_same_name(poem.title, title)) {
-    fail Refusal.title_taken
-  }
+  if @is_title_taken(id, title) { fail Refusal.title_taken }
 
   // The search for a lineup is quicker when equal casts are written in the same order.
   cast = Cast.of(details.cast.sorted_by(poet => Int(poet))) else fail Refusal.no_cast

@@ -3,7 +3,7 @@ import browser
 import icons { Icon }
 import json
 import uploads
-import ../model/notebook { Notebook }
+import ../model/notebook { BadBackup, Notebook }
 import ../state
 import ./forms { Problem }
 
@@ -18,12 +18,13 @@ pub view Backup() {
     skip if running
 
     text = await Files.read_text(file)
-    if text is some(contents) and json.try_decode<Notebook>(contents) is some(restored) {
-      @problem = none
-      state.restore(restored)
-    } else {
-      @problem = "That file isn't a backup from this page. Nothing was changed."
+    restored = Notebook.from_backup(text else fail BadBackup.unreadable) catch fault {
+      @problem = "{fault.message} Nothing was changed."
+      return
     }
+
+    @problem = none
+    state.restore(restored)
   }
 
   <section class="stack">

@@ -43,6 +43,34 @@ test "a file that's damaged, or that breaks a rule, is refused" {
   expect tab.is_disabled("Undo")
 }
 
+test "a backup is refused if it has what the forms wouldn't allow" {
+  (from, to, reason) = each(
+    ("Hot Comb Gospel", "Fire Drill", "That backup has two poems with the same title."),
+    ("Hot Comb Gospel", " fire DRILL", "That backup has two poems with the same title."),
+    ("Theo", "rosa", "That backup has two poets with the same name."),
+    (`"poem":6`, `"poem":20`, "That backup's set list has a poem that isn't in its repertoire."),
+  )
+  tab = open_tab("/")
+  choose_backup(tab, json.encode(sample_notebook()).replace(from, to))
+  expect tab.is_visible("{reason} Nothing was changed.")
+  expect tab.count(css("dialog")) == 0 and tab.is_disabled("Undo")
+}
+
+test "a team that was saved with a title twice still opens, and can be mended" {
+  tab = open_tab("/")
+  saved = json.encode(sample_notebook()).replace("Hot Comb Gospel", "FIRE DRILL")
+  tab.store(:unsent, "notebook", saved)
+  tab.reload()
+  tab.click("Poems")
+  tab.click("Edit FIRE DRILL")
+  tab.click("Save poem")
+  expect tab.is_visible("There's already a poem with that title.")
+  tab.type("Title", "False Alarm")
+  tab.click("Save poem")
+  tab.click("Bout")
+  expect offered(tab).has("False Alarm") and offered(tab).has("Fire Drill")
+}
+
 test "emptying the team is asked about first, and can be undone" {
   tab = open_tab("/")
   tab.click("Team")
