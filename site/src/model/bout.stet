@@ -30,17 +30,25 @@ pub type Obstacle =
 
 pub fn Bout.new(rules: Rules) -> Bout { Bout { rules } }
 
-pub fn Bout.rounds_left(self) -> Int { max(0, @rules.rounds - @performed.size) }
+pub fn Bout.rounds_left(self) -> Int {
+  claim result == @open_rounds()
+
+  max(0, @rules.rounds - @performed.size)
+}
 
 pub fn Bout.has_performed(self, poem: PoemId) -> Bool { @performed.any(past => past.poem == poem) }
 
 pub fn Bout.appearances(self, poet: PoetId) -> Int { @performed.count(past => past.cast.has(poet)) }
 
 pub fn Bout.appearances_left(self, poet: PoetId) -> Int {
+  claim result == max(0, @rules.max_appearances - @appearances_with([], poet))
+
   max(0, @rules.max_appearances - @appearances(poet))
 }
 
 pub fn Bout.solos(self, poet: PoetId) -> Int {
+  claim result == @solos_with([], poet)
+
   @performed.count(past => past.cast.size == 1 and past.cast.has(poet))
 }
 
@@ -50,10 +58,13 @@ pub fn Bout.rounds_spent_on(self, kind: Kind) -> Int {
 
 // The rule book. It says whether all of `plan` could be performed on top of what already has been.
 // The rules can be tightened during a bout, so a limit only binds the poems that it's about.
+//
+// It does its own counting on purpose. If it called the helpers above, a slip in one of them would
+// change the claims along with the code.
 pub spec fn Bout.permits(self, plan: [Poem]) -> Bool {
-  plan.size <= @rounds_left() and plan.all_distinct(poem => poem.id) and every poem in plan {
-    not @has_performed(poem.id)
-      and @has_rounds_for(plan, kind_of(poem.cast))
+  plan.size <= @open_rounds() and plan.all_distinct(poem => poem.id) and every poem in plan {
+    (every past in @performed { past.poem != poem.id })
+      and @has_rounds_for(plan, poem)
       and every poet in poem.cast {
         not @absent.has(poet)
           and @has_appearances_for(plan, poet)
@@ -62,19 +73,54 @@ pub spec fn Bout.permits(self, plan: [Poem]) -> Bool {
   }
 }
 
-pub spec fn Bout.has_rounds_for(self, plan: [Poem], kind: Kind) -> Bool {
-  @rounds_spent_on(kind) + plan.count(poem => kind_of(poem.cast) == kind) <= @rules.rounds_for(kind)
+pub spec fn Bout.open_rounds(self) -> Int {
+  if @performed.size < @rules.rounds { @rules.rounds - @performed.size } else { 0 }
+}
+
+// A solo mustn't take a round that's owed to a group piece, and group pieces have their own limit.
+pub spec fn Bout.has_rounds_for(self, plan: [Poem], poem: Poem) -> Bool {
+  solos = @performed.count(past => past.cast.size == 1) + plan.count(next => next.cast.size == 1)
+  groups = @performed.count(past => past.cast.size > 1) + plan.count(next => next.cast.size > 1)
+  if poem.cast.size == 1 {
+    solos + @rules.min_groups <= @rules.rounds
+  } else {
+    groups <= @rules.max_groups
+  }
 }
 
 pub spec fn Bout.has_appearances_for(self, plan: [Poem], poet: PoetId) -> Bool {
-  @appearances(poet) + plan.count(poem => poem.cast.has(poet)) <= @rules.max_appearances
+  @appearances_with(plan, poet) <= @rules.max_appearances
 }
 
 pub spec fn Bout.has_solos_for(self, plan: [Poem], poet: PoetId) -> Bool {
-  @solos(poet) + plan.count(poem => poem.cast.size == 1 and poem.cast.has(poet)) <= @rules.max_solos
+  @solos_with(plan, poet) <= @rules.max_solos
+}
+
+pub spec fn Bout.appearances_with(self, plan: [Poem], poet: PoetId) -> Int {
+  @performed.count(past => past.cast.has(poet)) + plan.count(poem => poem.cast.has(poet))
+}
+
+pub spec fn Bout.solos_with(self, plan: [Poem], poet: PoetId) -> Int {
+  @performed.count(past => past.cast.size == 1 and past.cast.has(poet))
+    + plan.count(poem => poem.cast.size == 1 and poem.cast.has(poet))
+}
+
+// Says whether the reason that the coach is given is true, by the rule book.
+pub spec fn Obstacle.is_true_of(self, bout: Bout, poem: Poem) -> Bool {
+  match self {
+    :already_performed => any past in bout.performed { past.poem == poem.id }
+    :bout_over => bout.open_rounds() == 0
+    :absent(poet) => poem.cast.has(poet) and bout.absent.has(poet)
+    :out_of_appearances(poet) => poem.cast.has(poet) and not bout.has_appearances_for([poem], poet)
+    :out_of_solos(poet) => poem.cast == [poet] and not bout.has_solos_for([poem], poet)
+    :no_round_for(kind) =>
+      (kind == :solo) == (poem.cast.size == 1) and not bout.has_rounds_for([poem], poem)
+  }
 }
 
 pub fn Bout.obstacle(self, poem: Poem) -> Obstacle? {
+  claim if result is some(reason) { reason.is_true_of(self, poem) }
+
   if @has_performed(poem.id) { return :already_performed }
   if @rounds_left() == 0 { return :bout_over }
   if poem.cast.first_where(poet => @absent.has(poet)) is some(poet) { return :absent(poet) }
@@ -106,6 +152,9 @@ pub fn Bout.after(self, poem: Poem) -> Bout? {
   claim (result is not none) == @allows(poem)
   claim if result is some(next) { next.follows(self, poem) }
 
+  // Whatever the rule book says, a team that has kept within the limits isn't led past one.
+  claim if result is some(next) and @is_within_limits() { next.is_within_limits() }
+
   if not @allows(poem) { return none }
   Bout {
     ..copy self,
@@ -117,6 +166,19 @@ pub spec fn Bout.follows(self, before: Bout, poem: Poem) -> Bool {
   @rules == before.rules
     and @absent == before.absent
     and @performed == before.performed + [Performance { poem: poem.id, cast: poem.cast }]
+}
+
+// What a bout's manager would check, from the set list alone.
+pub spec fn Bout.is_within_limits(self) -> Bool {
+  groups = @performed.count(past => past.cast.size > 1)
+  unplayed = @rules.rounds - @performed.size
+  unplayed >= 0
+    and groups <= @rules.max_groups
+    and groups + unplayed >= @rules.min_groups
+    and every poet: PoetId {
+      @performed.count(past => past.cast.has(poet)) <= @rules.max_appearances
+        and @performed.count(past => past.cast == [poet]) <= @rules.max_solos
+    }
 }
 
 // Unmarks a poem. Any that came after it move up a round.

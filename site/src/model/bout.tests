@@ -48,6 +48,17 @@ test "a bout that's shortened past its end is over" {
   expect bout.rounds_left() == 0 and bout.obstacle(piece(3, [3])) == :bout_over
 }
 
+test "a limit that's tightened below what's been used stops only the poems that it's about" {
+  var bout = bout_after(loose, [piece(1, [1]), piece(2, [1, 2])])
+  bout.rules = Rules { ..loose, max_appearances: 1, max_groups: 0 }
+  expect bout.appearances_left(PoetId(1)) == 0 and bout.appearances_left(PoetId(3)) == 1
+  expect bout.obstacle(piece(3, [3, 4])) == :no_round_for(:group) and bout.allows(piece(4, [3]))
+
+  // It's too late for three group pieces, but the last round can still have one.
+  bout.rules = Rules { ..loose, rounds: 3, min_groups: 3, max_solos: 0 }
+  expect bout.allows(piece(3, [1, 4]))
+}
+
 test "taking a poem back frees it and its poets" {
   var bout = bout_after(Rules {}, [piece(1, [1]), piece(2, [2])])
   bout.take_back(PoemId(1))

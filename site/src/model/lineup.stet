@@ -6,7 +6,7 @@ part proofs/lineup
 
 // Says whether `plan` fills every remaining round, within the rules, with poems from `pool`.
 pub spec fn is_lineup(bout: Bout, pool: [Poem], plan: [Poem]) -> Bool {
-  plan.size == bout.rounds_left() and bout.permits(plan) and every poem in plan { pool.has(poem) }
+  plan.size == bout.open_rounds() and bout.permits(plan) and every poem in plan { pool.has(poem) }
 }
 
 pub spec fn is_unfillable(bout: Bout, pool: [Poem]) -> Bool {

@@ -36,5 +36,9 @@ pub fn Rules.rounds_for(self, kind: Kind) -> Int {
 pub type Pace = on_time | in_grace | over
 
 pub fn Rules.pace(self, run: Int) -> Pace {
+  // A run is drawn as over exactly when it's counted as over.
+  claim (result == :over) == (run > @time_limit + @grace)
+  claim (result == :on_time) == (run <= @time_limit)
+
   if run > @cutoff() { :over } else if run > @time_limit { :in_grace } else { :on_time }
 }

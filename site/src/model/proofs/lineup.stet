@@ -33,8 +33,9 @@ proof fn lineup_grows(bout: Bout, next: Bout, pool: [Poem], first: Poem, rest: [
   claim is_lineup(bout, pool, [first] + rest)
 
   plan = [first] + rest
-  prove every poem in plan { bout.has_rounds_for(plan, kind_of(poem.cast)) } by {
-    count_range(rest, other => kind_of(other.cast) == kind_of(poem.cast))
+  prove every poem in plan { bout.has_rounds_for(plan, poem) } by {
+    count_range(rest, other => other.cast.size == 1)
+    count_range(rest, other => other.cast.size > 1)
   }
 
   prove every poem in plan {
@@ -83,10 +84,18 @@ proof fn cast_is_useless(bout: Bout, next: Bout, pool: [Poem], first: Poem, othe
   }
 }
 
+// The rule book tells solos from group pieces by their casts, and the search does by `kind_of`.
+proof fn kind_fits_its_rounds(bout: Bout, plan: [Poem], kind: Kind) {
+  require every poem in plan { bout.has_rounds_for(plan, poem) }
+  spec planned = plan.count(poem => kind_of(poem.cast) == kind)
+  claim planned == 0 or bout.rounds_spent_on(kind) + planned <= bout.rules.rounds_for(kind)
+}
+
 proof fn kind_is_bounded(bout: Bout, pool: [Poem], plan: [Poem], kind: Kind) {
   require is_lineup(bout, pool, plan)
   claim plan.count(poem => kind_of(poem.cast) == kind) <= most_rounds(bout, pool, kind)
 
+  kind_fits_its_rounds(bout, plan, kind)
   pigeonhole(
     plan.filter(poem => kind_of(poem.cast) == kind),
     poem => poem,
