@@ -1,6 +1,8 @@
 // The poems that can go on next, and what each would cost in later rounds.
 import ./bout { Bout }
-import ./lineup { find_lineup, has_unique_ids, is_lineup, is_unfillable }
+import ./lineup {
+  find_lineup, has_unique_ids, is_in_a_lineup, is_lineup, is_unfillable, workable_poems,
+}
 import ./poem { Mood, Poem }
 import ./team { Team }
 import ./timing { Overtime, count_overtime }
@@ -19,6 +21,14 @@ pub fn Choice.is_dead_end(self) -> Bool { @finish is none }
 
 // The moods that this choice would use up or rule out for the rest of the bout.
 pub fn Choice.moods_lost(self) -> List<Mood> {
+  claim every mood: Mood {
+    result.has(mood)
+      == ((any poem in [@poem] + @bars + @strands { poem.moods.has(mood) })
+        and every poem in @leaves { not poem.moods.has(mood) })
+  }
+
+  claim result.all_distinct(mood => mood)
+
   gone = [@poem] + @bars + @strands
   Mood.all.filter(mood => has_mood(gone, mood) and not has_mood(@leaves, mood))
 }
@@ -35,9 +45,63 @@ pub spec fn Choice.is_truthful(self, bout: Bout, pool: [Poem]) -> Bool {
     } else {
       is_unfillable(@next, pool)
     })
-    and every other in pool {
-      @bars.has(other) == (other.id != @poem.id and bout.allows(other) and not @next.allows(other))
-    }
+    and @has_true_bars(bout, pool)
+    and @has_true_strands(bout, pool)
+    and @has_true_leaves(pool)
+    and @names_each_poem_once()
+}
+
+pub spec fn Choice.has_true_bars(self, bout: Bout, pool: [Poem]) -> Bool {
+  every other: Poem {
+    @bars.has(other)
+      == (pool.has(other)
+        and other.id != @poem.id
+        and bout.permits([other])
+        and not @next.permits([other]))
+  }
+}
+
+// A dead end strands nothing, since its flag already says that no poem can save the bout.
+pub spec fn Choice.has_true_strands(self, bout: Bout, pool: [Poem]) -> Bool {
+  every other: Poem {
+    is_lost = is_in_a_lineup(bout, pool, other) and not is_in_a_lineup(@next, pool, other)
+    @strands.has(other) == (@finish is not none and is_lost and @next.permits([other]))
+  }
+}
+
+pub spec fn Choice.has_true_leaves(self, pool: [Poem]) -> Bool {
+  every other: Poem { @leaves.has(other) == is_in_a_lineup(@next, pool, other) }
+}
+
+// "Rules out 3" and "Leaves 5 poems" are the sizes of these lists.
+pub spec fn Choice.names_each_poem_once(self) -> Bool {
+  @bars.all_distinct(poem => poem.id)
+    and @strands.all_distinct(poem => poem.id)
+    and @leaves.all_distinct(poem => poem.id)
+}
+
+// No poem is lost without a word. Each that could have been in a full bout is counted just once,
+// as ruled out or as left.
+pub proof fn no_poem_is_lost_silently(choice: Choice, bout: Bout, pool: [Poem], other: Poem) {
+  require choice.is_truthful(bout, pool), not choice.is_dead_end()
+  require other.id != choice.poem.id, is_in_a_lineup(bout, pool, other)
+  claim choice.leaves.has(other) != (choice.bars.has(other) or choice.strands.has(other))
+  claim not (choice.bars.has(other) and choice.strands.has(other))
+}
+
+// The coach is told "nothing funny" only if no way to finish has a funny poem, and she's always
+// told if there was such a way before this choice.
+pub proof fn no_mood_is_lost_silently(choice: Choice, bout: Bout, pool: [Poem], mood: Mood) {
+  require has_unique_ids(pool), pool.has(choice.poem)
+  require choice.is_truthful(bout, pool), not choice.is_dead_end()
+
+  spec was_open = any poem in pool { poem.moods.has(mood) and is_in_a_lineup(bout, pool, poem) }
+  spec is_open = any poem in pool {
+    poem.moods.has(mood) and is_in_a_lineup(choice.next, pool, poem)
+  }
+
+  claim if is_open { not choice.moods_lost().has(mood) }
+  claim if was_open and not is_open { choice.moods_lost().has(mood) }
 }
 
 // Returns every poem that the rules allow next, with the least likely to run over first and the
@@ -48,7 +112,11 @@ pub fn list_choices(bout: Bout, team: Team) -> List<Choice> {
     if bout.allows(poem) { result.any(choice => choice.poem == poem) }
   }
 
+  claim result.all_distinct(choice => choice.poem.id)
   claim every choice in result { choice.is_truthful(bout, team.poems) }
+  claim every choice in result {
+    choice.is_dead_end() == is_unfillable(choice.next, team.poems)
+  }
 
   // Whatever the rules say, nobody is sent on to repeat a poem, or with a poet missing.
   claim every choice in result { bout.performed.all(past => past.poem != choice.poem.id) }
@@ -65,7 +133,8 @@ pub fn list_choices(bout: Bout, team: Team) -> List<Choice> {
 }
 
 fn weigh(poem: Poem, bout: Bout, pool: [Poem], workable: [Poem]) -> Choice {
-  proved require has_unique_ids(pool)
+  proved require pool.all_distinct(other => other.id), workable.all_distinct(other => other.id)
+  proved require every other: Poem { workable.has(other) == is_in_a_lineup(bout, pool, other) }
   claim result.poem == poem and result.is_truthful(bout, pool)
 
   next = bout.after(poem) else panic("only an allowed poem is weighed")
@@ -79,13 +148,6 @@ fn weigh(poem: Poem, bout: Bout, pool: [Poem], workable: [Poem]) -> Choice {
   overtime = count_overtime(poem.rehearsals, bout.rules.cutoff())
   bars = pool.filter(other => other.id != poem.id and bout.allows(other) and not next.allows(other))
   Choice { poem, overtime, next, finish, bars, strands, leaves }
-}
-
-// The poems that are allowed next, and aren't dead ends.
-fn workable_poems(bout: Bout, pool: [Poem]) -> List<Poem> {
-  proved require has_unique_ids(pool)
-
-  pool.filter(poem => bout.after(poem) is some(next) and find_lineup(next, pool) is not none)
 }
 
 proof fn order_is_ignored(choice: Choice, bout: Bout, pool: [Poem], reordered: [Poem]) {

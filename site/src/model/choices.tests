@@ -44,6 +44,11 @@ fn Model.check(self, choice: Choice, played: List<Poem>) {
     lost = others.filter(poem => @can_finish(played + [poem]) and not @can_finish(set + [poem]))
     expect titles(choice.strands) == titles(lost.filter(poem => @is_legal(set + [poem])))
     expect @is_legal(set + finish) and set.size + finish.size == @rules.rounds
+
+    barred = others.filter(poem => not @is_legal(set + [poem]))
+    gone = ([choice.poem] + barred + lost).flat_map(poem => poem.moods)
+    left = others.filter(poem => @can_finish(set + [poem])).flat_map(poem => poem.moods)
+    expect choice.moods_lost() == Mood.all.filter(mood => gone.has(mood) and not left.has(mood))
   }
 }
 
@@ -54,7 +59,10 @@ fn random_team(edit rng: random.Rng) -> Team {
     var poets = team.poets.map(poet => poet.id)
     rng.shuffle(edit poets)
     size = if rng.below(2) == 0 { 1 } else { 1 + rng.below(poet_count) }
-    team.add_poem(Details { title: "Poem {number}", cast: poets[..size] }, [185 + rng.below(10)])
+    moods = Mood.all.filter(_ => rng.below(4) == 0)
+    team.add_poem(Details { title: "Poem {number}", cast: poets[..size], moods }, [
+      185 + rng.below(10),
+    ])
   }
 
   team

@@ -13,6 +13,18 @@ pub spec fn is_unfillable(bout: Bout, pool: [Poem]) -> Bool {
   every plan: List<Poem> { not is_lineup(bout, pool, plan) }
 }
 
+pub spec fn is_in_a_lineup(bout: Bout, pool: [Poem], poem: Poem) -> Bool {
+  claim if result { pool.has(poem) and bout.permits([poem]) } by {
+    prove every plan: List<Poem> {
+      if bout.permits(plan) and plan.has(poem) { bout.permits([poem]) }
+    } by {
+      each_is_allowed(bout, plan, poem)
+    }
+  }
+
+  any plan: List<Poem> { is_lineup(bout, pool, plan) and plan.has(poem) }
+}
+
 pub spec fn has_unique_ids(pool: [Poem]) -> Bool {
   every one in pool {
     every other in pool { one.id != other.id or one == other }
@@ -44,6 +56,29 @@ pub fn find_lineup(bout: Bout, pool: [Poem]) -> List<Poem>? {
   }
 
   find_lineup(bout, others)
+}
+
+// The poems that are allowed next, and aren't dead ends.
+pub fn workable_poems(bout: Bout, pool: [Poem]) -> List<Poem> {
+  proved require pool.all_distinct(poem => poem.id)
+  claim every poem: Poem { result.has(poem) == is_in_a_lineup(bout, pool, poem) }
+  claim result.all_distinct(poem => poem.id)
+
+  pool.filter(poem => is_workable(bout, pool, poem))
+}
+
+fn is_workable(bout: Bout, pool: [Poem], poem: Poem) -> Bool {
+  proved require has_unique_ids(pool), pool.has(poem)
+  claim result == is_in_a_lineup(bout, pool, poem)
+
+  next = bout.after(poem) else return false
+  rest = find_lineup(next, pool) else {
+    proof dead_end_is_in_no_lineup(bout, next, pool, poem)
+    return false
+  }
+
+  proof lineup_grows(bout, next, pool, poem, rest)
+  true
 }
 
 // Solos are settled first. They have few casts, and once they're out of the way, `most_rounds` can

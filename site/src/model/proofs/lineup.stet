@@ -84,9 +84,21 @@ proof fn cast_is_useless(bout: Bout, next: Bout, pool: [Poem], first: Poem, othe
   }
 }
 
+proof fn dead_end_is_in_no_lineup(bout: Bout, next: Bout, pool: [Poem], poem: Poem) {
+  require has_unique_ids(pool), pool.has(poem), next.follows(bout, poem), is_unfillable(next, pool)
+  claim not is_in_a_lineup(bout, pool, poem)
+
+  prove every plan: List<Poem> {
+    if is_lineup(bout, pool, plan) { not plan.has(poem) }
+  } by {
+    cast_is_unused(bout, next, pool, poem, plan)
+  }
+}
+
 // The rule book tells solos from group pieces by their casts, and the search does by `kind_of`.
 proof fn kind_fits_its_rounds(bout: Bout, plan: [Poem], kind: Kind) {
   require every poem in plan { bout.has_rounds_for(plan, poem) }
+
   spec planned = plan.count(poem => kind_of(poem.cast) == kind)
   claim planned == 0 or bout.rounds_spent_on(kind) + planned <= bout.rules.rounds_for(kind)
 }
