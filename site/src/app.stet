@@ -5,6 +5,8 @@ import widgets/dialog
 import widgets/tabs
 import widgets/toasts
 import widgets/tooltips
+import ./model/notebook { Notebook }
+import ./model/team { Team }
 import ./navigation { Screen }
 import ./state
 import ./views/bout_screen { BoutScreen }
@@ -17,6 +19,9 @@ const config = site.Config { base: "./", offline: site.Offline { files: ["icon.s
 
 // No screen restores a backup that hasn't been checked.
 claim before state.restore(backup) { backup.is_sound() }
+
+// Nor does one delete a poem without looking at the set list.
+claim never uses Team.remove_poem except [Notebook.delete_unless_performed]
 
 view Page() {
   <div class="backstage dark" id="top">

@@ -184,11 +184,13 @@ pub spec fn Bout.is_within_limits(self) -> Bool {
 // Unmarks a poem. Any that came after it move up a round.
 pub fn Bout.take_back(edit self, poem: PoemId) {
   claim @performed == (old @performed).filter(past => past.poem != poem)
+  claim @rules == old @rules and @absent == old @absent
 
   @performed.retain(past => past.poem != poem)
 }
 
 pub fn Bout.set_present(edit self, poet: PoetId, is_present: Bool) {
+  claim @rules == old @rules and @performed == old @performed
   claim @absent.has(poet) == not is_present
   claim every other: PoetId {
     other == poet or @absent.has(other) == (old @absent).has(other)
@@ -199,4 +201,8 @@ pub fn Bout.set_present(edit self, poet: PoetId, is_present: Bool) {
 }
 
 // Whoever is away stays away, since wrongly counting on a poet is the worse mistake.
-pub fn Bout.start_over(edit self) { @performed.clear() }
+pub fn Bout.start_over(edit self) {
+  claim @performed.is_empty() and @rules == old @rules and @absent == old @absent
+
+  @performed.clear()
+}

@@ -1,7 +1,7 @@
 // All that a coach keeps: her team, and the bout that's under way.
 import json { Json }
 import ./bout { Bout }
-import ./poem { PoemId }
+import ./poem { Poem, PoemId }
 import ./rules { Rules }
 import ./team { Team }
 
@@ -51,10 +51,33 @@ pub data NotAllowed {}
 
 // Marks a poem as performed in the next round.
 pub fn Notebook.perform(edit self, id: PoemId) {
+  claim succeeds == any listed in @team.poems { listed.id == id and (old @bout).permits([listed]) }
+  claim if succeeds {
+    any listed in @team.poems { listed.id == id and @bout.follows(old @bout, listed) }
+  }
+
+  claim if fails { identical(@bout, old @bout) }
+  claim identical(@team, old @team)
+
+  // However it's retitled or recast afterwards, a poem that has been marked isn't allowed again.
+  claim if succeeds {
+    every again: Poem { again.id != id or not @bout.permits([again]) }
+  }
+
   poem = @team.poem(id) else fail NotAllowed {}
   @bout = @bout.after(poem) else fail NotAllowed {}
 }
 
 pub fn Notebook.delete_unless_performed(edit self, id: PoemId) {
+  spec is_performed = any past in old @bout.performed { past.poem == id }
+  claim if is_performed {
+    identical(@team, old @team)
+  } else {
+    @team.poems == (old @team.poems).filter(poem => poem.id != id)
+  }
+
+  claim identical(@bout, old @bout)
+  claim if (old self).is_sound() { @is_sound() }
+
   if not @bout.has_performed(id) { @team.remove_poem(id) }
 }

@@ -13,6 +13,11 @@ pub fn Details.of(poem: Poem) -> Details {
   Details { title: poem.title, first_line: poem.first_line, cast: poem.cast, moods: poem.moods }
 }
 
+// If a performer were dropped, the poem could be offered while that poet was away.
+pub spec fn Details.describes(self, poem: Poem) -> Bool {
+  is_permutation(poem.cast, @cast) and poem.moods == @moods and poem.title == unicode.trim(@title)
+}
+
 pub table Refusal | message: Str {
   no_name         | "Type the poet's name."
   name_taken      | "There's already a poet with that name."
@@ -51,6 +56,15 @@ pub type Team {
   }
   claim every method {
     if (old self).has_distinct_names() { @has_distinct_names() }
+  }
+  // A poem's runs change only when the coach adds or removes one.
+  claim every method except [add_rehearsals, remove_rehearsal] {
+    every was in old @poems {
+      every now in @poems { now.id != was.id or now.rehearsals == was.rehearsals }
+    }
+  }
+  claim every method except [remove_poem] {
+    every was in old @poems { @poems.any(now => now.id == was.id) }
   }
 
 pub Team is Json
@@ -117,6 +131,15 @@ pub fn Team.remove_poet(edit self, id: PoetId) {
 }
 
 pub fn Team.add_poem(edit self, details: Details, rehearsals: [Seconds]) -> ignorable PoemId {
+  claim if fails { identical(self, old self) }
+  claim if succeeds {
+    @poems.last() is some(added)
+      and @poems == old @poems + [added]
+      and added.id == result
+      and added.rehearsals == rehearsals
+      and details.describes(added)
+  }
+
   id = PoemId(@next_id)
   @poems.push(@checked_poem(id, details, rehearsals))
   @next_id += 1
@@ -130,6 +153,10 @@ pub fn Team.revise_poem(edit self, id: PoemId, details: Details) {
     @poems[at].id == was.id and @poems[at].rehearsals == was.rehearsals
   }
 
+  claim every at, was in old @poems {
+    if succeeds and was.id == id { details.describes(@poems[at]) } else { @poems[at] == was }
+  }
+
   at = @position_of(id)
   @poems[at] = @checked_poem(id, details, @poems[at].rehearsals)
 }
@@ -137,14 +164,46 @@ pub fn Team.revise_poem(edit self, id: PoemId, details: Details) {
 pub fn Team.remove_poem(edit self, id: PoemId) { @poems.retain(poem => poem.id != id) }
 
 pub fn Team.add_rehearsals(edit self, id: PoemId, runs: [Seconds]) {
+  claim succeeds == (old @poems).any(poem => poem.id == id)
+  claim @poets == old @poets and @poems.size == old @poems.size
+  claim every at, was in old @poems {
+    is_same_but_for_runs(@poems[at], was)
+      and if was.id == id {
+        @poems[at].rehearsals == was.rehearsals + runs
+      } else {
+        @poems[at] == was
+      }
+  }
+
   at = @position_of(id)
   @poems[at].rehearsals.extend(runs)
 }
 
 // It takes the run's time as well as its place, since another tab may have changed the list.
 pub fn Team.remove_rehearsal(edit self, id: PoemId, place: Int, run: Seconds) {
+  claim succeeds == (old @poems).any(poem => poem.id == id)
+  claim @poets == old @poets and @poems.size == old @poems.size
+  claim every at, was in old @poems {
+    is_meant = was.id == id and 0 <= place < was.rehearsals.size and was.rehearsals[place] == run
+    is_same_but_for_runs(@poems[at], was)
+      and if is_meant {
+        @poems[at].rehearsals == was.rehearsals.without(place)
+      } else {
+        @poems[at] == was
+      }
+  }
+
+  // Even from a stale list, removing a short run never hides a longer one.
+  claim every at, was in old @poems {
+    @poems[at].rehearsals.count(other => other > run) == was.rehearsals.count(other => other > run)
+  }
+
   at = @position_of(id)
   if @poems[at].rehearsals.get(place) == run { _ = @poems[at].rehearsals.remove(place) }
+}
+
+pub spec fn is_same_but_for_runs(now: Poem, was: Poem) -> Bool {
+  now == Poem { ..was, rehearsals: now.rehearsals }
 }
 
 fn Team.position_of(self, id: PoemId) -> Int {
