@@ -1,0 +1,179 @@
+// Plays out random nights, in which anything may change between rounds. Each change is made in a
+// notebook and on paper, and the two are then compared.
+import random
+import ./choices { list_choices }
+import ./paper { Paper }
+import ./poem { Mood, PoetId }
+import ./team { Details, Refusal }
+import ./timing { Seconds }
+
+// The model takes up to twice as long for each poem.
+const max_poems = 10
+
+data Night { rng: random.Rng, notebook: Notebook, paper: Paper }
+
+test "a night of random changes agrees with the notebook on paper" (seed: u32) {
+  set_time_limit(120s)
+  var night = Night { rng: random.new(seed), notebook: Notebook.blank(), paper: Paper {} }
+  for _ in 0..=night.rng.below(7) { night.add_poet() }
+  for _ in 0..night.rng.below(2 * max_poems) { night.add_poem() }
+  night.change_rules()
+  night.compare()
+  for _ in 0..40 {
+    night.change_something()
+    night.compare()
+  }
+
+  expect Notebook.from_backup(json.encode(night.notebook)) == night.notebook
+}
+
+fn Night.compare(self) {
+  (team, bout) = (@notebook.team, @notebook.bout)
+  expect team.poems == @paper.poems and team.poets.map(poet => poet.id) == @paper.poets
+  expect bout.performed.map(past => (past.poem, past.cast))
+    == @paper.played.map(past => (past.id, past.cast))
+  @paper.check(list_choices(bout, team))
+}
+
+fn Night.change_something(edit self) {
+  if @paper.poems.is_empty() { return @add_poem() }
+  at = @rng.below(@paper.poems.size)
+  poet = @paper.poets[@rng.below(@paper.poets.size)]
+  match @rng.below(24) {
+    0..=6 => if pick(edit @rng, @paper.allowed()) is some(allowed) { @perform(allowed) }
+    7 => @perform(copy @paper.poems[at])
+    8 | 9 => if pick(edit @rng, @paper.played) is some(past) { @take_back(past.id) }
+    10 | 11 => @set_present(poet, false)
+    12 | 13 => @set_present(pick(edit @rng, @paper.away) else poet, true)
+    14 | 15 => @change_rules()
+    16 | 17 => @revise_poem(at)
+    18 => @add_poem()
+    19 => @delete_poem(at)
+    20 => @add_runs(at)
+    21 => @remove_run(at)
+    22 => if @paper.poets.size == 1 or @rng.below(3) == 0 {
+      @add_poet()
+    } else {
+      @remove_poet(poet)
+    }
+    else => @start_over()
+  }
+}
+
+fn Night.perform(edit self, chosen: Poem) {
+  if @paper.allowed().has(chosen) {
+    @notebook.perform(chosen.id)
+    @paper.played.push(chosen)
+  } else {
+    expect @notebook.perform(chosen.id) fails NotAllowed {}
+  }
+}
+
+fn Night.take_back(edit self, id: PoemId) {
+  @notebook.bout.take_back(id)
+  @paper.played.retain(past => past.id != id)
+}
+
+fn Night.start_over(edit self) {
+  @notebook.bout.start_over()
+  @paper.played = []
+}
+
+fn Night.set_present(edit self, poet: PoetId, is_present: Bool) {
+  @notebook.bout.set_present(poet, is_present)
+  if is_present { @paper.away.retain(other => other != poet) } else { @paper.away.push(poet) }
+}
+
+// Tight limits make the most dead ends, but every setting can come up.
+fn Night.change_rules(edit self) {
+  most = if @rng.below(4) == 0 { 6 } else { 2 }
+  @paper.rules = Rules {
+    rounds: 1 + @rng.below(6),
+    time_limit: 179 + @rng.below(3),
+    grace: @rng.below(3),
+    max_appearances: 1 + @rng.below(most),
+    max_solos: @rng.below(most + 1),
+    min_groups: @rng.below(most + 1),
+    max_groups: @rng.below(7),
+  }
+
+  @notebook.bout.rules = @paper.rules
+}
+
+fn Night.add_poet(edit self) {
+  name = "After {@paper.poets.last().map(id => Int(id)) else 0}"
+  @paper.poets.push(@notebook.team.add_poet(name))
+}
+
+fn Night.remove_poet(edit self, poet: PoetId) {
+  if @paper.poems.any(listed => listed.cast.has(poet)) {
+    expect @notebook.team.remove_poet(poet) fails Refusal.poet_needed
+  } else {
+    @notebook.team.remove_poet(poet)
+    @paper.poets.retain(other => other != poet)
+  }
+}
+
+fn Night.add_poem(edit self) {
+  if @paper.poems.size == max_poems { return }
+  (details, runs) = (@draw_details(), @draw_runs())
+  if @paper.poems.any(other => is_titled(other, details.title)) {
+    expect @notebook.team.add_poem(details, runs) fails Refusal.title_taken
+  } else {
+    @paper.poems.push(written_down(@notebook.team.add_poem(details, runs), details, runs))
+  }
+}
+
+fn Night.revise_poem(edit self, at: Int) {
+  (was, details) = (copy @paper.poems[at], @draw_details())
+  if @paper.poems.any(other => other != was and is_titled(other, details.title)) {
+    expect @notebook.team.revise_poem(was.id, details) fails Refusal.title_taken
+  } else {
+    @notebook.team.revise_poem(was.id, details)
+    @paper.poems[at] = written_down(was.id, details, was.rehearsals)
+  }
+}
+
+fn Night.delete_poem(edit self, at: Int) {
+  id = @paper.poems[at].id
+  @notebook.delete_unless_performed(id)
+  if @paper.played.all(past => past.id != id) { _ = @paper.poems.remove(at) }
+}
+
+fn Night.add_runs(edit self, at: Int) {
+  runs = @draw_runs()
+  @notebook.team.add_rehearsals(@paper.poems[at].id, runs)
+  @paper.poems[at].rehearsals += runs
+}
+
+// The place and the time may be stale, as when another tab has changed the list.
+fn Night.remove_run(edit self, at: Int) {
+  (place, run) = (@rng.below(3), @draw_run())
+  @notebook.team.remove_rehearsal(@paper.poems[at].id, place, run)
+  edit runs = @paper.poems[at].rehearsals
+  if place < runs.size and runs[place] == run { runs.remove_range(place, place + 1) }
+}
+
+// There are few titles, each with two spellings, so that some clash.
+fn Night.draw_details(edit self) -> Details {
+  title = "{if @rng.below(2) == 0 { "Poem" } else { " POEM" }} {@rng.below(30)}"
+  var poets = copy @paper.poets
+  @rng.shuffle(edit poets)
+  size = if @rng.below(3) == 0 { 1 } else { 1 + @rng.below(poets.size) }
+  Details { title, cast: poets[..size], moods: Mood.all.filter(_ => @rng.below(4) == 0) }
+}
+
+fn Night.draw_run(edit self) -> Seconds { 180 + @rng.below(4) }
+
+fn Night.draw_runs(edit self) -> List<Seconds> { List.filled_by(@rng.below(5), _ => @draw_run()) }
+
+fn is_titled(listed: Poem, typed: Str) -> Bool { listed.title.equals_no_case_ascii(typed.trim()) }
+
+fn written_down(id: PoemId, details: Details, rehearsals: [Seconds]) -> Poem {
+  cast = details.cast.sorted_by(poet => Int(poet))
+  Poem { id, title: details.title.trim(), cast, moods: details.moods, rehearsals }
+}
+
+fn pick<T: Copy>(edit rng: random.Rng, items: [T]) -> T? {
+  if items.is_empty() { none } else { items[rng.below(items.size)] }
+}
