@@ -19,6 +19,16 @@ table accepts(caution: Caution, risk: Risk) -> Bool {
 pub data Wish { mood: Mood? = none, caution: Caution = :any_risk }
 
 pub fn Wish.is_met_by(self, choice: Choice) -> Bool {
+  spec is_in_the_mood = if @mood is some(wanted) { choice.poem.moods.has(wanted) } else { true }
+  spec is_safe_enough = match @caution {
+    :any_risk => true
+    :mostly_under => choice.overtime.runs != 0
+      and (choice.overtime.over == 0 or 2 * choice.overtime.over < choice.overtime.runs)
+    :never_over => choice.overtime.runs != 0 and choice.overtime.over == 0
+  }
+
+  claim result == (is_in_the_mood and is_safe_enough)
+
   if @mood is some(mood) and not choice.poem.moods.has(mood) { return false }
   accepts(@caution, choice.overtime.risk())
 }
