@@ -36,6 +36,8 @@ pub fn Choice.moods_lost(self) -> List<Mood> {
 fn has_mood(poems: [Poem], mood: Mood) -> Bool { poems.any(poem => poem.moods.has(mood)) }
 
 pub spec fn Choice.is_truthful(self, bout: Bout, pool: [Poem]) -> Bool {
+  opaque  // Sorting the choices doesn't depend on any of this, and its proof gets lost in it.
+
   @next.follows(bout, @poem)
     and @overtime.runs == @poem.rehearsals.size
     and @overtime.over
@@ -125,7 +127,15 @@ pub fn list_choices(bout: Bout, team: Team) -> List<Choice> {
   pool = team.safest_first(bout.rules.cutoff())
   workable = workable_poems(bout, pool)
   choices = pool.filter(poem => bout.allows(poem)).map(poem => weigh(poem, bout, pool, workable))
-  prove every choice in choices { choice.is_truthful(bout, team.poems) } by {
+  prove choices.all_distinct(choice => choice.poem.id)
+  prove every poem in pool {
+    if bout.allows(poem) { choices.any(choice => choice.poem == poem) }
+  }
+
+  prove every choice in choices {
+    choice.is_truthful(bout, team.poems)
+      and choice.is_dead_end() == is_unfillable(choice.next, team.poems)
+  } by {
     order_is_ignored(choice, bout, pool, team.poems)
   }
 
@@ -153,4 +163,8 @@ fn weigh(poem: Poem, bout: Bout, pool: [Poem], workable: [Poem]) -> Choice {
 proof fn order_is_ignored(choice: Choice, bout: Bout, pool: [Poem], reordered: [Poem]) {
   require choice.is_truthful(bout, pool), every poem: Poem { pool.has(poem) == reordered.has(poem) }
   claim choice.is_truthful(bout, reordered)
+  claim choice.is_dead_end() == is_unfillable(choice.next, reordered)
+
+  unfold choice.is_truthful(bout, pool)
+  unfold choice.is_truthful(bout, reordered)
 }
