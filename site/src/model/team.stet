@@ -130,7 +130,21 @@ pub fn Team.remove_poet(edit self, id: PoetId) {
   @poets.retain(poet => poet.id != id)
 }
 
+// A poem needs a title of its own, and one or more different poets from the team.
+pub spec fn Team.accepts(self, details: Details, revised: PoemId?) -> Bool {
+  title = unicode.trim(details.title)
+  not title.is_empty()
+    and (every poem in @poems {
+      poem.id == revised or unicode.name_key(poem.title) != unicode.name_key(title)
+    })
+    and not details.cast.is_empty()
+    and every member in details.cast {
+      details.cast.count(other => other == member) == 1 and @poets.any(poet => poet.id == member)
+    }
+}
+
 pub fn Team.add_poem(edit self, details: Details, rehearsals: [Seconds]) -> ignorable PoemId {
+  claim succeeds == (old self).accepts(details, none)
   claim if fails { identical(self, old self) }
   claim if succeeds {
     @poems.last() is some(added)
@@ -147,6 +161,8 @@ pub fn Team.add_poem(edit self, details: Details, rehearsals: [Seconds]) -> igno
 }
 
 pub fn Team.revise_poem(edit self, id: PoemId, details: Details) {
+  claim succeeds == ((old @poems).any(poem => poem.id == id) and (old self).accepts(details, id))
+
   // A revised poem is still the same poem to a bout, and keeps its rehearsals.
   claim @poems.size == old @poems.size
   claim every at, was in old @poems {
