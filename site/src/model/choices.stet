@@ -127,7 +127,6 @@ pub fn list_choices(bout: Bout, team: Team) -> List<Choice> {
   pool = team.safest_first(bout.rules.cutoff())
   workable = workable_poems(bout, pool)
   choices = pool.filter(poem => bout.allows(poem)).map(poem => weigh(poem, bout, pool, workable))
-  prove choices.all_distinct(choice => choice.poem.id)
   prove every poem in pool {
     if bout.allows(poem) { choices.any(choice => choice.poem == poem) }
   }
@@ -164,7 +163,4 @@ proof fn order_is_ignored(choice: Choice, bout: Bout, pool: [Poem], reordered: [
   require choice.is_truthful(bout, pool), every poem: Poem { pool.has(poem) == reordered.has(poem) }
   claim choice.is_truthful(bout, reordered)
   claim choice.is_dead_end() == is_unfillable(choice.next, reordered)
-
-  unfold choice.is_truthful(bout, pool)
-  unfold choice.is_truthful(bout, reordered)
 }

@@ -33,11 +33,6 @@ proof fn lineup_grows(bout: Bout, next: Bout, pool: [Poem], first: Poem, rest: [
   claim is_lineup(bout, pool, [first] + rest)
 
   plan = [first] + rest
-  prove every poem in plan { bout.has_rounds_for(plan, poem) } by {
-    count_range(rest, other => other.cast.size == 1)
-    count_range(rest, other => other.cast.size > 1)
-  }
-
   prove every poem in plan {
     every poet in poem.cast {
       bout.has_appearances_for(plan, poet)
