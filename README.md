@@ -17,20 +17,42 @@ It's written in Stet, whose pages are experimental. It has only been tried in Ch
 
 ## The rules that it keeps
 
-These are **proved** of `list_choices`, which makes the list that the Bout screen draws from. They hold for every team, bout and setting of the rules, whenever that function returns.
+### Proved
 
-1. **No poem is offered twice in a bout, or with an absent performer.** Every poem that the rules do allow is offered.
+These hold for every team, bout and setting of the rules, whenever the call returns. Nothing proves that it won't panic.
+
+**The list that the Bout screen draws from** (choices.stet):
+
+1. **No poem is offered twice in a bout, or with an absent performer.** Every poem that the rules do allow is offered, once.
 2. **A choice is a dead end exactly when the remaining rounds couldn't be filled after it.** Every other choice comes with a lineup that fills them within the rules.
 3. **Overtime counts come exactly from the recorded rehearsals.** A count is the number of runs that were longer than the limit plus the grace, out of all the runs.
-4. **A choice lists every other poem that the rules would stop allowing.**
+4. **A choice rules out exactly the other poems that the rules would stop allowing, and those that it would turn into dead ends.** A choice that's a dead end itself lists only the first kind.
+5. **It leaves exactly the poems that are in some way of finishing the bout.** No poem is counted twice.
+6. **A mood is called lost only if no way of finishing has it,** and always if one did before the choice. Dead ends show no lost moods, and this leaves them out.
 
-"The rules" means `Bout.permits`. That shares a few one-line helpers with the code, which count the appearances, solos and rounds that are used or left. Those helpers are only tested.
+"The rules" means `Bout.permits`, which does its own counting and shares no helper with the code. By it, each reason why a poem can't go on is true. As a check on the rules themselves, it's proved that marking a poem never takes a team that's within all the limits past one. The mood and risk filters match a choice exactly when their buttons say so (wish.stet).
 
-So is all of this:
+**What the notebook records** (notebook.stet, team.stet and bout.stet):
 
-- Which poems a choice would turn into dead ends, which also count as ruled out, and which it leaves. Those, and the helpers above, are compared on random bouts with a slow model that tries every order of every poem.
-- What the page draws, including the dead-end flag, the charts and the reasons. Page tests read them back against answers that were worked out by hand.
-- The mood and risk filters, the order of the poems, reading a typed time, the stopwatch, the forms, Undo, saving, backups, and two tabs at once.
+7. **A poem can be marked exactly when the rules allow it.** That adds it to the set list with the cast that it has then, and changes nothing else. Taking it back, marking a poet away and starting a new bout also change only what they're about.
+8. **Adding runs appends just those runs to just that poem.** Removing one takes out just that run, or nothing if a different time is now in its place. No other edit to the team changes a poem's runs.
+9. **A poem is accepted exactly when it has a title of its own and performers from the team,** and is recorded with the performers and moods that were given.
+10. **No edit to the team makes two titles, or two poets' names, the same,** if none were before. Case, and spaces at either end, don't count.
+11. **A backup is accepted exactly when it can be read, has no such pair, and has every poem that's on its set list.**
+
+Two claims in app.stet cover every screen: only a backup that passes 11 reaches `state.restore`, and a poem is only deleted by the function that's proved to keep those on the set list. They rely on Stet's experimental model of a page.
+
+### Checked when data is read
+
+A backup or a saved notebook can't be read if it repeats an id or a performance, casts a poet who isn't on the team, or has a number out of range. Titles and names are checked only in a backup. So a notebook that was saved with a title twice, before backups were checked, still opens and offers both poems, until the coach deletes one. Its own backups are refused for as long as the titles match.
+
+### Only tested
+
+- What the page draws, including the dead-end flag, the charts, the wording of the reasons, and the adding up of "Rules out N". Page tests read them back against answers that were worked out by hand.
+- That each button and form passes the right poem, poet and times to the proved functions.
+- The order of the poems, reading a typed time, the stopwatch, Undo, saving, that a backup reads back as it was written, and two tabs at once.
+
+Two slow models check the rules a second way. choices.tests plays random bouts against one that tries every order of every poem. notebook.tests plays random nights against one that keeps its own records. Those start with one to seven poets, and have up to ten poems and one to six rounds. Between rounds, poets leave and return, the rules change, and poems are added, recast, timed, deleted and taken back.
 
 Speed was only measured by hand, in Chromium on a desktop-class machine. Weighing every choice took under 0.1 s for teams of up to 60 poems, and 0.7 s for 100 poems under the hardest rules that were tried.
 
@@ -41,8 +63,8 @@ Speed was only measured by hand, in Chromium on a desktop-class machine. Weighin
 - The rules cover up to six rounds, each poet's appearances and solos, and the fewest and most group pieces. A group piece is an appearance for everyone in it. There are no rules about order, so a poet may go on twice in a row.
 - A dead end is flagged, and can still be marked. A poem that breaks a rule can't be.
 - Looking ahead assumes that whoever is away stays away, and uses poems of any mood and risk. Absences carry over to a new bout.
-- Changing the rules or recasting a poem doesn't rewrite the rounds that have been performed.
-- No two poems share a title, and one that's on the set list can't be deleted, since either could get a poem offered twice. A poet can't be removed while they're in a poem.
+- Changing the rules or recasting a poem doesn't rewrite the rounds that have been performed. A limit that's tightened too late stops only the poems that would make it worse. So if more group pieces are owed than there are rounds left, group pieces can fill those rounds, and aren't flagged as dead ends.
+- No two poems share a title, and one that's on the set list can't be deleted, since either could get a poem offered twice. A poet can't be removed while they're in a poem. The page can't tell if one poem has been entered under two different titles.
 - There are seven moods, which can't be edited.
 
 ## The code
