@@ -1,5 +1,5 @@
 import test_tabs { css, open_tab }
-import ./helpers { add_poem, offered, pick_performer }
+import ./helpers { add_poem, offered, perform, pick_performer }
 
 with test_tabs
 
@@ -86,4 +86,12 @@ test "a performer whose name is half typed isn't silently left out" {
   tab.press("enter")
   tab.click("Save poem")
   expect tab.is_visible("Imani and June")
+}
+
+test "a performed poem can't be entered again with a phone's curly apostrophe" {
+  tab = open_tab("/")
+  perform(tab, "Ode to My Father's Voicemail")
+  tab.click("Poems")
+  add_poem(tab, "Ode to My Father’s Voicemail", ["Rosa"], [], "")
+  expect tab.is_visible("There's already a poem with that title.")
 }
