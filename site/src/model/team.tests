@@ -1,3 +1,5 @@
+import random
+
 const ana = PoetId(1)
 const bo = PoetId(2)
 const salt = PoemId(3)
@@ -50,4 +52,43 @@ test "removing a rehearsal leaves the others, even those with the same time" {
   team.remove_rehearsal(salt, 0, 185)
   team.add_rehearsals(salt, [191])
   expect team.poems[0].rehearsals == [191, 185, 191]
+}
+
+// Each row has the ways in which a keyboard, or a paste from a document, may write one thing.
+const spellings: List<List<Text>> = [
+  ["'", "’", "‘", "ʼ"],
+  ["\"", "“", "”"],
+  ["-", "‐", "‑", "–", "—"],
+  ["...", "…"],
+  [" ", "  ", "\t", "\u{a0}", " \u{200b} "],
+  ["", "\u{ad}", "\u{200b}"],
+  ["é", "É", "e\u{301}"],
+  ["e", "E"],
+  ["?"],
+  ["!"],
+]
+
+fn spell(edit rng: random.Rng, rows: [Int]) -> Text {
+  "x" + rows.map(row => "{spellings[row][rng.below(spellings[row].size)]}x").join("")
+}
+
+fn is_refused(team: Team, change: fn(edit Team) fails Refusal) -> Bool {
+  var changed = copy team
+  change(edit changed) catch _ { return true }
+  false
+}
+
+test "a title or a name is taken exactly when it reads the same as another" (seed: u32) {
+  var rng = random.new(seed), team = small_team()
+  rows = List.filled_by(3, _ => rng.below(spellings.size))
+  other_rows = rows.map(row => if rng.below(4) == 0 { rng.below(spellings.size) } else { row })
+  (first, second) = (spell(edit rng, rows), spell(edit rng, other_rows))
+  team.add_poet(first)
+  team.add_poem(Details { title: first, cast: [ana] }, [])
+
+  (details, is_same) = (Details { title: second, cast: [bo] }, rows == other_rows)
+  expect is_refused(team, it => _ = it.add_poem(details, [])) == is_same
+  expect is_refused(team, it => it.revise_poem(salt, details)) == is_same
+  expect is_refused(team, it => _ = it.add_poet(second)) == is_same
+  expect is_refused(team, it => it.rename_poet(bo, second)) == is_same
 }
