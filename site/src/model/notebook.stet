@@ -1,6 +1,8 @@
 // All that a coach keeps: her team, and the bout that's under way.
 import json { Json }
+import unicode
 import ./bout { Bout }
+import ./names { find_repeat }
 import ./poem { Poem, PoemId }
 import ./rules { Rules }
 import ./team { Team }
@@ -26,11 +28,14 @@ pub fn Notebook.from_backup(text: Str) -> Notebook {
 
   notebook = json.try_decode<Notebook>(text) else fail BadBackup.unreadable
   team = notebook.team
-  if team.poems.any(poem => team.is_title_taken(poem.id, poem.title)) {
+  if find_repeat(team.poems.map(poem => unicode.name_key(poem.title))) is not none {
     fail BadBackup.shared_title
   }
 
-  if team.poets.any(poet => team.is_name_taken(poet.id, poet.name)) { fail BadBackup.shared_name }
+  if find_repeat(team.poets.map(poet => unicode.name_key(poet.name))) is not none {
+    fail BadBackup.shared_name
+  }
+
   if notebook.bout.performed.any(past => team.poem(past.poem) is none) {
     fail BadBackup.missing_poem
   }
@@ -38,8 +43,12 @@ pub fn Notebook.from_backup(text: Str) -> Notebook {
   notebook
 }
 
+// This doesn't go by `reading_key`, as the forms do. A backup that the page wrote may have titles
+// that differ only in a curly quote, and it still has to restore.
 pub spec fn Notebook.is_sound(self) -> Bool {
-  @team.has_distinct_titles() and @team.has_distinct_names() and @has_performed_poems()
+  @team.poems.all_distinct(poem => unicode.name_key(poem.title))
+    and @team.poets.all_distinct(poet => unicode.name_key(poet.name))
+    and @has_performed_poems()
 }
 
 // If a performed poem were missing, it could be entered again, and offered twice.

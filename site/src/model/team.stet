@@ -1,6 +1,7 @@
 // The team's poets and their repertoire.
 import json { Json }
 import unicode
+import ./names { reading_key }
 import ./poem { Cast, Mood, Poem, PoemId, PoetId }
 import ./timing { Seconds, count_overtime }
 
@@ -78,7 +79,7 @@ pub fn Team.new() -> Team {
 pub spec fn Team.has_distinct_titles(self) -> Bool {
   every one in @poems {
     every other in @poems {
-      one.id == other.id or unicode.name_key(one.title) != unicode.name_key(other.title)
+      one.id == other.id or reading_key(one.title) != reading_key(other.title)
     }
   }
 }
@@ -86,17 +87,17 @@ pub spec fn Team.has_distinct_titles(self) -> Bool {
 pub spec fn Team.has_distinct_names(self) -> Bool {
   every one in @poets {
     every other in @poets {
-      one.id == other.id or unicode.name_key(one.name) != unicode.name_key(other.name)
+      one.id == other.id or reading_key(one.name) != reading_key(other.name)
     }
   }
 }
 
 // Says whether any poem but this one has that title.
-pub fn Team.is_title_taken(self, id: PoemId, title: Str) -> Bool {
+fn Team.is_title_taken(self, id: PoemId, title: Str) -> Bool {
   @poems.any(poem => poem.id != id and is_same_name(poem.title, title))
 }
 
-pub fn Team.is_name_taken(self, id: PoetId, name: Str) -> Bool {
+fn Team.is_name_taken(self, id: PoetId, name: Str) -> Bool {
   @poets.any(poet => poet.id != id and is_same_name(poet.name, name))
 }
 
@@ -135,7 +136,7 @@ pub spec fn Team.accepts(self, details: Details, revised: PoemId?) -> Bool {
   title = unicode.trim(details.title)
   not title.is_empty()
     and (every poem in @poems {
-      poem.id == revised or unicode.name_key(poem.title) != unicode.name_key(title)
+      poem.id == revised or reading_key(poem.title) != reading_key(title)
     })
     and not details.cast.is_empty()
     and every member in details.cast {
@@ -252,4 +253,4 @@ fn Team.checked_poem(self, id: PoemId, details: Details, rehearsals: [Seconds]) 
   }
 }
 
-fn is_same_name(one: Str, other: Str) -> Bool { unicode.name_key(one) == unicode.name_key(other) }
+fn is_same_name(one: Str, other: Str) -> Bool { reading_key(one) == reading_key(other) }

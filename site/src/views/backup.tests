@@ -56,6 +56,15 @@ test "a backup is refused if it has what the forms wouldn't allow" {
   expect tab.count(css("dialog")) == 0 and tab.is_disabled("Undo")
 }
 
+test "a backup whose titles differ only in an apostrophe still restores" {
+  tab = open_tab("/")
+  backup = json.encode(sample_notebook()).replace("Fire Drill", "Ode to My Father’s Voicemail")
+  choose_backup(tab, backup)
+  tab.click("Restore it")
+  tab.click("Bout")
+  expect offered(tab).has("Ode to My Father’s Voicemail")
+}
+
 test "a team that was saved with a title twice still opens, and can be mended" {
   tab = open_tab("/")
   saved = json.encode(sample_notebook()).replace("Hot Comb Gospel", "FIRE DRILL")
