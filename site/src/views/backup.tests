@@ -80,6 +80,16 @@ test "a team that was saved with a title twice still opens, and can be mended" {
   expect offered(tab).has("False Alarm") and offered(tab).has("Fire Drill")
 }
 
+test "a coach is warned before she downloads a backup that would be refused" {
+  tab = open_tab("/")
+  saved = json.encode(sample_notebook()).replace("Hot Comb Gospel", "FIRE DRILL")
+  tab.store(:unsent, "notebook", saved)
+  tab.click("Team")
+  expect tab.texts(css(".repeat")) == [
+    "Two poems are titled “FIRE DRILL”. Until you retitle or delete one, it may be offered twice, and a backup may not restore.",
+  ]
+}
+
 test "emptying the team is asked about first, and can be undone" {
   tab = open_tab("/")
   tab.click("Team")
