@@ -90,6 +90,28 @@ test "a coach is warned before she downloads a backup that would be refused" {
   ]
 }
 
+test "every repeated title or name is pointed out, and with no warning a backup restores" {
+  (from, to, is_repeat) = each(
+    ("Self-Portrait as Vending Machine", "Group Chat, 3 A.M.", true),
+    ("Fire Drill", "Ode to My Father’s Voicemail", true),
+    ("Imani", "JUNE", true),
+    ("Theo", "Ro\u{ad}sa", true),
+    ("Hot Comb Gospel", "Fire Drill II", false),
+    ("Hot Comb Gospel", "June", false),
+  )
+  tab = open_tab("/")
+  tab.store(:unsent, "notebook", json.encode(sample_notebook()).replace(from, to))
+  for screen in ["Bout", "Team"] {
+    tab.click(screen)
+    expect (tab.count(css(".repeat")) > 0) == is_repeat
+  }
+
+  if is_repeat { return }
+  tab.click("Download a backup")
+  choose_backup(tab, tab.downloads()[0].body)
+  expect tab.is_visible("Restore it")
+}
+
 test "emptying the team is asked about first, and can be undone" {
   tab = open_tab("/")
   tab.click("Team")
