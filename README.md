@@ -44,7 +44,7 @@ Two claims in app.stet cover every screen: only a backup that passes 11 reaches 
 
 ### Checked when data is read
 
-A backup or a saved notebook can't be read if it repeats an id or a performance, casts a poet who isn't on the team, or has a number out of range. Titles and names are checked only in a backup. So a notebook that was saved with a title twice, before backups were checked, still opens and offers both poems, until the coach deletes one. Its own backups are refused for as long as the titles match.
+A backup or a saved notebook can't be read if it repeats an id or a performance, casts a poet who isn't on the team, or has a number out of range. Titles and names are checked only in a backup. So a notebook that was saved with a title twice, before backups were checked, still opens and offers both poems, and its own backups are refused for as long as the titles match. Every screen warns of that until the coach mends it. It's proved that a repeat is found whenever there is one.
 
 ### Only tested
 

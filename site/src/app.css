@@ -8,7 +8,7 @@ h1 :global(svg) { color: var(--spotlight) }
 .screens :global([role="tab"]) { font-weight: 600 }
 main, .screen { padding: 0 }
 
-.unreadable, .sample { margin: 0 0 1.1rem }
+.unreadable, .repeat, .sample { margin: 0 0 1.1rem }
 .sample { padding: 0.4rem 0.9rem; border-radius: 0.5rem; background: #f2b54414; font-size: 0.9rem; text-align: center }
 
 /* On a phone, the tabs move to where a thumb can reach them. */

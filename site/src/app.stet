@@ -65,6 +65,16 @@ view Notices() {
       "The team that was saved here can't be read. If you have a backup, restore it under Team."
     </p>
   }
+  if state.team.repeated_title() is some(title) {
+    <p class="repeat alert warning" role="alert">
+      "Two poems are titled “{title}”. Until you retitle or delete one, it may be offered twice, and a backup may not restore."
+    </p>
+  }
+  if state.team.repeated_name() is some(name) {
+    <p class="repeat alert warning" role="alert">
+      "Two poets are named “{name}”. Until you rename or remove one, a backup may not restore."
+    </p>
+  }
   if state.is_sample {
     <p class="sample">
       "This is a sample team. "

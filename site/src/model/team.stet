@@ -1,7 +1,7 @@
 // The team's poets and their repertoire.
 import json { Json }
 import unicode
-import ./names { reading_key }
+import ./names { find_repeat, reading_key }
 import ./poem { Cast, Mood, Poem, PoemId, PoetId }
 import ./timing { Seconds, count_overtime }
 
@@ -90,6 +90,18 @@ pub spec fn Team.has_distinct_names(self) -> Bool {
       one.id == other.id or reading_key(one.name) != reading_key(other.name)
     }
   }
+}
+
+pub fn Team.repeated_title(self) -> Text? {
+  claim (result is none) == @has_distinct_titles()
+
+  find_repeat(@poems.map(poem => reading_key(poem.title))).map(at => @poems[at].title)
+}
+
+pub fn Team.repeated_name(self) -> Text? {
+  claim (result is none) == @has_distinct_names()
+
+  find_repeat(@poets.map(poet => reading_key(poet.name))).map(at => @poets[at].name)
 }
 
 // Says whether any poem but this one has that title.
