@@ -1,7 +1,9 @@
 import test_tabs { open_tab }
-import ./views/helpers { offered, perform, performed }
+import ./views/helpers { offered, perform, performed, pick_performer, set_rule }
 
 with test_tabs
+
+const stale_form = "This was changed in another tab. Cancel, and open it again."
 
 test "Undo goes back one change at a time, and says what it undid" {
   tab = open_tab("/")
@@ -32,4 +34,44 @@ test "Undo can't erase what another tab has marked" {
   perform(tab, "Hot Comb Gospel")
   perform(other, "Random Screening")
   expect tab.is_disabled("Undo") and performed(tab).size == 3
+}
+
+test "a poem's form that was left open doesn't drop a performer who was added in another tab" {
+  (tab, other) = (open_tab("/"), open_tab("/"))
+  tab.click("Poems")
+  tab.click("Edit Hot Comb Gospel")
+  other.click("Poems")
+  other.click("Edit Hot Comb Gospel")
+  pick_performer(other, "June")
+  other.click("Save poem")
+
+  tab.click("Funny")
+  tab.click("Save poem")
+  other.click("Bout")
+  expect not offered(other).has("Hot Comb Gospel") and tab.is_visible(stale_form)
+}
+
+test "a rules form that was left open doesn't put back the old time limit" {
+  (tab, other) = (open_tab("/"), open_tab("/"))
+  tab.click("Edit rules")
+  set_rule(other, "Time limit", "2:00")
+  tab.type("Rounds", "5")
+  tab.click("Save rules")
+  expect other.is_visible("2:00 per poem, with 10 seconds of grace") and tab.is_visible(stale_form)
+
+  tab.click("Cancel")
+  set_rule(tab, "Rounds", "5")
+  expect other.is_visible("Round 2 of 5")
+}
+
+test "a rename form that was left open doesn't put back the old name" {
+  (tab, other) = (open_tab("/"), open_tab("/"))
+  tab.click("Team")
+  tab.click("Rename June")
+  other.click("Team")
+  other.click("Rename June")
+  other.type("Name", "Juniper")
+  other.click("Save name")
+  tab.click("Save name")
+  expect other.is_visible("Juniper") and tab.is_visible(stale_form)
 }
