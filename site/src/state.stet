@@ -67,14 +67,16 @@ pub fn set_present(poet: Poet, is_present: Bool) {
   change(description, it => it.bout.set_present(poet.id, is_present))
 }
 
-pub fn set_rules(rules: Rules) { change("changing the rules", it => it.bout.rules = rules) }
+pub fn change_rules(seen: Rules, rules: Rules) {
+  change("changing the rules", it => it.bout.change_rules(seen, rules))
+}
 
 pub fn add_poet(name: Str) {
   change("adding {name.trim()}", it => _ = it.team.add_poet(name))
 }
 
-pub fn rename_poet(poet: Poet, name: Str) {
-  change("renaming {poet.name}", it => it.team.rename_poet(poet.id, name))
+pub fn rename_poet(seen: Poet, name: Str) {
+  change("renaming {seen.name}", it => it.team.rename_poet(seen, name))
 }
 
 pub fn remove_poet(poet: Poet) {
@@ -85,8 +87,8 @@ pub fn add_poem(details: Details, rehearsals: [Seconds]) {
   change("adding “{details.title.trim()}”", it => _ = it.team.add_poem(details, rehearsals))
 }
 
-pub fn revise_poem(poem: Poem, details: Details) {
-  change("editing “{poem.title}”", it => it.team.revise_poem(poem.id, details))
+pub fn revise_poem(seen: Poem, details: Details) {
+  change("editing “{seen.title}”", it => it.team.revise_poem(seen.id, Details.of(seen), details))
 }
 
 pub action delete_poem(poem: Poem) {

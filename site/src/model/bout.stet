@@ -7,7 +7,7 @@ import ./rules { Rules }
 pub data Performance { poem: PoemId, cast: Cast }
 
 pub type Bout {
-  pub rules: Rules,
+  pub readonly rules: Rules,
   pub readonly performed: List<Performance> = [],
   pub readonly absent: List<PoetId> = [],
 }
@@ -198,6 +198,14 @@ pub fn Bout.set_present(edit self, poet: PoetId, is_present: Bool) {
 
   @absent.retain(other => other != poet)
   if not is_present { @absent.push(poet) }
+}
+
+// `seen` is what the form showed when it opened. Another tab may have changed the rules since.
+pub fn Bout.change_rules(edit self, seen: Rules, rules: Rules) {
+  claim @rules == if old @rules == seen { rules } else { old @rules }
+  claim @performed == old @performed and @absent == old @absent
+
+  @rules = rules
 }
 
 // Whoever is away stays away, since wrongly counting on a poet is the worse mistake.

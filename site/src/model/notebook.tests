@@ -97,7 +97,7 @@ fn Night.change_rules(edit self) {
     max_groups: @rng.below(7),
   }
 
-  @notebook.bout.rules = @paper.rules
+  @notebook.bout.change_rules(copy @notebook.bout.rules, @paper.rules)
 }
 
 fn Night.add_poet(edit self) {
@@ -127,9 +127,9 @@ fn Night.add_poem(edit self) {
 fn Night.revise_poem(edit self, at: Int) {
   (was, details) = (copy @paper.poems[at], @draw_details())
   if @paper.poems.any(other => other != was and is_titled(other, details.title)) {
-    expect @notebook.team.revise_poem(was.id, details) fails Refusal.title_taken
+    expect @notebook.team.revise_poem(was.id, Details.of(was), details) fails Refusal.title_taken
   } else {
-    @notebook.team.revise_poem(was.id, details)
+    @notebook.team.revise_poem(was.id, Details.of(was), details)
     @paper.poems[at] = written_down(was.id, details, was.rehearsals)
   }
 }

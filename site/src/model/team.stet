@@ -133,9 +133,12 @@ pub fn Team.add_poet(edit self, name: Str) -> ignorable PoetId {
   id
 }
 
-pub fn Team.rename_poet(edit self, id: PoetId, name: Str) {
-  at = @poets.find_where(poet => poet.id == id) else fail Refusal.poet_gone
-  @poets[at].name = @checked_name(id, name)
+// `seen` is the poet as the form showed them, since another tab may have renamed them meanwhile.
+pub fn Team.rename_poet(edit self, seen: Poet, name: Str) {
+  claim every was in old @poets { was == seen or @poets.has(was) }
+
+  at = @poets.find_where(poet => poet.id == seen.id) else fail Refusal.poet_gone
+  @poets[at].name = @checked_name(seen.id, name)
 }
 
 pub fn Team.remove_poet(edit self, id: PoetId) {
@@ -173,7 +176,11 @@ pub fn Team.add_poem(edit self, details: Details, rehearsals: [Seconds]) -> igno
   id
 }
 
-pub fn Team.revise_poem(edit self, id: PoemId, details: Details) {
+// `seen` is what the form showed when it opened. Another tab may have changed the poem since.
+pub fn Team.revise_poem(edit self, id: PoemId, seen: Details, details: Details) {
+  // Nothing is overwritten that the coach hasn't seen.
+  claim every at, was in old @poems { Details.of(was) == seen or @poems[at] == was }
+
   claim succeeds == ((old @poems).any(poem => poem.id == id) and (old self).accepts(details, id))
 
   // A revised poem is still the same poem to a bout, and keeps its rehearsals.

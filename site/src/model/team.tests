@@ -16,9 +16,9 @@ test "a name can't be blank or taken, but a poet can respell their own" {
   var team = small_team()
   expect team.add_poet("  ") fails Refusal.no_name
   expect team.add_poet(" ANA ") fails Refusal.name_taken
-  expect team.rename_poet(bo, "ana") fails Refusal.name_taken
+  expect team.rename_poet(Poet { id: bo, name: "Bo" }, "ana") fails Refusal.name_taken
   expect team == small_team()
-  team.rename_poet(bo, " bo ")
+  team.rename_poet(Poet { id: bo, name: "Bo" }, " bo ")
   expect team.name_of(bo) == "bo"
 }
 
@@ -34,7 +34,7 @@ test "a poem needs a title of its own, and performers from the team" {
 test "a poet can leave only once their poems are recast" {
   var team = small_team()
   expect team.remove_poet(ana) fails Refusal.poet_needed
-  team.revise_poem(salt, Details { title: "Salt", cast: [bo] })
+  team.revise_poem(salt, Details.of(team.poems[0]), Details { title: "Salt", cast: [bo] })
   team.remove_poet(ana)
   expect team.poets.map(poet => poet.name) == ["Bo"]
 }
@@ -88,7 +88,7 @@ test "a title or a name is taken exactly when it reads the same as another" (see
 
   (details, is_same) = (Details { title: second, cast: [bo] }, rows == other_rows)
   expect is_refused(team, it => _ = it.add_poem(details, [])) == is_same
-  expect is_refused(team, it => it.revise_poem(salt, details)) == is_same
+  expect is_refused(team, it => it.revise_poem(salt, Details.of(team.poems[0]), details)) == is_same
   expect is_refused(team, it => _ = it.add_poet(second)) == is_same
-  expect is_refused(team, it => it.rename_poet(bo, second)) == is_same
+  expect is_refused(team, it => it.rename_poet(team.poets[1], second)) == is_same
 }

@@ -66,11 +66,12 @@ view PoetRow(poet: Poet) {
 }
 
 view RenameDialog(poet: Poet, on.close) {
+  var seen = poet
   var name = poet.name
   var problem: Text? = none
 
   fn save() {
-    state.rename_poet(poet, @name) catch refusal {
+    state.rename_poet(@seen, @name) catch refusal {
       @problem = refusal.message
       return
     }

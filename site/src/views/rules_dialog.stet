@@ -6,6 +6,7 @@ import ../state
 import ./forms { FormButtons }
 
 pub view RulesDialog(on.close) {
+  var seen = state.bout.rules
   var rules = state.bout.rules
   var time_limit = clock(state.bout.rules.time_limit)
   var grace = "{state.bout.rules.grace}"
@@ -17,7 +18,7 @@ pub view RulesDialog(on.close) {
       return
     }
 
-    state.set_rules(complete)
+    state.change_rules(@seen, complete)
     on.close()
   }
 
