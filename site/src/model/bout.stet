@@ -2,6 +2,7 @@
 import json { Json }
 import ./poem { Cast, Kind, Poem, PoemId, PoetId, kind_of }
 import ./rules { Rules }
+import ./team { Refusal }
 
 // This keeps its own cast, so that recasting a poem later doesn't change who was on stage.
 pub data Performance { poem: PoemId, cast: Cast }
@@ -202,9 +203,11 @@ pub fn Bout.set_present(edit self, poet: PoetId, is_present: Bool) {
 
 // `seen` is what the form showed when it opened. Another tab may have changed the rules since.
 pub fn Bout.change_rules(edit self, seen: Rules, rules: Rules) {
+  claim succeeds == (old @rules == seen)
   claim @rules == if old @rules == seen { rules } else { old @rules }
   claim @performed == old @performed and @absent == old @absent
 
+  if @rules != seen { fail Refusal.out_of_date }
   @rules = rules
 }
 

@@ -28,6 +28,7 @@ pub table Refusal | message: Str {
   poet_needed     | "That poet is still in a poem."
   poet_gone       | "That poet has been removed from the team."
   poem_gone       | "That poem has been deleted."
+  out_of_date     | "This was changed in another tab. Cancel, and open it again."
 }
 
 pub type Team {
@@ -138,6 +139,7 @@ pub fn Team.rename_poet(edit self, seen: Poet, name: Str) {
   claim every was in old @poets { was == seen or @poets.has(was) }
 
   at = @poets.find_where(poet => poet.id == seen.id) else fail Refusal.poet_gone
+  if @poets[at] != seen { fail Refusal.out_of_date }
   @poets[at].name = @checked_name(seen.id, name)
 }
 
@@ -181,7 +183,8 @@ pub fn Team.revise_poem(edit self, id: PoemId, seen: Details, details: Details) 
   // Nothing is overwritten that the coach hasn't seen.
   claim every at, was in old @poems { Details.of(was) == seen or @poems[at] == was }
 
-  claim succeeds == ((old @poems).any(poem => poem.id == id) and (old self).accepts(details, id))
+  spec is_as_seen = (old @poems).any(poem => poem.id == id and Details.of(poem) == seen)
+  claim succeeds == (is_as_seen and (old self).accepts(details, id))
 
   // A revised poem is still the same poem to a bout, and keeps its rehearsals.
   claim @poems.size == old @poems.size
@@ -194,6 +197,7 @@ pub fn Team.revise_poem(edit self, id: PoemId, seen: Details, details: Details) 
   }
 
   at = @position_of(id)
+  if Details.of(@poems[at]) != seen { fail Refusal.out_of_date }
   @poems[at] = @checked_poem(id, details, @poems[at].rehearsals)
 }
 

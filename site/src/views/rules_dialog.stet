@@ -18,7 +18,11 @@ pub view RulesDialog(on.close) {
       return
     }
 
-    state.change_rules(@seen, complete)
+    state.change_rules(@seen, complete) catch refusal {
+      @problem = refusal.message
+      return
+    }
+
     on.close()
   }
 
