@@ -95,3 +95,16 @@ test "a performed poem can't be entered again with a phone's curly apostrophe" {
   add_poem(tab, "Ode to My Father’s Voicemail", ["Rosa"], [], "")
   expect tab.is_visible("There's already a poem with that title.")
 }
+
+test "Escape after picking a performer doesn't lose a new poem and its times" {
+  tab = open_tab("/")
+  tab.click("Poems")
+  tab.click("Add a poem")
+  tab.type("Title", "Salt")
+  tab.type("Rehearsal times (optional)", "3:00 3:11")
+  pick_performer(tab, "Rosa")
+  tab.press("escape")
+  tab.click("Stay")
+  tab.click("Save poem")
+  expect tab.is_visible("Salt") and tab.is_visible("Over in 1 of 2 runs")
+}

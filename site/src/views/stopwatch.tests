@@ -50,3 +50,11 @@ test "double clicks start the watch once, and record one run" {
   tab.double_click("Record 0:02")
   expect tab.texts(css(".runs span")) == ["0:02"] and tab.is_visible("Start")
 }
+
+test "the browser asks before a reload loses a run that's being timed" {
+  tab = rehearse("The Moth Explains Himself")
+  tab.click("Start")
+  wait(100s)
+  tab.reload()
+  expect tab.browser_messages() == ["Leave site?"]
+}
