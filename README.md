@@ -65,6 +65,7 @@ Speed was only measured by hand, in Chromium on a desktop-class machine. Weighin
 - Looking ahead assumes that whoever is away stays away, and uses poems of any mood and risk. Absences carry over to a new bout.
 - Changing the rules or recasting a poem doesn't rewrite the rounds that have been performed. A limit that's tightened too late stops only the poems that would make it worse. So if more group pieces are owed than there are rounds left, group pieces can fill those rounds, and aren't flagged as dead ends.
 - No two poems share a title, and one that's on the set list can't be deleted, since either could get a poem offered twice. A poet can't be removed while they're in a poem. The page can't tell if one poem has been entered under two different titles.
+- A dialog asks before Escape or a reload loses what's in it. Cancel doesn't ask.
 - There are seven moods, which can't be edited.
 
 ## The code

@@ -1,5 +1,34 @@
 // Parts that the forms share.
 import icons { Icon }
+import router
+import widgets/dialog
+
+pub fn confirm_leaving(question: Str) -> Bool {
+  await dialog.confirm(question, accept: "Leave", decline: "Stay")
+}
+
+// A dialog that asks before Escape or a reload loses what has been entered.
+pub view FormDialog(
+  label: Str,
+  is_unsaved: Bool,
+  question: Str = "Leave without saving?",
+  on.close,
+  children: view(),
+) {
+  task guard_reload {
+    run while is_unsaved
+
+    await router.ask_before_leaving(question)
+  }
+
+  action leave() {
+    skip if running
+
+    if not is_unsaved or await confirm_leaving(question) { await on.close() }
+  }
+
+  <dialog.AlertDialog aria-label={label} on.close={leave()}>children()</dialog.AlertDialog>
+}
 
 pub view IconButton(icon: icons.Drawing, verb: Str, subject: Str, on.click) {
   <button

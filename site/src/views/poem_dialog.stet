@@ -1,25 +1,21 @@
 // The form for a new poem, or for changing one.
 import text_search
 import widgets/combobox
-import widgets/dialog
 import ../model/poem { Poem, PoetId }
 import ../model/team { Details, Poet }
 import ../model/timing { Seconds, read_clocks }
 import ../state
-import ./forms { FormButtons }
+import ./forms { FormButtons, FormDialog }
 import ./moods { MoodChecks }
 import ./wording { unreadable_time }
 
 pub view PoemDialog(poem: Poem?, on.close) {
-  var details = if poem is some(known) {
-    Details.of(known)
-  } else {
-    Details { title: "", cast: [] }
-  }
-
+  live opened_with = poem.map(Details.of) else Details { title: "", cast: [] }
+  var details = @opened_with
   var search = ""
   var times = ""
   var problem: Text? = none
+  live is_unsaved = @details != @opened_with or not @times.is_blank()
   live heading = if poem is none { "A new poem" } else { "Edit the poem" }
 
   fn store(rehearsals: [Seconds]) {
@@ -50,7 +46,7 @@ pub view PoemDialog(poem: Poem?, on.close) {
     on.close()
   }
 
-  <dialog.AlertDialog aria-label={@heading} on.close={on.close()}>
+  <FormDialog label={@heading} is_unsaved={@is_unsaved} on.close={on.close()}>
     <form on.submit={save()}>
       <h2>{@heading}</h2>
       <label>"Title" <input autocomplete="off" value={edit @details.title}/></label>
@@ -67,7 +63,7 @@ pub view PoemDialog(poem: Poem?, on.close) {
       }
       <FormButtons submit="Save poem" problem={@problem} on.cancel={on.close()}/>
     </form>
-  </dialog.AlertDialog>
+  </FormDialog>
 }
 
 view CastField(edit cast: List<PoetId>, edit search: Text) {

@@ -1,18 +1,20 @@
 // A poem's recorded rehearsals, with ways to add to them and correct them.
 import icons { Icon }
-import widgets/dialog
 import ../model/poem { Poem }
 import ../model/timing { Seconds, clock, count_overtime, read_clocks }
 import ../state
-import ./forms { Problem }
+import ./forms { FormDialog, Problem, confirm_leaving }
 import ./stopwatch { Stopwatch, Watch }
 import ./timings { Legend, Timings }
 import ./wording { unreadable_time }
+
+const question = "Leave without recording that run?"
 
 pub view RehearsalDialog(poem: Poem, on.close) {
   var watch = Watch.idle
   var typed = ""
   var problem: Text? = none
+  live is_unsaved = @watch is not :idle or not @typed.is_blank()
   live overtime = count_overtime(poem.rehearsals, state.bout.rules.cutoff())
 
   fn add_typed() {
@@ -28,18 +30,10 @@ pub view RehearsalDialog(poem: Poem, on.close) {
   action leave() {
     skip if running
 
-    is_all_saved = @watch is :idle and @typed.is_blank()
-    if is_all_saved
-        or await dialog.confirm(
-          "Leave without recording that run?",
-          accept: "Leave",
-          decline: "Stay",
-        ) {
-      await on.close()
-    }
+    if not @is_unsaved or await confirm_leaving(question) { await on.close() }
   }
 
-  <dialog.AlertDialog aria-label="Rehearsals" on.close={leave()}>
+  <FormDialog label="Rehearsals" is_unsaved={@is_unsaved} question={question} on.close={on.close()}>
     <div class="stack">
       <hgroup tabindex="-1" autofocus>
         <p class="eyebrow">"Rehearsals"</p>
@@ -70,7 +64,7 @@ pub view RehearsalDialog(poem: Poem, on.close) {
       <Legend rules={state.bout.rules}/>
     </div>
     <footer class="dialog-buttons"><button on.click={leave()}>"Done"</button></footer>
-  </dialog.AlertDialog>
+  </FormDialog>
 }
 
 // Once a run is removed, its button belongs to the next one. So a double click only counts once.

@@ -1,12 +1,11 @@
 // Adds, renames and removes poets.
 import avatar { Avatar }
 import icons
-import widgets/dialog
 import widgets/toasts
 import ../model/team { Poet }
 import ../navigation
 import ../state
-import ./forms { FormButtons, IconButton, Problem }
+import ./forms { FormButtons, FormDialog, IconButton, Problem }
 import ./wording { joined }
 
 pub view Roster() {
@@ -79,13 +78,13 @@ view RenameDialog(poet: Poet, on.close) {
     on.close()
   }
 
-  <dialog.Dialog aria-label="Rename a poet" on.close={on.close()}>
+  <FormDialog label="Rename a poet" is_unsaved={@name != @seen.name} on.close={on.close()}>
     <form on.submit={save()}>
       <h2>"Rename {poet.name}"</h2>
       <label>"Name" <input autocomplete="off" value={edit @name}/></label>
       <FormButtons submit="Save name" problem={@problem} on.cancel={on.close()}/>
     </form>
-  </dialog.Dialog>
+  </FormDialog>
 }
 
 view NewPoetForm() {

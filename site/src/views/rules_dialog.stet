@@ -1,9 +1,8 @@
 // The form for a bout's rules. Nothing changes until it's saved.
-import widgets/dialog
 import ../model/rules { Grace, Rules, max_grace, max_rounds }
 import ../model/timing { clock, read_clock }
 import ../state
-import ./forms { FormButtons }
+import ./forms { FormButtons, FormDialog }
 
 pub view RulesDialog(on.close) {
   var seen = state.bout.rules
@@ -11,6 +10,8 @@ pub view RulesDialog(on.close) {
   var time_limit = clock(state.bout.rules.time_limit)
   var grace = "{state.bout.rules.grace}"
   var problem: Text? = none
+  live is_unsaved =
+    (@rules, @time_limit, @grace) != (@seen, clock(@seen.time_limit), "{@seen.grace}")
 
   fn save() {
     complete = read_form(@rules, @time_limit, @grace) catch mistake {
@@ -26,7 +27,7 @@ pub view RulesDialog(on.close) {
     on.close()
   }
 
-  <dialog.AlertDialog aria-label="Bout rules" on.close={on.close()}>
+  <FormDialog label="Bout rules" is_unsaved={@is_unsaved} on.close={on.close()}>
     <form on.submit={save()}>
       <hgroup tabindex="-1" autofocus>
         <h2>"Bout rules"</h2>
@@ -63,7 +64,7 @@ pub view RulesDialog(on.close) {
       </div>
       <FormButtons submit="Save rules" problem={@problem} on.cancel={on.close()}/>
     </form>
-  </dialog.AlertDialog>
+  </FormDialog>
 }
 
 view CountField(label: Str, least: Int, count: Int, on.pick: Int) {
