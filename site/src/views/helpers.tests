@@ -1,5 +1,5 @@
 // Steps and questions that the page tests share.
-import test_tabs { BrowserTab, css, open_tab }
+import test_tabs { BrowserTab, css, open_blank_tab, open_tab }
 
 pub fn offered(tab: BrowserTab) -> List<Text> { tab.texts(css(".choice h3")) }
 
@@ -36,5 +36,12 @@ pub fn rehearse(title: Str) -> BrowserTab {
   tab = open_tab("/")
   tab.click("Poems")
   tab.click("Rehearse {title}")
+  tab
+}
+
+pub fn open_touch_screen() -> BrowserTab {
+  tab = open_blank_tab()
+  tab.add_touch_screen()
+  tab.visit("/")
   tab
 }

@@ -1,5 +1,5 @@
-import test_tabs { css }
-import ./helpers { rehearse }
+import test_tabs { css, wait }
+import ./helpers { open_touch_screen, rehearse }
 
 with test_tabs
 
@@ -42,4 +42,18 @@ test "the grace starts just after the limit, and takes in its own last second" {
   tab.type("Type a time", "3:00 3:01 3:10 3:11")
   tab.click("Add run")
   expect tab.texts(css(".runs .pace-in_grace span")) == ["3:01", "3:10"]
+}
+
+test "a double tap removes only one run, and a later tap removes the next" {
+  tab = open_touch_screen()
+  tab.click("Poems")
+  tab.click("Rehearse Random Screening")
+  wait(1s)
+  second = css(".runs li:nth-child(2) button")
+  tab.tap(second)
+  tab.tap(second)
+  expect tab.texts(css(".runs span")) == ["3:05", "3:08", "3:19", "3:23"]
+  wait(1s)
+  tab.tap(second)
+  expect tab.texts(css(".runs span")) == ["3:05", "3:19", "3:23"]
 }
