@@ -1,5 +1,7 @@
 import test_tabs { css, open_tab, wait }
-import ./views/helpers { add_poem, dead_ends, offered, perform, performed, set_rule }
+import ./views/helpers {
+  add_poem, dead_ends, offered, open_touch_screen, perform, performed, set_rule,
+}
 
 with test_tabs
 
@@ -65,4 +67,39 @@ test "the page opens again with no signal" {
   tab.reload()
   perform(tab, "Random Screening")
   expect performed(tab).size == 3
+}
+
+test "in every list, pressing a row's remove button twice removes just that row" {
+  set_time_limit(120s)
+  tab = open_touch_screen()
+  (rows, first_removable) = each((".tape", 1), (".runs li", 1), (".team li", 6))
+  match rows {
+    ".tape" => perform(tab, "Hot Comb Gospel")
+    ".runs li" => {
+      tab.click("Poems")
+      tab.click("Rehearse The Moth Explains Himself")
+      tab.type("Type a time", "3:11 3:11 3:11")
+      tab.press("enter")
+    }
+    else => {
+      tab.click("Team")
+      for name in ["Ana", "Bo"] {
+        tab.type("New poet's name", name)
+        tab.press("enter")
+      }
+    }
+  }
+
+  wait(1s)
+  before = tab.count(css(rows))
+  button = css("{rows}:nth-child({first_removable}) button:last-of-type")
+  if each("finger", "keyboard") == "finger" {
+    tab.tap(button)
+    tab.tap(button)
+  } else {
+    tab.press_in(button, "enter")
+    tab.press("enter")
+  }
+
+  expect tab.count(css(rows)) == before - 1
 }
