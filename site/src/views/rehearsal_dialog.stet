@@ -59,7 +59,11 @@ pub view RehearsalDialog(poem: Poem, on.close) {
       </form>
       <Timings overtime={@overtime} rehearsals={poem.rehearsals} rules={state.bout.rules}/>
       <ol class="runs" tabindex="-1">
-        for place, run in poem.rehearsals key place { <Run poem={poem} place={place} run={run}/> }
+        // With the size in its key, a removed run's button doesn't pass to the next run. The page
+        // then ignores the second half of a double press.
+        for place, run in poem.rehearsals key (place, poem.rehearsals.size) {
+          <Run poem={poem} place={place} run={run}/>
+        }
       </ol>
       <Legend rules={state.bout.rules}/>
     </div>
@@ -67,14 +71,13 @@ pub view RehearsalDialog(poem: Poem, on.close) {
   </FormDialog>
 }
 
-// Once a run is removed, its button belongs to the next one. So a double click only counts once.
 view Run(poem: Poem, place: Int, run: Seconds) {
   <li class="pace-{state.bout.rules.pace(run).name}">
     <span>{clock(run)}</span>
     <button
       class="ghost icon small"
       aria-label="Remove run {place + 1}, {clock(run)}"
-      on.click={if event.click_count <= 1 { state.remove_rehearsal(poem, place, run) }}
+      on.click={state.remove_rehearsal(poem, place, run)}
     >
       <Icon name={icons.x}/>
     </button>
