@@ -72,3 +72,15 @@ test "a bout can't be made too short for the group pieces that it owes" {
   set_rule(tab, "Rounds", "1")
   expect tab.is_visible("Those rules ask for more group pieces than they allow.")
 }
+
+test "the coach is warned if more group pieces are owed than there are rounds left" {
+  tab = open_tab("/")
+  perform(tab, "Hot Comb Gospel")
+  perform(tab, "What the River Kept")
+  set_rule(tab, "Most group pieces", "3")
+  set_rule(tab, "Fewest group pieces", "2")
+  expect tab.count(css(".shortfall")) == 0
+  set_rule(tab, "Fewest group pieces", "3")
+  expect tab.texts(css(".shortfall strong")) == ["This bout can't end within its rules."]
+  expect offered(tab) == ["Two Truths and a Landlord"]
+}
