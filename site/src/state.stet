@@ -26,7 +26,6 @@ pub live notebook = @saved.value
 pub live team = @notebook.team
 pub live bout = @notebook.bout
 pub live choices = list_choices(@bout, @team)
-pub live can_finish = @bout.rounds_left() == 0 or @choices.any(choice => not choice.is_dead_end())
 pub live is_sample = @team.poets == sample_notebook().team.poets
 pub live is_unreadable = @saved.is_unreadable
 pub live can_undo = @history.can_undo()

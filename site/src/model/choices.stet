@@ -141,6 +141,13 @@ pub fn list_choices(bout: Bout, team: Team) -> List<Choice> {
   choices.sorted_by(choice => choice.is_dead_end())
 }
 
+// The coach is warned unless the bout can still be filled, and end within every limit.
+pub fn can_finish(bout: Bout, team: Team) -> Bool {
+  claim result == (bout.is_within_limits() and not is_unfillable(bout, team.poems))
+
+  find_lineup(bout, team.poems) is not none
+}
+
 fn weigh(poem: Poem, bout: Bout, pool: [Poem], workable: [Poem]) -> Choice {
   proved require pool.all_distinct(other => other.id), workable.all_distinct(other => other.id)
   proved require every other: Poem { workable.has(other) == is_in_a_lineup(bout, pool, other) }

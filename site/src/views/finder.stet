@@ -1,5 +1,5 @@
 // The poems that can go on next, narrowed to what the coach is asking for.
-import ../model/choices { Choice }
+import ../model/choices { Choice, can_finish }
 import ../model/poem { PoemId }
 import ../model/wish { Wish }
 import ../state
@@ -29,7 +29,7 @@ pub view Finder() {
       <p class="eyebrow">"Round {state.bout.performed.size + 1} of {state.bout.rules.rounds}"</p>
       <h2>"What does the room need?"</h2>
     </hgroup>
-    if not state.can_finish { <Shortfall/> }
+    if not can_finish(state.bout, state.team) { <Shortfall/> }
     <MoodPicker wish={edit @wish}/>
     <div class="narrowing">
       <p class="tally" role="status">{tally(@shortlist, @wish)}</p>
