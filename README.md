@@ -30,6 +30,8 @@ These hold for every team, bout and setting of the rules, whenever the call retu
 5. **It leaves exactly the poems that are in some way of finishing the bout.** No poem is counted twice.
 6. **A mood is called lost only if no way of finishing has it,** and always if one did before the choice. Dead ends show no lost moods, and this leaves them out.
 
+A warning is called for exactly when the bout can't be filled, or can't end within every limit. If a limit was tightened too late, the lineups in 2 only avoid making that worse.
+
 "The rules" means `Bout.permits`, which does its own counting and shares no helper with the code. By it, each reason why a poem can't go on is true. As a check on the rules themselves, it's proved that marking a poem never takes a team that's within all the limits past one. The mood and risk filters match a choice exactly when their buttons say so (wish.stet).
 
 **What the notebook records** (notebook.stet, team.stet and bout.stet):
@@ -63,7 +65,7 @@ Speed was only measured by hand, in Chromium on a desktop-class machine. Weighin
 - The rules cover up to six rounds, each poet's appearances and solos, and the fewest and most group pieces. A group piece is an appearance for everyone in it. There are no rules about order, so a poet may go on twice in a row.
 - A dead end is flagged, and can still be marked. A poem that breaks a rule can't be.
 - Looking ahead assumes that whoever is away stays away, and uses poems of any mood and risk. Absences carry over to a new bout.
-- Changing the rules or recasting a poem doesn't rewrite the rounds that have been performed. A limit that's tightened too late stops only the poems that would make it worse. So if more group pieces are owed than there are rounds left, group pieces can fill those rounds, and aren't flagged as dead ends.
+- Changing the rules or recasting a poem doesn't rewrite the rounds that have been performed. A limit that's tightened too late stops only the poems that would make it worse. So if more group pieces are owed than there are rounds left, group pieces can fill those rounds, and aren't flagged as dead ends. A warning above them says that the bout can't end within its rules.
 - No two poems share a title, and one that's on the set list can't be deleted, since either could get a poem offered twice. A poet can't be removed while they're in a poem. The page can't tell if one poem has been entered under two different titles.
 - A dialog asks before Escape or a reload loses what's in it. Cancel doesn't ask.
 - There are seven moods, which can't be edited.

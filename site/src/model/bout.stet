@@ -49,6 +49,7 @@ pub fn Bout.appearances_left(self, poet: PoetId) -> Int {
 
 pub fn Bout.solos(self, poet: PoetId) -> Int {
   claim result == @solos_with([], poet)
+  claim result == @performed.count(past => past.cast == [poet])
 
   @performed.count(past => past.cast.size == 1 and past.cast.has(poet))
 }
@@ -180,6 +181,26 @@ pub spec fn Bout.is_within_limits(self) -> Bool {
       @performed.count(past => past.cast.has(poet)) <= @rules.max_appearances
         and @performed.count(past => past.cast == [poet]) <= @rules.max_solos
     }
+}
+
+// A limit can be tightened after the set list has already passed it.
+pub fn Bout.is_past_a_limit(self) -> Bool {
+  claim result == not @is_within_limits()
+
+  // Only a poet who has been on stage can have had too many solos.
+  prove every poet: PoetId {
+    @performed.count(past => past.cast == [poet]) <= @appearances(poet)
+  }
+
+  @performed.size > @rules.rounds
+    or Kind.all.any(kind => @rounds_spent_on(kind) > @rules.rounds_for(kind))
+    or @performed.any(past => past.cast.any(poet => @is_overused(poet)))
+}
+
+fn Bout.is_overused(self, poet: PoetId) -> Bool {
+  claim if result { not @is_within_limits() }
+
+  @appearances(poet) > @rules.max_appearances or @solos(poet) > @rules.max_solos
 }
 
 // Unmarks a poem. Any that came after it move up a round.

@@ -145,7 +145,7 @@ pub fn list_choices(bout: Bout, team: Team) -> List<Choice> {
 pub fn can_finish(bout: Bout, team: Team) -> Bool {
   claim result == (bout.is_within_limits() and not is_unfillable(bout, team.poems))
 
-  find_lineup(bout, team.poems) is not none
+  not bout.is_past_a_limit() and find_lineup(bout, team.poems) is not none
 }
 
 fn weigh(poem: Poem, bout: Bout, pool: [Poem], workable: [Poem]) -> Choice {

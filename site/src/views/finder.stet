@@ -57,8 +57,13 @@ pub view Finder() {
 view Shortfall() {
   <div class="shortfall alert danger" role="alert">
     <p>
-      <strong>"There's no way to fill {remaining_rounds(state.bout)}."</strong>
-      " Whatever you choose, the team will come up short. Check who's here, the set list and the rules."
+      if state.bout.is_past_a_limit() {
+        <strong>"This bout can't end within its rules."</strong>
+        " Whatever you choose, it's too late to meet one of them. Check the set list and the rules."
+      } else {
+        <strong>"There's no way to fill {remaining_rounds(state.bout)}."</strong>
+        " Whatever you choose, the team will come up short. Check who's here, the set list and the rules."
+      }
     </p>
   </div>
 }
