@@ -49,11 +49,24 @@ test "a backup is refused if it has what the forms wouldn't allow" {
     ("Hot Comb Gospel", " fire DRILL", "That backup has two poems with the same title."),
     ("Theo", "rosa", "That backup has two poets with the same name."),
     (`"poem":6`, `"poem":20`, "That backup's set list has a poem that isn't in its repertoire."),
+    ("Hot Comb Gospel", " ", "That backup has a blank title or name."),
+    ("Theo", "", "That backup has a blank title or name."),
   )
   tab = open_tab("/")
   choose_backup(tab, json.encode(sample_notebook()).replace(from, to))
   expect tab.is_visible("{reason} Nothing was changed.")
   expect tab.count(css("dialog")) == 0 and tab.is_disabled("Undo")
+}
+
+test "a backup is refused if the next poet couldn't start with a clean record" {
+  (from, to) = each(
+    (`"absent":[5]`, `"absent":[20]`),
+    (`"poem":6,"cast":[1,2,4]`, `"poem":6,"cast":[20]`),
+    (`"next_id":20`, `"next_id":9223372036854775807`),
+  )
+  tab = open_tab("/")
+  choose_backup(tab, json.encode(sample_notebook()).replace(from, to))
+  expect tab.is_visible("That backup's poets are numbered wrongly. Nothing was changed.")
 }
 
 test "a backup whose titles differ only in an apostrophe still restores" {
