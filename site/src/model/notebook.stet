@@ -3,7 +3,7 @@ import json { Json }
 import unicode
 import ./bout { Bout }
 import ./names { find_repeat }
-import ./poem { Poem, PoemId }
+import ./poem { Poem, PoemId, PoetId }
 import ./rules { Rules }
 import ./team { Team }
 
@@ -49,6 +49,16 @@ pub spec fn Notebook.is_sound(self) -> Bool {
   @team.poems.all_distinct(poem => unicode.name_key(poem.title))
     and @team.poets.all_distinct(poet => unicode.name_key(poet.name))
     and @has_performed_poems()
+    and (every poem in @team.poems { not unicode.trim(poem.title).is_empty() })
+    and (every poet in @team.poets { not unicode.trim(poet.name).is_empty() })
+    and @has_room_for_a_poet()
+}
+
+// Whoever joins next is here, and hasn't been on stage.
+pub spec fn Notebook.has_room_for_a_poet(self) -> Bool {
+  @team.has_ids_to_spare() and every poet: PoetId {
+    @team.has_issued(poet) or (not @bout.absent.has(poet) and @bout.appearances_with([], poet) == 0)
+  }
 }
 
 // If a performed poem were missing, it could be entered again, and offered twice.

@@ -93,6 +93,11 @@ pub spec fn Team.has_distinct_names(self) -> Bool {
   }
 }
 
+// An id that hasn't been issued yet will go to a later poet or poem.
+pub fn Team.has_issued(self, id: PoetId) -> Bool { Int(id) < @next_id }
+
+pub fn Team.has_ids_to_spare(self) -> Bool { @next_id <= Int.max_value() / 2 }
+
 pub fn Team.repeated_title(self) -> Text? {
   claim (result is none) == @has_distinct_titles()
 
@@ -128,6 +133,8 @@ pub fn Team.safest_first(self, cutoff: Int) -> List<Poem> {
 }
 
 pub fn Team.add_poet(edit self, name: Str) -> ignorable PoetId {
+  claim if succeeds { not (old self).has_issued(result) }
+
   id = PoetId(@next_id)
   @poets.push(Poet { id, name: @checked_name(id, name) })
   @next_id += 1
