@@ -40,7 +40,7 @@ A warning is called for exactly when the bout can't be filled, or can't end with
 8. **Adding runs appends just those runs to just that poem.** Removing one takes out just that run, or nothing if a different time is now in its place. No other edit to the team changes a poem's runs.
 9. **A poem is accepted exactly when it has a title of its own and performers from the team,** and is recorded with the performers and moods that were given. **A form never overwrites what the coach hasn't seen.** If another tab has changed that poem, name or set of rules since the form opened, it's refused.
 10. **No edit to the team makes two titles, or two poets' names, the same,** if none were before. Case, extra spaces, invisible characters and the style of quotes, dashes and ellipses don't count. That the comparison ignores just those is only tested.
-11. **A backup is accepted exactly when it can be read, repeats no title or name, and has every poem that's on its set list.** Here only case and spaces at either end are ignored, so that older backups still restore.
+11. **A backup is accepted exactly when it can be read, has no blank or repeated title or name, has every poem that's on its set list, and leaves a clean record for the next poet to join.** In looking for repeats here, only case and spaces at either end are ignored, so that older backups still restore.
 
 Two claims in app.stet cover every screen: only a backup that passes 11 reaches `state.restore`, and a poem is only deleted by the function that's proved to keep those on the set list. They rely on Stet's experimental model of a page.
 

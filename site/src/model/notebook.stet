@@ -17,9 +17,11 @@ pub table BadBackup | message: Str {
   shared_title      | "That backup has two poems with the same title."
   shared_name       | "That backup has two poets with the same name."
   missing_poem      | "That backup's set list has a poem that isn't in its repertoire."
+  blank_name        | "That backup has a blank title or name."
+  misnumbered       | "That backup's poets are numbered wrongly."
 }
 
-// A backup can be edited by hand, so it's held to the same rules as the forms.
+// A backup can be edited by hand, so its names and numbers are checked.
 pub fn Notebook.from_backup(text: Str) -> Notebook {
   claim succeeds == (json.try_decode<Notebook>(text) is some(found) and found.is_sound())
   claim if succeeds {
@@ -27,7 +29,7 @@ pub fn Notebook.from_backup(text: Str) -> Notebook {
   }
 
   notebook = json.try_decode<Notebook>(text) else fail BadBackup.unreadable
-  team = notebook.team
+  (team, bout) = (notebook.team, notebook.bout)
   if find_repeat(team.poems.map(poem => unicode.name_key(poem.title))) is not none {
     fail BadBackup.shared_title
   }
@@ -36,10 +38,15 @@ pub fn Notebook.from_backup(text: Str) -> Notebook {
     fail BadBackup.shared_name
   }
 
-  if notebook.bout.performed.any(past => team.poem(past.poem) is none) {
-    fail BadBackup.missing_poem
-  }
+  if bout.performed.any(past => team.poem(past.poem) is none) { fail BadBackup.missing_poem }
 
+  if team.poems.any(poem => unicode.trim(poem.title).is_empty()) { fail BadBackup.blank_name }
+  if team.poets.any(poet => unicode.trim(poet.name).is_empty()) { fail BadBackup.blank_name }
+
+  is_well_numbered = team.has_ids_to_spare()
+    and bout.absent.all(poet => team.has_issued(poet))
+    and bout.performed.all(past => past.cast.all(poet => team.has_issued(poet)))
+  if not is_well_numbered { fail BadBackup.misnumbered }
   notebook
 }
 
@@ -56,9 +63,9 @@ pub spec fn Notebook.is_sound(self) -> Bool {
 
 // Whoever joins next is here, and hasn't been on stage.
 pub spec fn Notebook.has_room_for_a_poet(self) -> Bool {
-  @team.has_ids_to_spare() and every poet: PoetId {
-    @team.has_issued(poet) or (not @bout.absent.has(poet) and @bout.appearances_with([], poet) == 0)
-  }
+  @team.has_ids_to_spare()
+    and (every poet in @bout.absent { @team.has_issued(poet) })
+    and every past in @bout.performed { past.cast.all(poet => @team.has_issued(poet)) }
 }
 
 // If a performed poem were missing, it could be entered again, and offered twice.
