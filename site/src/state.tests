@@ -1,3 +1,4 @@
+import json
 import test_tabs { open_tab }
 import ./views/helpers { offered, perform, performed, pick_performer, set_rule }
 
@@ -74,4 +75,16 @@ test "a rename form that was left open doesn't put back the old name" {
   other.click("Save name")
   tab.click("Save name")
   expect other.is_visible("Juniper") and tab.is_visible(stale_form)
+}
+
+test "a question that was left open doesn't delete a different poem" {
+  tab = open_tab("/")
+  tab.click("Poems")
+  tab.click("Delete Fire Drill")
+
+  // Another tab restores a different team, whose poems have the same ids.
+  tab.store(:unsent, "notebook", json.encode(sample_notebook()).replace("Fire Drill", "Salt"))
+  tab.click("Delete it")
+  expect tab.is_visible("Salt") and tab.is_visible("14 poems")
+  expect tab.is_visible("“Fire Drill” was changed in another tab, so nothing was deleted.")
 }
