@@ -101,7 +101,7 @@ pub action delete_poem(poem: Poem) {
 
   question = "Delete “{poem.title}” and its rehearsals?"
   if await dialog.confirm(question, accept: "Delete it", is_destructive: true) {
-    change("deleting “{poem.title}”", it => it.delete_unless_performed(poem.id))
+    change("deleting “{poem.title}”", it => it.delete_unless_performed(poem))
   }
 }
 

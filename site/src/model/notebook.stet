@@ -94,16 +94,19 @@ pub fn Notebook.perform(edit self, id: PoemId) {
   @bout = @bout.after(poem) else fail NotAllowed {}
 }
 
-pub fn Notebook.delete_unless_performed(edit self, id: PoemId) {
-  spec is_performed = any past in old @bout.performed { past.poem == id }
+// `seen` is the poem that the coach was asked about. Another tab may have changed it since.
+pub fn Notebook.delete_unless_performed(edit self, seen: Poem) {
+  claim every was in old @team.poems { was == seen or @team.poems.has(was) }
+
+  spec is_performed = any past in old @bout.performed { past.poem == seen.id }
   claim if is_performed {
     identical(@team, old @team)
   } else {
-    @team.poems == (old @team.poems).filter(poem => poem.id != id)
+    @team.poems == (old @team.poems).filter(poem => poem.id != seen.id)
   }
 
   claim identical(@bout, old @bout)
   claim if (old self).is_sound() { @is_sound() }
 
-  if not @bout.has_performed(id) { @team.remove_poem(id) }
+  if not @bout.has_performed(seen.id) { @team.remove_poem(seen.id) }
 }

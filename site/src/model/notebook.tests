@@ -136,7 +136,7 @@ fn Night.revise_poem(edit self, at: Int) {
 
 fn Night.delete_poem(edit self, at: Int) {
   id = @paper.poems[at].id
-  @notebook.delete_unless_performed(id)
+  @notebook.delete_unless_performed(@paper.poems[at])
   if @paper.played.all(past => past.id != id) { _ = @paper.poems.remove(at) }
 }
 
