@@ -38,7 +38,7 @@ A warning is called for exactly when the bout can't be filled, or can't end with
 
 7. **A poem can be marked exactly when the rules allow it.** That adds it to the set list with the cast that it has then, and changes nothing else. Taking it back, marking a poet away and starting a new bout also change only what they're about.
 8. **Adding runs appends just those runs to just that poem.** Removing one takes out just that run, or nothing if a different time is now in its place. No other edit to the team changes a poem's runs.
-9. **A poem is accepted exactly when it has a title of its own and performers from the team,** and is recorded with the performers and moods that were given. **A form never overwrites what the coach hasn't seen.** If another tab has changed that poem, name or set of rules since the form opened, it's refused.
+9. **A poem is accepted exactly when it has a title of its own and performers from the team,** and is recorded with the performers and moods that were given. **A form never overwrites what the coach hasn't seen.** If another tab has changed that poem, name or set of rules since the form opened, it's refused. So is deleting a poem that has changed since she was asked.
 10. **No edit to the team makes two titles, or two poets' names, the same,** if none were before. Case, extra spaces, invisible characters and the style of quotes, dashes and ellipses don't count. That the comparison ignores just those is only tested.
 11. **A backup is accepted exactly when it can be read, has no blank or repeated title or name, has every poem that's on its set list, and leaves a clean record for the next poet to join.** In looking for repeats here, only case and spaces at either end are ignored, so that older backups still restore.
 

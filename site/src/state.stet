@@ -101,7 +101,9 @@ pub action delete_poem(poem: Poem) {
 
   question = "Delete “{poem.title}” and its rehearsals?"
   if await dialog.confirm(question, accept: "Delete it", is_destructive: true) {
-    change("deleting “{poem.title}”", it => it.delete_unless_performed(poem))
+    change("deleting “{poem.title}”", it => it.delete_unless_performed(poem)) catch _ {
+      toasts.show("“{poem.title}” was changed in another tab, so nothing was deleted.")
+    }
   }
 }
 

@@ -5,7 +5,7 @@ import ./bout { Bout }
 import ./names { find_repeat }
 import ./poem { Poem, PoemId, PoetId }
 import ./rules { Rules }
-import ./team { Team }
+import ./team { Refusal, Team }
 
 pub data Notebook { team: Team, bout: Bout }
 pub Notebook is Json
@@ -96,10 +96,11 @@ pub fn Notebook.perform(edit self, id: PoemId) {
 
 // `seen` is the poem that the coach was asked about. Another tab may have changed it since.
 pub fn Notebook.delete_unless_performed(edit self, seen: Poem) {
+  claim succeeds == (old @team.poems).has(seen)
   claim every was in old @team.poems { was == seen or @team.poems.has(was) }
 
   spec is_performed = any past in old @bout.performed { past.poem == seen.id }
-  claim if is_performed {
+  claim if fails or is_performed {
     identical(@team, old @team)
   } else {
     @team.poems == (old @team.poems).filter(poem => poem.id != seen.id)
@@ -108,5 +109,6 @@ pub fn Notebook.delete_unless_performed(edit self, seen: Poem) {
   claim identical(@bout, old @bout)
   claim if (old self).is_sound() { @is_sound() }
 
+  if not @team.poems.has(seen) { fail Refusal.out_of_date }
   if not @bout.has_performed(seen.id) { @team.remove_poem(seen.id) }
 }
