@@ -16,7 +16,10 @@ pub fn Details.of(poem: Poem) -> Details {
 
 // If a performer were dropped, the poem could be offered while that poet was away.
 pub spec fn Details.describes(self, poem: Poem) -> Bool {
-  is_permutation(poem.cast, @cast) and poem.moods == @moods and poem.title == unicode.trim(@title)
+  is_permutation(poem.cast, @cast)
+    and poem.moods == @moods
+    and poem.title == unicode.trim(@title)
+    and poem.first_line == unicode.trim(@first_line)
 }
 
 pub table Refusal | message: Str {
@@ -63,6 +66,12 @@ pub type Team {
   claim every method except [add_rehearsals, remove_rehearsal] {
     every was in old @poems {
       every now in @poems { now.id != was.id or now.rehearsals == was.rehearsals }
+    }
+  }
+  // Nor does any edit but a poem's own take a performer out of it.
+  claim every method except [revise_poem] {
+    every was in old @poems {
+      every now in @poems { now.id != was.id or now.cast == was.cast }
     }
   }
   claim every method except [remove_poem] {
@@ -134,6 +143,9 @@ pub fn Team.safest_first(self, cutoff: Int) -> List<Poem> {
 
 pub fn Team.add_poet(edit self, name: Str) -> ignorable PoetId {
   claim if succeeds { not (old self).has_issued(result) }
+  claim if succeeds {
+    @poets == old @poets + [Poet { id: result, name: unicode.trim(name) }]
+  }
 
   id = PoetId(@next_id)
   @poets.push(Poet { id, name: @checked_name(id, name) })
@@ -144,6 +156,7 @@ pub fn Team.add_poet(edit self, name: Str) -> ignorable PoetId {
 // `seen` is the poet as the form showed them, since another tab may have renamed them meanwhile.
 pub fn Team.rename_poet(edit self, seen: Poet, name: Str) {
   claim every was in old @poets { was == seen or @poets.has(was) }
+  claim if succeeds { @poets.has(Poet { id: seen.id, name: unicode.trim(name) }) }
 
   at = @poets.find_where(poet => poet.id == seen.id) else fail Refusal.poet_gone
   if @poets[at] != seen { fail Refusal.out_of_date }
@@ -151,6 +164,9 @@ pub fn Team.rename_poet(edit self, seen: Poet, name: Str) {
 }
 
 pub fn Team.remove_poet(edit self, id: PoetId) {
+  claim fails == (old @poems).any(poem => poem.cast.has(id))
+  claim if succeeds { @poets == (old @poets).filter(poet => poet.id != id) }
+
   if @poems.any(poem => poem.cast.has(id)) { fail Refusal.poet_needed }
   @poets.retain(poet => poet.id != id)
 }
