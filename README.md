@@ -15,6 +15,16 @@ It's written in Stet, whose pages are experimental. It has only been tried in Ch
     stet prove          # proves the claims
     stet release        # writes the site to site/dist
 
+## Questions for the owner
+
+The brief doesn't settle these, and each can hurt a coach. Please answer them before a release.
+
+- **Should restoring a backup keep tonight's set list?** It replaces the bout too, after asking. So restoring an older backup between rounds offers the performed poems again, and forgets who has left.
+- **Should a poem that broke a rule be markable?** It isn't. If one goes on anyway, the coach has to loosen the rule to record it, or the later rounds are miscounted.
+- **Should a poet who's on the set list be removable?** They are, once all their poems have been recast or deleted. Adding them again gives them fresh appearances.
+- **Should a notebook that can't be read be offered as a download?** The page shows the sample with a warning. The first change clears the warning, and moves the old text to the storage key `notebook.unread`, which no screen reads.
+- **Should a backup with unknown fields be refused?** They're ignored, so misspelling `rehearsals` in a hand-edited file drops those runs. Refusing them would also refuse a later version's backups.
+
 ## The rules that it keeps
 
 ### Proved
@@ -37,26 +47,26 @@ A warning is called for exactly when the bout can't be filled, or can't end with
 **What the notebook records** (notebook.stet, team.stet and bout.stet):
 
 7. **A poem can be marked exactly when the rules allow it.** That adds it to the set list with the cast that it has then, and changes nothing else. Taking it back, marking a poet away and starting a new bout also change only what they're about.
-8. **Adding runs appends just those runs to just that poem.** Removing one takes out just that run, or nothing if a different time is now in its place. No other edit to the team changes a poem's runs.
+8. **Adding runs appends just those runs to just that poem.** Removing one takes out just that run, or nothing if a different time is now in its place. No other edit to the team changes a poem's runs, and only editing that poem changes its cast.
 9. **A poem is accepted exactly when it has a title of its own and performers from the team,** and is recorded with the performers and moods that were given. **A form never overwrites what the coach hasn't seen.** If another tab has changed that poem, name or set of rules since the form opened, it's refused. So is deleting a poem that has changed since she was asked.
 10. **No edit to the team makes two titles, or two poets' names, the same,** if none were before. Case, extra spaces, invisible characters and the style of quotes, dashes and ellipses don't count. That the comparison ignores just those is only tested.
 11. **A backup is accepted exactly when it can be read, has no blank or repeated title or name, has every poem that's on its set list, and leaves a clean record for the next poet to join.** In looking for repeats here, only case and spaces at either end are ignored, so that older backups still restore.
 
-Two claims in app.stet cover every screen: only a backup that passes 11 reaches `state.restore`, and a poem is only deleted by the function that's proved to keep those on the set list. They rely on Stet's experimental model of a page.
+Two claims in app.stet cover every screen: only a backup that passes 11 reaches `state.restore`, and a single poem is only deleted by the function that's proved to keep those on the set list. Undo, a restore and an empty team replace the whole notebook, and the second claim leaves them out. They rely on Stet's experimental model of a page.
 
 ### Checked when data is read
 
-A backup or a saved notebook can't be read if it repeats an id or a performance, casts a poet who isn't on the team, or has a number out of range. Titles and names are checked only in a backup. So a notebook that was saved with a title twice, before backups were checked, still opens and offers both poems, and its own backups are refused for as long as the titles match. Every screen warns of that until the coach mends it. It's proved that a repeat is found whenever there is one.
+A backup or a saved notebook can't be read if it repeats an id or a performance, casts a poet who isn't on the team, or has a number out of range. The checks in 11 are made only on a backup. So a notebook that was saved with a title twice, before backups were checked, still opens and offers both poems, and its own backups are refused for as long as the titles match. Every screen warns of that until the coach mends it. It's proved that a repeat is found whenever there is one.
 
 ### Only tested
 
-- What the page draws, including the dead-end flag, the charts, the wording of the reasons, and the adding up of "Rules out N". Page tests read them back against answers that were worked out by hand.
+- What the page draws, including the dead-end flag, the warnings, the charts, the wording of the reasons, and the adding up of "Rules out N". Page tests read them back against answers that were worked out by hand.
 - That each button and form passes the right poem, poet and times to the proved functions.
-- The order of the poems, reading a typed time, the stopwatch, Undo, saving, that a backup reads back as it was written, and two tabs at once.
+- The order of the poems, reading a typed time, the stopwatch, Undo, saving, asking before a dialog's input is lost, double presses, that a backup reads back as it was written, and two tabs at once.
 
 Two slow models check the rules a second way. choices.tests plays random bouts against one that tries every order of every poem. notebook.tests plays random nights against one that keeps its own records. Those start with one to seven poets, and have up to ten poems and one to six rounds. Between rounds, poets leave and return, the rules change, and poems are added, recast, timed, deleted and taken back.
 
-Speed was only measured by hand, in Chromium on a desktop-class machine. Weighing every choice took under 0.1 s for teams of up to 60 poems, and 0.7 s for 100 poems under the hardest rules that were tried.
+Speed was only measured by hand, in Chromium on a desktop-class machine. Weighing 60 poems took 0.05 s under the usual rules. The slowest case that was tried took 1.3 s: six rounds that couldn't be filled from 60 group pieces by eight poets. Nothing proves a bound.
 
 ## Where the brief was silent
 

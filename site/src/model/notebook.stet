@@ -39,7 +39,6 @@ pub fn Notebook.from_backup(text: Str) -> Notebook {
   }
 
   if bout.performed.any(past => team.poem(past.poem) is none) { fail BadBackup.missing_poem }
-
   if team.poems.any(poem => unicode.trim(poem.title).is_empty()) { fail BadBackup.blank_name }
   if team.poets.any(poet => unicode.trim(poet.name).is_empty()) { fail BadBackup.blank_name }
 
