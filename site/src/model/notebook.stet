@@ -3,7 +3,7 @@ import json { Json }
 import unicode
 import ./bout { Bout }
 import ./names { find_repeat }
-import ./poem { Poem, PoemId, PoetId }
+import ./poem { Poem, PoemId }
 import ./rules { Rules }
 import ./team { Refusal, Team }
 

@@ -11,6 +11,10 @@ pub data Poet { key id: PoetId, name: Text }
 pub data Details { title: Text, first_line: Text = "", cast: List<PoetId>, moods: List<Mood> = [] }
 
 pub fn Details.of(poem: Poem) -> Details {
+  // The claims on revising a poem rely on this, and a field with a default is easily left out.
+  claim result.title == poem.title and result.first_line == poem.first_line
+  claim result.cast == poem.cast and result.moods == poem.moods
+
   Details { title: poem.title, first_line: poem.first_line, cast: poem.cast, moods: poem.moods }
 }
 
