@@ -1,14 +1,11 @@
 import test_tabs { BrowserTab, css, open_tab }
 import ../model/sample { sample_notebook }
-import ./helpers { offered, perform, performed, set_rule }
+import ../model/team { Details }
+import ./helpers { choose_backup, download_backup, offered, perform, performed, set_rule }
 
 with test_tabs
 
-fn choose_backup(tab: BrowserTab, contents: [u8]) {
-  tab.click("Team")
-  tab.add_file("team.json", "application/json", contents)
-  tab.type(css("input[type=file]"), "team.json")
-}
+fn warned_of(tab: BrowserTab) -> List<Text> { tab.texts(css("dialog .alert li")) }
 
 test "a backup carries the team, the rules and the bout to another browser" {
   laptop = open_tab("/")
@@ -136,4 +133,63 @@ test "emptying the team is asked about first, and can be undone" {
   expect tab.is_visible("0 poets")
   tab.click("Undo")
   expect tab.is_visible("5 poets")
+}
+
+test "a restore names the poems that it would offer again, and the poets it would bring back" {
+  tab = open_tab("/")
+  backup = download_backup(tab)
+  perform(tab, "Random Screening")
+  tab.click("Theo is here")
+  tonight = tab.stored(:unsent, "notebook")
+  choose_backup(tab, backup)
+  expect warned_of(tab) == ["Random Screening", "Theo"]
+  if each("button", "key") == "button" { tab.click("Cancel") } else { tab.press("escape") }
+  expect tab.count(css("dialog")) == 0 and tab.stored(:unsent, "notebook") == tonight
+
+  choose_backup(tab, backup)
+  tab.click("Restore it")
+  tab.click("Bout")
+  expect tab.is_visible("Round 2 of 4") and offered(tab).size == 11
+  tab.click("Undo")
+  expect tab.is_visible("Round 3 of 4") and not tab.is_checked("Theo is here")
+}
+
+test "a restore that forgets nothing has no warning" {
+  tab = open_tab("/")
+  perform(tab, "Random Screening")
+  later = download_backup(tab)
+  tab.click("Take back Random Screening")
+
+  // Its poets and its poem have the ids of June, and of the poem on the set list.
+  var strangers = Notebook.blank()
+  for name in ["Ana", "Bo", "Cy", "Di", "Ed"] { strangers.team.add_poet(name) }
+  strangers.team.add_poem(Details { title: "Salt", cast: [strangers.team.poets[0].id] }, [])
+
+  choose_backup(tab, each(later, json.encode(strangers)))
+  expect tab.count(css("dialog .alert")) == 0
+  tab.click("Restore it")
+  expect tab.count(css("dialog")) == 0
+}
+
+test "a restore knows a poem whose title has been respelled" {
+  tab = open_tab("/")
+  backup = download_backup(tab)
+  tab.click("Poems")
+  tab.click("Edit Ode to My Father's Voicemail")
+  tab.type("Title", "ode to my father’s voicemail")
+  tab.click("Save poem")
+  tab.click("Bout")
+  perform(tab, "ode to my father’s voicemail")
+  choose_backup(tab, backup)
+  expect warned_of(tab) == ["ode to my father’s voicemail"]
+}
+
+test "an open question names a poem that another tab marks" {
+  (tab, other) = (open_tab("/"), open_tab("/"))
+  choose_backup(tab, download_backup(tab))
+  expect warned_of(tab).is_empty()
+  perform(other, "Hot Comb Gospel")
+  expect warned_of(tab) == ["Hot Comb Gospel"] and performed(other).size == 2
+  tab.click("Restore it")
+  expect performed(other) == ["Group Chat, 3 A.M."]
 }

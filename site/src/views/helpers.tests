@@ -32,6 +32,24 @@ pub fn add_poem(tab: BrowserTab, title: Str, cast: [Str], moods: [Str], times: S
   tab.click("Save poem")
 }
 
+// Comes back to the Bout screen afterwards.
+pub fn download_backup(tab: BrowserTab) -> Text {
+  tab.click("Team")
+  tab.click("Download a backup")
+  tab.click("Bout")
+  last_download(tab)
+}
+
+pub fn last_download(tab: BrowserTab) -> Text {
+  (tab.downloads().last() else panic("nothing was downloaded")).text()
+}
+
+pub fn choose_backup(tab: BrowserTab, contents: [u8]) {
+  tab.click("Team")
+  tab.add_file("team.json", "application/json", contents)
+  tab.type(css("input[type=file]"), "team.json")
+}
+
 pub fn rehearse(title: Str) -> BrowserTab {
   tab = open_tab("/")
   tab.click("Poems")
