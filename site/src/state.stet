@@ -5,7 +5,7 @@ import extra/undo { History }
 import widgets/dialog
 import widgets/toasts
 import ./model/choices { list_choices }
-import ./model/notebook { Notebook }
+import ./model/notebook { Forgotten, Notebook }
 import ./model/poem { Poem, PoemId }
 import ./model/rules { Rules }
 import ./model/sample { sample_notebook }
@@ -122,7 +122,7 @@ pub action restore(backup: Notebook) {
   poems = backup.team.poems.size.with_noun("poem", "poems")
   detail = "It has {poets} and {poems}, and replaces the team and the bout that are here now."
   if await dialog.confirm("Restore this backup?", detail: detail, accept: "Restore it") {
-    change("restoring a backup", it => it = copy backup)
+    change("restoring a backup", it => it.restore(backup, Forgotten {}))
   }
 }
 

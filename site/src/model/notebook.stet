@@ -2,7 +2,7 @@
 import json { Json }
 import unicode
 import ./bout { Bout }
-import ./names { find_repeat }
+import ./names { find_repeat, reading_key }
 import ./poem { Poem, PoemId }
 import ./rules { Rules }
 import ./team { Refusal, Team }
@@ -70,6 +70,37 @@ pub spec fn Notebook.has_room_for_a_poet(self) -> Bool {
 // If a performed poem were missing, it could be entered again, and offered twice.
 pub spec fn Notebook.has_performed_poems(self) -> Bool {
   every past in @bout.performed { @team.poems.any(poem => poem.id == past.poem) }
+}
+
+// The performed poems and the absent poets that restoring a backup would bring back.
+pub data Forgotten { titles: List<Text> = [], names: List<Text> = [] }
+
+// `shown` is what the coach was warned of. Another tab may have changed the bout since.
+pub fn Notebook.restore(edit self, backup: Notebook, shown: Forgotten) {
+  claim if succeeds { self == backup } else { identical(self, old self) }
+
+  // No poem stops being performed, and no poet stops being away, unless she was told.
+  claim every was in old @team.poems {
+    every now in @team.poems {
+      if reading_key(now.title) == reading_key(was.title) and (old self).is_on_set_list(was) {
+        @is_on_set_list(now) or shown.titles.has(was.title)
+      }
+    }
+  }
+
+  claim every was in old @team.poets {
+    every now in @team.poets {
+      if reading_key(now.name) == reading_key(was.name) and (old @bout.absent).has(was.id) {
+        @bout.absent.has(now.id) or shown.names.has(was.name)
+      }
+    }
+  }
+
+  self = copy backup
+}
+
+pub spec fn Notebook.is_on_set_list(self, poem: Poem) -> Bool {
+  any past in @bout.performed { past.poem == poem.id }
 }
 
 pub data NotAllowed {}
