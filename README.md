@@ -19,7 +19,6 @@ It's written in Stet, whose pages are experimental. It has only been tried in Ch
 
 The brief doesn't settle these, and each can hurt a coach. Please answer them before a release.
 
-- **Should restoring a backup keep tonight's set list?** It replaces the bout too, after asking. So restoring an older backup between rounds offers the performed poems again, and forgets who has left.
 - **Should a poem that broke a rule be markable?** It isn't. If one goes on anyway, the coach has to loosen the rule to record it, or the later rounds are miscounted.
 - **Should a poet who's on the set list be removable?** They are, once all their poems have been recast or deleted. Adding them again gives them fresh appearances.
 - **Should a notebook that can't be read be offered as a download?** The page shows the sample with a warning. The first change clears the warning, and moves the old text to the storage key `notebook.unread`, which no screen reads.
@@ -51,6 +50,7 @@ A warning is called for exactly when the bout can't be filled, or can't end with
 9. **A poem is accepted exactly when it has a title of its own and performers from the team,** and is recorded with the performers and moods that were given. **A form never overwrites what the coach hasn't seen.** If another tab has changed that poem, name or set of rules since the form opened, it's refused. So is deleting a poem that has changed since she was asked.
 10. **No edit to the team makes two titles, or two poets' names, the same,** if none were before. Case, extra spaces, invisible characters and the style of quotes, dashes and ellipses don't count. That the comparison ignores just those is only tested.
 11. **A backup is accepted exactly when it can be read, has no blank or repeated title or name, has every poem that's on its set list, and leaves a clean record for the next poet to join.** In looking for repeats here, only case and spaces at either end are ignored, so that older backups still restore.
+12. **A restore never makes a performed poem unperformed, or an absent poet present, under the same title or name, unless its warning had that title or name.** The warning has no others. Titles and names are compared as in 10. A restore replaces everything if its warning is up to date, and otherwise changes nothing.
 
 Two claims in app.stet cover every screen: only a backup that passes 11 reaches `state.restore`, and a single poem is only deleted by the function that's proved to keep those on the set list. Undo, a restore and an empty team replace the whole notebook, and the second claim leaves them out. They rely on Stet's experimental model of a page.
 
@@ -61,7 +61,7 @@ A backup or a saved notebook can't be read if it repeats an id or a performance,
 ### Only tested
 
 - What the page draws, including the dead-end flag, the warnings, the charts, the wording of the reasons, and the adding up of "Rules out N". Page tests read them back against answers that were worked out by hand.
-- That each button and form passes the right poem, poet and times to the proved functions.
+- That each button and form passes the right poem, poet and times to the proved functions, and that a restore is passed the warning that was drawn.
 - The order of the poems, reading a typed time, the stopwatch, Undo, saving, asking before a dialog's input is lost, double presses, that a backup reads back as it was written, and two tabs at once.
 
 Two slow models check the rules a second way. choices.tests plays random bouts against one that tries every order of every poem. notebook.tests plays random nights against one that keeps its own records. Those start with one to seven poets, and have up to ten poems and one to six rounds. Between rounds, poets leave and return, the rules change, and poems are added, recast, timed, deleted and taken back.
@@ -77,6 +77,7 @@ Speed was only measured by hand, in Chromium on a desktop-class machine. Weighin
 - Looking ahead assumes that whoever is away stays away, and uses poems of any mood and risk. Absences carry over to a new bout.
 - Changing the rules or recasting a poem doesn't rewrite the rounds that have been performed. A limit that's tightened too late stops only the poems that would make it worse. So if more group pieces are owed than there are rounds left, group pieces can fill those rounds, and aren't flagged as dead ends. A warning above them says that the bout can't end within its rules.
 - No two poems share a title, and one that's on the set list can't be deleted, since either could get a poem offered twice. A poet can't be removed while they're in a poem. The page can't tell if one poem has been entered under two different titles.
+- A restore replaces the bout too, since the page can't know which set list is tonight's. Its question warns of each performed poem that the backup has as unperformed, and each absent poet whom it has as here, and follows what another tab does meanwhile. **A poem or poet that was renamed since the backup isn't recognized.** If an old backup has two titles or names that read the same, it warns when either would come back.
 - A dialog asks before Escape or a reload loses what's in it. Cancel doesn't ask.
 - There are seven moods, which can't be edited.
 

@@ -18,7 +18,7 @@ import ./views/team_screen { TeamScreen }
 const config = site.Config { base: "./", offline: site.Offline { files: ["icon.svg"] } }
 
 // No screen restores a backup that hasn't been checked.
-claim before state.restore(backup) { backup.is_sound() }
+claim before state.restore(backup, _) { backup.is_sound() }
 
 // Nor does one delete a single poem without looking at the set list.
 claim never uses Team.remove_poem except [Notebook.delete_unless_performed]

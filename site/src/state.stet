@@ -115,15 +115,8 @@ pub fn remove_rehearsal(poem: Poem, place: Int, run: Seconds) {
   change("removing a run of “{poem.title}”", it => it.team.remove_rehearsal(poem.id, place, run))
 }
 
-pub action restore(backup: Notebook) {
-  skip if running
-
-  poets = backup.team.poets.size.with_noun("poet", "poets")
-  poems = backup.team.poems.size.with_noun("poem", "poems")
-  detail = "It has {poets} and {poems}, and replaces the team and the bout that are here now."
-  if await dialog.confirm("Restore this backup?", detail: detail, accept: "Restore it") {
-    change("restoring a backup", it => it.restore(backup, Forgotten {}))
-  }
+pub fn restore(backup: Notebook, shown: Forgotten) {
+  change("restoring a backup", it => it.restore(backup, shown))
 }
 
 pub action start_empty_team() {

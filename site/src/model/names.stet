@@ -5,6 +5,8 @@ import unicode
 // invisible characters, or in the style of their punctuation.
 pub fn reading_key(name: Str) -> Text { plainly_typed(unicode.name_key(name)) }
 
+pub fn is_same_name(one: Str, other: Str) -> Bool { reading_key(one) == reading_key(other) }
+
 // The forms never accept a pair that would get a backup refused.
 pub proof fn same_names_read_the_same(one: Str, other: Str) {
   require unicode.name_key(one) == unicode.name_key(other)

@@ -2,7 +2,7 @@
 import json { Json }
 import unicode
 import ./bout { Bout }
-import ./names { find_repeat, reading_key }
+import ./names { find_repeat, is_same_name, reading_key }
 import ./poem { Poem, PoemId }
 import ./rules { Rules }
 import ./team { Refusal, Team }
@@ -75,14 +75,47 @@ pub spec fn Notebook.has_performed_poems(self) -> Bool {
 // The performed poems and the absent poets that restoring a backup would bring back.
 pub data Forgotten { titles: List<Text> = [], names: List<Text> = [] }
 
+// Ids mean nothing from one notebook to another, so this goes by titles and names.
+pub fn Notebook.forgotten_by(self, backup: Notebook) -> Forgotten {
+  // There are no false alarms. That nothing is left out is claimed of `restore`.
+  claim every title in result.titles {
+    (any ours in @team.poems { ours.title == title and @is_on_set_list(ours) })
+      and any theirs in backup.team.poems {
+        reading_key(theirs.title) == reading_key(title) and not backup.is_on_set_list(theirs)
+      }
+  }
+
+  claim every name in result.names {
+    (any ours in @team.poets { ours.name == name and @bout.absent.has(ours.id) })
+      and any theirs in backup.team.poets {
+        reading_key(theirs.name) == reading_key(name) and not backup.bout.absent.has(theirs.id)
+      }
+  }
+
+  poems =
+    @team.poems.filter(poem => @bout.has_performed(poem.id) and backup.has_unperformed(poem.title))
+  poets = @team.poets.filter(poet => @bout.absent.has(poet.id) and backup.has_present(poet.name))
+  Forgotten { titles: poems.map(poem => poem.title), names: poets.map(poet => poet.name) }
+}
+
+fn Notebook.has_unperformed(self, title: Str) -> Bool {
+  @team.poems.any(poem => not @bout.has_performed(poem.id) and is_same_name(poem.title, title))
+}
+
+fn Notebook.has_present(self, name: Str) -> Bool {
+  @team.poets.any(poet => not @bout.absent.has(poet.id) and is_same_name(poet.name, name))
+}
+
 // `shown` is what the coach was warned of. Another tab may have changed the bout since.
 pub fn Notebook.restore(edit self, backup: Notebook, shown: Forgotten) {
+  claim succeeds == (shown == (old self).forgotten_by(backup))
   claim if succeeds { self == backup } else { identical(self, old self) }
 
   // No poem stops being performed, and no poet stops being away, unless she was told.
   claim every was in old @team.poems {
     every now in @team.poems {
-      if reading_key(now.title) == reading_key(was.title) and (old self).is_on_set_list(was) {
+      is_same = reading_key(now.title) == reading_key(was.title)
+      if succeeds and is_same and (old self).is_on_set_list(was) {
         @is_on_set_list(now) or shown.titles.has(was.title)
       }
     }
@@ -90,12 +123,14 @@ pub fn Notebook.restore(edit self, backup: Notebook, shown: Forgotten) {
 
   claim every was in old @team.poets {
     every now in @team.poets {
-      if reading_key(now.name) == reading_key(was.name) and (old @bout.absent).has(was.id) {
+      is_same = reading_key(now.name) == reading_key(was.name)
+      if succeeds and is_same and (old @bout.absent).has(was.id) {
         @bout.absent.has(now.id) or shown.names.has(was.name)
       }
     }
   }
 
+  if shown != @forgotten_by(backup) { fail Refusal.out_of_date }
   self = copy backup
 }
 

@@ -1,7 +1,7 @@
 // The team's poets and their repertoire.
 import json { Json }
 import unicode
-import ./names { find_repeat, reading_key }
+import ./names { find_repeat, is_same_name, reading_key }
 import ./poem { Cast, Mood, Poem, PoemId, PoetId }
 import ./timing { Seconds, count_overtime }
 
@@ -302,5 +302,3 @@ fn Team.checked_poem(self, id: PoemId, details: Details, rehearsals: [Seconds]) 
     rehearsals,
   }
 }
-
-fn is_same_name(one: Str, other: Str) -> Bool { reading_key(one) == reading_key(other) }

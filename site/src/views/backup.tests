@@ -1,4 +1,4 @@
-import test_tabs { BrowserTab, css, open_tab }
+import test_tabs { BrowserTab, css, open_tab, wait }
 import ../model/sample { sample_notebook }
 import ../model/team { Details }
 import ./helpers { choose_backup, download_backup, offered, perform, performed, set_rule }
@@ -192,4 +192,45 @@ test "an open question names a poem that another tab marks" {
   expect warned_of(tab) == ["Hot Comb Gospel"] and performed(other).size == 2
   tab.click("Restore it")
   expect performed(other) == ["Group Chat, 3 A.M."]
+}
+
+test "nothing is restored on a warning that a change in another tab has overtaken" {
+  set_time_limit(120s)
+  tab = open_tab("/")
+  choose_backup(tab, download_backup(tab))
+
+  var tonight = sample_notebook()
+  name = each("Hot Comb Gospel", "Theo")
+  if name == "Theo" {
+    tonight.bout.set_present(tonight.team.poets[3].id, false)
+  } else {
+    tonight.perform(tonight.team.poems[6].id)
+  }
+
+  tab.store(:unsent, "notebook", json.encode(tonight), is_heard: false)
+  expect warned_of(tab).is_empty()
+  if each("once", "twice") == "once" {
+    tab.click("Restore it")
+  } else {
+    // In a short window, the button doesn't move when the warning appears.
+    tab.resize(700, 200)
+    tab.double_click("Restore it")
+  }
+
+  expect tab.has_text(css("dialog .problem"), "nothing was restored")
+  expect warned_of(tab) == [name] and tab.stored(:unsent, "notebook") == json.encode(tonight)
+
+  wait(1s)
+  tab.click("Restore it")
+  expect tab.stored(:unsent, "notebook") == json.encode(sample_notebook())
+}
+
+test "a title or a name that a backup has twice is named if either would come back" {
+  (from, to, name) = each(
+    ("Fire Drill", "Group  Chat, 3 A.M.", "Group Chat, 3 A.M."),
+    ("Theo", "Ju\u{ad}ne", "June"),
+  )
+  tab = open_tab("/")
+  choose_backup(tab, json.encode(sample_notebook()).replace(from, to))
+  expect warned_of(tab) == [name]
 }
