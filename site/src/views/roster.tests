@@ -1,4 +1,5 @@
 import test_tabs { css, open_tab }
+import ./helpers { add_poem, perform, pick_performer }
 
 with test_tabs
 
@@ -47,4 +48,44 @@ test "a renamed poet is still away" {
   tab.click("Save name")
   tab.click("Bout")
   expect not tab.is_checked("Juniper is here") and tab.is_checked("Dev is here")
+}
+
+test "a poet who is on the set list can't be removed until that round is gone" {
+  tab = open_tab("/")
+  tab.click("Team")
+  tab.type("New poet's name", "Kai")
+  tab.click("Add poet")
+  tab.click("Poems")
+  add_poem(tab, "Late Entry", ["Kai"], [], "")
+  tab.click("Bout")
+  perform(tab, "Late Entry")
+  tab.click("Poems")
+  tab.click("Edit Late Entry")
+  tab.press_in(css("#performers"), "backspace")
+  pick_performer(tab, "Rosa")
+  tab.click("Save poem")
+
+  tab.click("Team")
+  tab.click("Remove Kai")
+  expect tab.is_visible("6 poets")
+  expect tab.is_visible(
+    "Kai is on this bout's set list, so can't be removed. Take back their rounds or start a new bout first."
+  )
+  tab.click("Bout")
+  expect tab.texts(css(".tape small")) == ["Imani, Dev and Theo", "Kai"]
+
+  way_out = each("New bout", "Take back Late Entry")
+  tab.click(way_out)
+  if way_out == "New bout" { tab.click("Clear the set list") }
+  tab.click("Team")
+  tab.click("Remove Kai")
+  expect tab.is_visible("5 poets")
+}
+
+test "the set list is the reason given for a poet who is also in a poem" {
+  tab = open_tab("/")
+  tab.click("Team")
+  tab.click("Remove Theo")
+  expect tab.has_text(css(".toast"), "Theo is on this bout's set list")
+    and tab.is_visible("5 poets")
 }
