@@ -20,8 +20,9 @@ const config = site.Config { base: "./", offline: site.Offline { files: ["icon.s
 // No screen restores a backup that hasn't been checked.
 claim before state.restore(backup, _) { backup.is_sound() }
 
-// Nor does one delete a single poem without looking at the set list.
+// Nor does one delete a single poem or poet without looking at the set list.
 claim never uses Team.remove_poem except [Notebook.delete_unless_performed]
+claim never uses Team.remove_poet except [Notebook.remove_poet]
 
 view Page() {
   <div class="backstage dark" id="top">

@@ -79,7 +79,7 @@ pub fn rename_poet(seen: Poet, name: Str) {
 }
 
 pub fn remove_poet(poet: Poet) {
-  change("removing {poet.name}", it => it.team.remove_poet(poet.id))
+  change("removing {poet.name}", it => it.remove_poet(poet.id))
 }
 
 pub fn add_poem(details: Details, rehearsals: [Seconds]) {

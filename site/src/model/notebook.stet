@@ -3,7 +3,7 @@ import json { Json }
 import unicode
 import ./bout { Bout }
 import ./names { find_repeat, is_same_name, reading_key }
-import ./poem { Poem, PoemId }
+import ./poem { Poem, PoemId, PoetId }
 import ./rules { Rules }
 import ./team { Refusal, Team }
 
@@ -176,4 +176,23 @@ pub fn Notebook.delete_unless_performed(edit self, seen: Poem) {
 
   if not @team.poems.has(seen) { fail Refusal.out_of_date }
   if not @bout.has_performed(seen.id) { @team.remove_poem(seen.id) }
+}
+
+// If a poet who had performed were removed and added again, they would get fresh appearances.
+pub fn Notebook.remove_poet(edit self, id: PoetId) {
+  claim every was in old @team.poets {
+    @team.poets.has(was) or every past in @bout.performed { not past.cast.has(was.id) }
+  }
+
+  spec has_performed = any past in old @bout.performed { past.cast.has(id) }
+  claim fails == (has_performed or (old @team.poems).any(poem => poem.cast.has(id)))
+  claim if fails {
+    identical(@team, old @team)
+  } else {
+    @team.poets == (old @team.poets).filter(poet => poet.id != id)
+  }
+
+  claim identical(@bout, old @bout)
+
+  @team.remove_poet(id)
 }

@@ -106,10 +106,12 @@ fn Night.add_poet(edit self) {
 }
 
 fn Night.remove_poet(edit self, poet: PoetId) {
-  if @paper.poems.any(listed => listed.cast.has(poet)) {
-    expect @notebook.team.remove_poet(poet) fails Refusal.poet_needed
+  if @paper.played.any(past => past.cast.has(poet)) {
+    expect @notebook.remove_poet(poet) fails Refusal.poet_performed
+  } else if @paper.poems.any(listed => listed.cast.has(poet)) {
+    expect @notebook.remove_poet(poet) fails Refusal.poet_needed
   } else {
-    @notebook.team.remove_poet(poet)
+    @notebook.remove_poet(poet)
     @paper.poets.retain(other => other != poet)
   }
 }

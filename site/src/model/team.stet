@@ -33,6 +33,7 @@ pub table Refusal | message: Str {
   title_taken     | "There's already a poem with that title."
   no_cast         | "Choose who performs it."
   poet_needed     | "That poet is still in a poem."
+  poet_performed  | "That poet is on this bout's set list."
   poet_gone       | "That poet has been removed from the team."
   poem_gone       | "That poem has been deleted."
   out_of_date     | "This was changed in another tab. Cancel, and open it again."
@@ -80,6 +81,9 @@ pub type Team {
   }
   claim every method except [remove_poem] {
     every was in old @poems { @poems.any(now => now.id == was.id) }
+  }
+  claim every method except [remove_poet] {
+    every was in old @poets { @poets.any(now => now.id == was.id) }
   }
 
 pub Team is Json
