@@ -20,7 +20,6 @@ It's written in Stet, whose pages are experimental. It has only been tried in Ch
 The brief doesn't settle these, and each can hurt a coach. Please answer them before a release.
 
 - **Should a poem that broke a rule be markable?** It isn't. If one goes on anyway, the coach has to loosen the rule to record it, or the later rounds are miscounted.
-- **Should a poet who's on the set list be removable?** They are, once all their poems have been recast or deleted. Adding them again gives them fresh appearances.
 - **Should a notebook that can't be read be offered as a download?** The page shows the sample with a warning. The first change clears the warning, and moves the old text to the storage key `notebook.unread`, which no screen reads.
 - **Should a backup with unknown fields be refused?** They're ignored, so misspelling `rehearsals` in a hand-edited file drops those runs. Refusing them would also refuse a later version's backups.
 
@@ -51,8 +50,9 @@ A warning is called for exactly when the bout can't be filled, or can't end with
 10. **No edit to the team makes two titles, or two poets' names, the same,** if none were before. Case, extra spaces, invisible characters and the style of quotes, dashes and ellipses don't count. That the comparison ignores just those is only tested.
 11. **A backup is accepted exactly when it can be read, has no blank or repeated title or name, has every poem that's on its set list, and leaves a clean record for the next poet to join.** In looking for repeats here, only case and spaces at either end are ignored, so that older backups still restore.
 12. **A restore never makes a performed poem unperformed, or an absent poet present, under the same title or name, unless its warning had that title or name.** The warning has no others. Titles and names are compared as in 10. A restore replaces everything if its warning is up to date, and otherwise changes nothing.
+13. **No edit to the team removes a poet who's on the set list.** Removing a poet is refused exactly when they performed in one of its rounds, or are still in a poem.
 
-Two claims in app.stet cover every screen: only a backup that passes 11 reaches `state.restore`, and a single poem is only deleted by the function that's proved to keep those on the set list. Undo, a restore and an empty team replace the whole notebook, and the second claim leaves them out. They rely on Stet's experimental model of a page.
+Three claims in app.stet cover every screen: only a backup that passes 11 reaches `state.restore`, and a single poem or poet is only removed by a function that's proved to keep those on the set list. Undo, a restore and an empty team replace the whole notebook, and the last two claims leave them out. They rely on Stet's experimental model of a page.
 
 ### Checked when data is read
 
@@ -76,7 +76,7 @@ Speed was only measured by hand, in Chromium on a desktop-class machine. Weighin
 - A dead end is flagged, and can still be marked. A poem that breaks a rule can't be.
 - Looking ahead assumes that whoever is away stays away, and uses poems of any mood and risk. Absences carry over to a new bout.
 - Changing the rules or recasting a poem doesn't rewrite the rounds that have been performed. A limit that's tightened too late stops only the poems that would make it worse. So if more group pieces are owed than there are rounds left, group pieces can fill those rounds, and aren't flagged as dead ends. A warning above them says that the bout can't end within its rules.
-- No two poems share a title, and one that's on the set list can't be deleted, since either could get a poem offered twice. A poet can't be removed while they're in a poem. The page can't tell if one poem has been entered under two different titles.
+- No two poems share a title, and one that's on the set list can't be deleted, since either could get a poem offered twice. A poet can't be removed while they're in a poem, or in a round on the set list. Taking those rounds back, or starting a new bout, lifts the second refusal. The page can't tell if one poem has been entered under two different titles.
 - A restore replaces the bout too, since the page can't know which set list is tonight's. Its question warns of each performed poem that the backup has as unperformed, and each absent poet whom it has as here, and follows what another tab does meanwhile. **A poem or poet that was renamed since the backup isn't recognized.** If an old backup has two titles or names that read the same, it warns when either would come back.
 - A dialog asks before Escape or a reload loses what's in it. Cancel doesn't ask.
 - There are seven moods, which can't be edited.

@@ -194,5 +194,6 @@ pub fn Notebook.remove_poet(edit self, id: PoetId) {
 
   claim identical(@bout, old @bout)
 
+  if @bout.appearances(id) > 0 { fail Refusal.poet_performed }
   @team.remove_poet(id)
 }

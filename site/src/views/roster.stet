@@ -34,12 +34,15 @@ view PoetRow(poet: Poet) {
   live groups = @poems.size - @solos
 
   fn remove() {
-    state.remove_poet(poet) catch _ {
-      titles = joined(@poems.map(poem => "“{poem.title}”"))
-      toasts.show(
-        "{poet.name} is still in {titles}. Recast or delete each one first.",
-        duration: 10s,
-      )
+    state.remove_poet(poet) catch refusal {
+      reason = if refusal == :poet_performed {
+        "{poet.name} is on this bout's set list, so can't be removed. Take back their rounds or start a new bout first."
+      } else {
+        titles = joined(@poems.map(poem => "“{poem.title}”"))
+        "{poet.name} is still in {titles}. Recast or delete each one first."
+      }
+
+      toasts.show(reason, duration: 10s)
     }
   }
 
