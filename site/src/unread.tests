@@ -1,5 +1,6 @@
 import json
-import test_tabs { BrowserTab, css, open_tab }
+import random
+import test_tabs { BrowserTab, css, open_tab, wait }
 import ./model/sample { sample_notebook }
 import ./views/helpers { choose_backup, last_download }
 
@@ -65,4 +66,39 @@ test "the latest of the texts that earlier visits set aside is offered" {
   discard_in(tab)
   tab.reload()
   expect on_offer(tab) is none
+}
+
+test "whatever two tabs do, the latest text is on offer until it's discarded" {
+  set_time_limit(120s)
+  var rng = random.new(each(0..8)), latest: Text? = none
+  tabs = [open_tab("/"), open_tab("/")]
+  for _ in 0..40 {
+    tab = tabs[rng.below(2)]
+    tab.click("Bout")
+    match rng.below(12) {
+      0..=2 => {
+        // There are few texts, so that one comes back after another has replaced it.
+        latest = "scribbles {rng.below(3)}"
+        tab.store(:unsent, "notebook", latest)
+      }
+      3..=5 => tab.click(css(".poets button:first-child"))
+      6 => if tab.is_enabled("Undo") { tab.click("Undo") }
+      7 => tab.reload()
+      8 => {
+        choose_backup(tab, json.encode(sample_notebook()).replace("Theo", "Kai"))
+        tab.click("Restore it")
+      }
+      9 => tab.set_storage_full(rng.below(3) == 0)
+      else => if latest is not none {
+        (on_screen, is_sure) = (tab.texts(css(".who")), rng.below(2) == 0)
+        tab.click("Discard the text")
+        tab.click(if is_sure { "Discard it" } else { "Cancel" })
+        if is_sure { latest = none }
+        expect tab.texts(css(".who")) == on_screen
+      }
+    }
+
+    wait(1s)
+    for either in tabs { expect on_offer(either) == latest }
+  }
 }
