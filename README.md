@@ -6,7 +6,7 @@ A backstage finder for a poetry slam coach, who has a minute between rounds to p
 - **Poems.** Add solos and group pieces. Type their rehearsal times, or use the stopwatch.
 - **Team.** Add poets, and download a backup to keep or to move to your phone.
 
-The first visit has a sample team, one round into a bout. Tap *Fierce* to see why its most punctual poem is the wrong one. Undo takes back any change, until you reload or make one in another tab.
+The first visit has a sample team, one round into a bout. Tap *Fierce* to see why its most punctual poem is the wrong one. Undo takes back any change to the team or the bout, until you reload or make one in another tab.
 
 It's written in Stet, whose pages are experimental. It has only been tried in Chromium.
 
@@ -20,7 +20,6 @@ It's written in Stet, whose pages are experimental. It has only been tried in Ch
 The brief doesn't settle these, and each can hurt a coach. Please answer them before a release.
 
 - **Should a poem that broke a rule be markable?** It isn't. If one goes on anyway, the coach has to loosen the rule to record it, or the later rounds are miscounted.
-- **Should a notebook that can't be read be offered as a download?** The page shows the sample with a warning. The first change clears the warning, and moves the old text to the storage key `notebook.unread`, which no screen reads.
 - **Should a backup with unknown fields be refused?** They're ignored, so misspelling `rehearsals` in a hand-edited file drops those runs. Refusing them would also refuse a later version's backups.
 
 ## The rules that it keeps
@@ -52,14 +51,17 @@ A warning is called for exactly when the bout can't be filled, or can't end with
 12. **A restore never makes a performed poem unperformed, or an absent poet present, under the same title or name, unless its warning had that title or name.** The warning has no others. Titles and names are compared as in 10. A restore replaces everything if its warning is up to date, and otherwise changes nothing.
 13. **No edit to the team removes a poet who's on the set list.** Removing a poet is refused exactly when they performed in one of its rounds, or are still in a poem.
 
-Three claims in app.stet cover every screen: only a backup that passes 11 reaches `state.restore`, and a single poem or poet is only removed by a function that's proved to keep those on the set list. Undo, a restore and an empty team replace the whole notebook, and the last two claims leave them out. They rely on Stet's experimental model of a page.
+Four claims in app.stet cover every screen: `unread.discard` is called only after the coach has said yes, only a backup that passes 11 reaches `state.restore`, and a single poem or poet is only removed by a function that's proved to keep those on the set list. Undo, a restore and an empty team replace the whole notebook, and the last two claims leave them out. They rely on Stet's experimental model of a page.
 
 ### Checked when data is read
 
 A backup or a saved notebook can't be read if it repeats an id or a performance, casts a poet who isn't on the team, or has a number out of range. The checks in 11 are made only on a backup. So a notebook that was saved with a title twice, before backups were checked, still opens and offers both poems, and its own backups are refused for as long as the titles match. Every screen warns of that until the coach mends it. It's proved that a repeat is found whenever there is one.
 
+If the saved notebook can't be read, the page opens with the sample. Every screen has a warning, through changes, restores and reloads, until the coach discards that text. She can download it exactly as it was saved, which discards nothing. Discarding asks first, can't be undone, and leaves the team on screen as it is. Text that an earlier visit set aside is offered too. **If it happens twice, only the later text is kept.** If the browser has no room to set the text aside, it stays where it is, and the page says that changes aren't being saved.
+
 ### Only tested
 
+- That the latest text that couldn't be read can be downloaded, unchanged, until it's discarded. unread.tests plays random sessions in two tabs.
 - What the page draws, including the dead-end flag, the warnings, the charts, the wording of the reasons, and the adding up of "Rules out N". Page tests read them back against answers that were worked out by hand.
 - That each button and form passes the right poem, poet and times to the proved functions, and that a restore is passed the warning that was drawn.
 - The order of the poems, reading a typed time, the stopwatch, Undo, saving, asking before a dialog's input is lost, double presses, that a backup reads back as it was written, and two tabs at once.
@@ -83,6 +85,6 @@ Speed was only measured by hand, in Chromium on a desktop-class machine. Weighin
 
 ## The code
 
-In site/src, model/ has the rules as plain types and functions, with their claims. Start at choices.stet. state.stet saves the coach's notebook and keeps Undo, and views/ draws it. Tests and styles are beside the files that they belong to.
+In site/src, model/ has the rules as plain types and functions, with their claims. Start at choices.stet. state.stet saves the coach's notebook and keeps Undo, unread.stet looks after saved text that can't be read, and views/ draws the screens. Tests and styles are beside the files that they belong to.
 
 The page uses Stet's look, icons, avatars, data table, dialogs, tabs, toasts, tooltips, MultiSelect, file button and undo history. It leaves out menus, since no row has more than three buttons and each should take one tap, and shortcuts, since it's meant for a phone in one hand. Moods are checkboxes and not a MultiSelect, since all seven fit in view.

@@ -9,6 +9,8 @@ h1 :global(svg) { color: var(--spotlight) }
 main, .screen { padding: 0 }
 
 .unreadable, .repeat, .sample { margin: 0 0 1.1rem }
+.unreadable { display: flex; flex-wrap: wrap; align-items: center; gap: 0.6rem 1rem }
+.unreadable p { flex: 1 1 20rem; margin: 0 }
 .sample { padding: 0.4rem 0.9rem; border-radius: 0.5rem; background: #f2b54414; font-size: 0.9rem; text-align: center }
 
 /* On a phone, the tabs move to where a thumb can reach them. */

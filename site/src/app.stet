@@ -1,4 +1,5 @@
 // A backstage finder for a poetry slam team's next poem.
+import browser
 import icons { Icon }
 import site
 import widgets/dialog
@@ -9,6 +10,7 @@ import ./model/notebook { Notebook }
 import ./model/team { Team }
 import ./navigation { Screen }
 import ./state
+import ./unread
 import ./views/bout_screen { BoutScreen }
 import ./views/poems_screen { PoemsScreen }
 import ./views/spotlight { EmptyStage }
@@ -23,6 +25,9 @@ claim before state.restore(backup, _) { backup.is_sound() }
 // Nor does one delete a single poem or poet without looking at the set list.
 claim never uses Team.remove_poem except [Notebook.delete_unless_performed]
 claim never uses Team.remove_poet except [Notebook.remove_poet]
+
+// Or discard a text that couldn't be read, unless the coach has said yes.
+claim before unread.discard(_) { dialog.confirm returned true }
 
 view Page() {
   <div class="backstage dark" id="top">
@@ -61,11 +66,7 @@ view Page() {
 }
 
 view Notices() {
-  if state.is_unreadable {
-    <p class="unreadable alert danger" role="alert">
-      "The team that was saved here can't be read. If you have a backup, restore it under Team."
-    </p>
-  }
+  if unread.latest_text is some(text) { <Unreadable text={text}/> }
   if state.team.repeated_title() is some(title) {
     <p class="repeat alert warning" role="alert">
       "Two poems are titled “{title}”. Until you retitle or delete one, it may be offered twice, and a backup may not restore."
@@ -83,4 +84,17 @@ view Notices() {
       <button class="link" on.click={state.start_empty_team()}>"Start your own"</button>
     </p>
   }
+}
+
+view Unreadable(text: Str) {
+  <div class="unreadable alert danger" role="alert">
+    <p>
+      <strong>"A team that was saved here can't be read."</strong>
+      " Its text is kept until you discard it. If you have a backup, restore it under Team."
+    </p>
+    <div class="row">
+      <button on.click={Files.download(File([text], "slam-team-unreadable.txt"))}>"Download the text"</button>
+      <button on.click={state.discard_unread(text)}>"Discard the text"</button>
+    </div>
+  </div>
 }

@@ -12,6 +12,7 @@ import ./model/sample { sample_notebook }
 import ./model/team { Details, Poet }
 import ./model/timing { Seconds }
 import ./navigation
+import ./unread
 
 // The notebook as it was before a change, and words for that change which can follow "Undid".
 data Step { notebook: Notebook, description: Text }
@@ -20,18 +21,18 @@ var history = History<Step>.new(max_steps: 100)
 
 // Undo would erase another tab's work, so that work ends this tab's history.
 live saved =
-  storage.slot("notebook", sample_notebook(), area: :unsent, on.outside_change: @history.clear())
+  storage.slot(unread.notebook_key, sample_notebook(), area: :unsent, on.outside_change: @history.clear())
 
 pub live notebook = @saved.value
 pub live team = @notebook.team
 pub live bout = @notebook.bout
 pub live choices = list_choices(@bout, @team)
 pub live is_sample = @team.poets == sample_notebook().team.poets
-pub live is_unreadable = @saved.is_unreadable
 pub live can_undo = @history.can_undo()
 
 fn change<E>(description: Str, make_change: pure fn(edit Notebook) fails E) fails E {
   before = Step { notebook: @saved.value, description }
+  unread.prepare_for_save()
   @saved.change(make_change)
   if @saved.value != before.notebook { @history.record(before) }
 }
@@ -39,6 +40,7 @@ fn change<E>(description: Str, make_change: pure fn(edit Notebook) fails E) fail
 pub fn undo_last_change() {
   var step = Step { notebook: @saved.value, description: "" }
   if not @history.undo(edit step) { return }
+  unread.prepare_for_save()
   @saved.set(step.notebook)
   toasts.show("Undid {step.description}.")
 }
@@ -131,5 +133,26 @@ pub action start_empty_team() {
   ) {
     change("clearing the team", it => it = Notebook.blank())
     navigation.go_to(:team)
+  }
+}
+
+pub action discard_unread(seen: Text) {
+  skip if running
+
+  is_sure = await dialog.confirm(
+    "Discard the text that can't be read?",
+    detail: "It may be the only record of a team, so download it first if you might want it. This can't be undone. The team on screen stays as it is.",
+    accept: "Discard it",
+    is_destructive: true,
+  )
+  if not is_sure { return }
+
+  // If nothing has been saved over that text, the team on screen is only in this tab's memory.
+  @saved.read_again()
+  (on_screen, is_unsaved) = (@saved.value, @saved.is_unreadable)
+  if not unread.discard(seen) {
+    toasts.show("There's now a later text that can't be read, so nothing was discarded.")
+  } else if is_unsaved {
+    @saved.set(on_screen)
   }
 }

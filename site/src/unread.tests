@@ -68,20 +68,49 @@ test "the latest of the texts that earlier visits set aside is offered" {
   expect on_offer(tab) is none
 }
 
+test "a question that was left open doesn't discard a later text" {
+  tab = open_with("notebook", "scribbles")
+  tab.click("Discard the text")
+  tab.store(:unsent, "notebook", "doodles", is_heard: each(true, false))
+  tab.click("Discard it")
+  expect tab.is_visible("There's now a later text that can't be read, so nothing was discarded.")
+  expect on_offer(tab) == "doodles"
+}
+
+test "discarding keeps a team that was on screen when its saved copy was damaged" {
+  tab = open_tab("/")
+  tab.click("Theo is here")
+  tab.store(:unsent, "notebook", "scribbles")
+  discard_in(tab)
+  tab.reload()
+  expect on_offer(tab) is none and not tab.is_checked("Theo is here")
+}
+
+test "Undo takes back the change before a discard, and not the discard" {
+  tab = open_with("notebook", "scribbles")
+  tab.click("Theo is here")
+  discard_in(tab)
+  tab.click("Undo")
+  expect on_offer(tab) is none and tab.is_checked("Theo is here")
+}
+
 test "whatever two tabs do, the latest text is on offer until it's discarded" {
   set_time_limit(120s)
   var rng = random.new(each(0..8)), latest: Text? = none
   tabs = [open_tab("/"), open_tab("/")]
-  for _ in 0..40 {
+  for step in 0..40 {
     tab = tabs[rng.below(2)]
-    tab.click("Bout")
+    tab.click("Team")
     match rng.below(12) {
       0..=2 => {
         // There are few texts, so that one comes back after another has replaced it.
         latest = "scribbles {rng.below(3)}"
         tab.store(:unsent, "notebook", latest)
       }
-      3..=5 => tab.click(css(".poets button:first-child"))
+      3..=5 => {
+        tab.type("New poet's name", "{step}")
+        tab.press("enter")
+      }
       6 => if tab.is_enabled("Undo") { tab.click("Undo") }
       7 => tab.reload()
       8 => {
@@ -90,11 +119,11 @@ test "whatever two tabs do, the latest text is on offer until it's discarded" {
       }
       9 => tab.set_storage_full(rng.below(3) == 0)
       else => if latest is not none {
-        (on_screen, is_sure) = (tab.texts(css(".who")), rng.below(2) == 0)
+        (on_screen, is_sure) = (tab.texts(css(".poet b")), rng.below(2) == 0)
         tab.click("Discard the text")
         tab.click(if is_sure { "Discard it" } else { "Cancel" })
         if is_sure { latest = none }
-        expect tab.texts(css(".who")) == on_screen
+        expect tab.texts(css(".poet b")) == on_screen
       }
     }
 
