@@ -1,4 +1,4 @@
-import test_tabs { css, wait }
+import test_tabs { css, open_tab, wait }
 import ./helpers { open_touch_screen, rehearse }
 
 with test_tabs
@@ -56,4 +56,17 @@ test "a double tap removes only one run, and a later tap removes the next" {
   wait(1s)
   tab.tap(second)
   expect tab.texts(css(".runs span")) == ["3:05", "3:19", "3:23"]
+}
+
+test "the rehearsals stay closed when another tab deletes their poem and then undoes that" {
+  (tab, other) = (rehearse("Fire Drill"), open_tab("/"))
+  other.click("Poems")
+  other.click("Delete Fire Drill")
+  other.click("Delete it")
+  expect tab.count(css("dialog")) == 0
+  other.click("Undo")
+  expect tab.count(css("dialog")) == 0
+  expect tab.has_text(css("tr", showing: "Fire Drill"), "Over in 0 of 6 runs")
+  tab.click("Rehearse Fire Drill")
+  expect tab.count(css(".runs li")) == 6
 }
