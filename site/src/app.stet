@@ -93,7 +93,9 @@ view Unreadable(text: Str) {
       " Its text is kept until you discard it. If you have a backup, restore it under Team."
     </p>
     <div class="row">
-      <button on.click={Files.download(File([text], "slam-team-unreadable.txt"))}>"Download the text"</button>
+      <button on.click={Files.download(File([text], "slam-team-unreadable.txt"))}>
+        "Download the text"
+      </button>
       <button on.click={state.discard_unread(text)}>"Discard the text"</button>
     </div>
   </div>
