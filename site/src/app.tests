@@ -1,6 +1,8 @@
+import json
 import test_tabs { css, open_tab, wait }
+import ./model/sample { sample_notebook }
 import ./views/helpers {
-  add_poem, dead_ends, offered, open_touch_screen, perform, performed, set_rule,
+  add_poem, choose_backup, dead_ends, offered, open_touch_screen, perform, performed, set_rule,
 }
 
 with test_tabs
@@ -102,4 +104,44 @@ test "in every list, pressing a row's remove button twice removes just that row"
   }
 
   expect tab.count(css(rows)) == before - 1
+}
+
+test "no dialog that another tab's change has closed opens again when that's undone" {
+  set_time_limit(120s)
+  (screen, button) = each(
+    ("Bout", "Fire Drill"),
+    ("Bout", "Edit rules"),
+    ("Poems", "Add a poem"),
+    ("Poems", "Edit Fire Drill"),
+    ("Poems", "Rehearse Fire Drill"),
+    ("Poems", "Delete Fire Drill"),
+    ("Team", "Rename June"),
+    ("Team", "Restore a backup"),
+  )
+  (tab, sample) = (open_tab("/"), sample_notebook())
+  tab.click(screen)
+  if button == "Restore a backup" {
+    choose_backup(tab, json.encode(sample))
+  } else {
+    tab.click(button)
+  }
+
+  expect tab.count(css("dialog")) == 1
+
+  var changed = Notebook.blank()
+  match each("no team", "another team", "one poem fewer") {
+    "another team" => _ = changed.team.add_poet("Ana")
+    "one poem fewer" => {
+      changed = copy sample
+      changed.delete_unless_performed(sample.team.poems[1])
+    }
+    else => {}
+  }
+
+  tab.hide()
+  tab.store(:unsent, "notebook", json.encode(changed))
+  still_open = tab.count(css("dialog"))
+  tab.store(:unsent, "notebook", json.encode(sample))
+  tab.show()
+  expect tab.count(css("dialog")) == still_open
 }
