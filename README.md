@@ -64,7 +64,7 @@ If the saved notebook can't be read, the page opens with the sample. Every scree
 - That the latest text that couldn't be read can be downloaded, unchanged, until it's discarded. unread.tests plays random sessions in two tabs.
 - What the page draws, including the dead-end flag, the warnings, the charts, the wording of the reasons, and the adding up of "Rules out N". Page tests read them back against answers that were worked out by hand.
 - That each button and form passes the right poem, poet and times to the proved functions, and that a restore is passed the warning that was drawn.
-- The order of the poems, reading a typed time, the stopwatch, Undo, saving, asking before a dialog's input is lost, double presses, that a backup reads back as it was written, and two tabs at once.
+- The order of the poems, reading a typed time, the stopwatch, Undo, saving, asking before a dialog's input is lost, that a closed dialog stays closed, double presses, that a backup reads back as it was written, and two tabs at once.
 
 Two slow models check the rules a second way. choices.tests plays random bouts against one that tries every order of every poem. notebook.tests plays random nights against one that keeps its own records. Those start with one to seven poets, and have up to ten poems and one to six rounds. Between rounds, poets leave and return, the rules change, and poems are added, recast, timed, deleted and taken back.
 
@@ -80,7 +80,7 @@ Speed was only measured by hand, in Chromium on a desktop-class machine. Weighin
 - Changing the rules or recasting a poem doesn't rewrite the rounds that have been performed. A limit that's tightened too late stops only the poems that would make it worse. So if more group pieces are owed than there are rounds left, group pieces can fill those rounds, and aren't flagged as dead ends. A warning above them says that the bout can't end within its rules.
 - No two poems share a title, and one that's on the set list can't be deleted, since either could get a poem offered twice. A poet can't be removed while they're in a poem, or in a round on the set list. Taking those rounds back, or starting a new bout, lifts the second refusal. The page can't tell if one poem has been entered under two different titles.
 - A restore replaces the bout too, since the page can't know which set list is tonight's. Its question warns of each performed poem that the backup has as unperformed, and each absent poet whom it has as here, and follows what another tab does meanwhile. **A poem or poet that was renamed since the backup isn't recognized.** If an old backup has two titles or names that read the same, it warns when either would come back.
-- A dialog asks before Escape or a reload loses what's in it. Cancel doesn't ask.
+- A dialog asks before Escape or a reload loses what's in it. Cancel doesn't ask. A dialog that has closed stays closed until the coach opens it.
 - There are seven moods, which can't be edited.
 
 ## The code

@@ -56,6 +56,13 @@ pub view PoemsScreen() {
   ]
   live table = data_table.table(@rows, row => "{Int(row.poem.id)}", @columns, default_sort: "title")
 
+  // If another tab deletes the poem that's open, it mustn't spring open again later.
+  task forget_deleted_poem {
+    run while @errand is some(:rehearse(id)) and state.team.poem(id) is none
+
+    @errand = none
+  }
+
   <section class="stack">
     <header>
       <hgroup>
