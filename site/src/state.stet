@@ -20,8 +20,12 @@ data Step { notebook: Notebook, description: Text }
 var history = History<Step>.new(max_steps: 100)
 
 // Undo would erase another tab's work, so that work ends this tab's history.
-live saved =
-  storage.slot(unread.notebook_key, sample_notebook(), area: :unsent, on.outside_change: @history.clear())
+live saved = storage.slot(
+  unread.notebook_key,
+  sample_notebook(),
+  area: :unsent,
+  on.outside_change: @history.clear(),
+)
 
 pub live notebook = @saved.value
 pub live team = @notebook.team

@@ -37,6 +37,16 @@ test "Undo can't erase what another tab has marked" {
   expect tab.is_disabled("Undo") and performed(tab).size == 3
 }
 
+test "Undo can't erase another tab's change that this one hasn't heard of" {
+  tab = open_tab("/")
+  tab.click("Theo is here")
+  theirs = json.encode(sample_notebook()).replace("Hot Comb Gospel", "Salt")
+  tab.store(:unsent, "notebook", theirs, is_heard: false)
+  if each("at once", "after a change") == "after a change" { tab.click("Dev is here") }
+  tab.click("Undo")
+  expect tab.stored(:unsent, "notebook") == theirs and tab.is_disabled("Undo")
+}
+
 test "a poem's form that was left open doesn't drop a performer who was added in another tab" {
   (tab, other) = (open_tab("/"), open_tab("/"))
   tab.click("Poems")
