@@ -19,7 +19,8 @@ data Step { notebook: Notebook, description: Text }
 
 var history = History<Step>.new(max_steps: 100)
 
-// Undo would erase another tab's work, so that work ends this tab's history.
+// Undo would erase another tab's work, so that work ends this tab's history. A frozen tab can miss
+// it, so the slot is read again before each change and each Undo.
 live saved = storage.slot(
   unread.notebook_key,
   sample_notebook(),
@@ -35,6 +36,7 @@ pub live is_sample = @team.poets == sample_notebook().team.poets
 pub live can_undo = @history.can_undo()
 
 fn change<E>(description: Str, make_change: pure fn(edit Notebook) fails E) fails E {
+  @saved.read_again()
   before = Step { notebook: @saved.value, description }
   unread.prepare_for_save()
   @saved.change(make_change)
@@ -42,6 +44,7 @@ fn change<E>(description: Str, make_change: pure fn(edit Notebook) fails E) fail
 }
 
 pub fn undo_last_change() {
+  @saved.read_again()
   var step = Step { notebook: @saved.value, description: "" }
   if not @history.undo(edit step) { return }
   unread.prepare_for_save()
