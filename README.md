@@ -15,12 +15,14 @@ It's written in Stet, whose pages are experimental. It has only been tried in Ch
     stet prove          # proves the claims
     stet release        # writes the site to site/dist
 
-## Questions for the owner
+## A coach's records
 
-The brief doesn't settle these, and each can hurt a coach. Please answer them before a release.
-
-- **Should a poem that broke a rule be markable?** It isn't. If one goes on anyway, the coach has to loosen the rule to record it, or the later rounds are miscounted.
-- **Should a backup with unknown fields be refused?** They're ignored, so misspelling `rehearsals` in a hand-edited file drops those runs. Refusing them would also refuse a later version's backups.
+- A restore replaces the bout too, since the page can't know which set list is tonight's. Its question warns of each performed poem that the backup has as unperformed, and each absent poet whom it has as here, and follows what another tab does meanwhile. **A poem or poet that was renamed since the backup isn't recognized.** If an old backup has two titles or names that read the same, it warns when either would come back.
+- A poet who performed in any round on the set list can't be removed. Taking those rounds back, or starting a new bout, lifts that refusal.
+- If the saved notebook can't be read, the page opens with the sample. Every screen has a warning, through changes, restores and reloads, until the coach discards that text. She can download it exactly as it was saved, which discards nothing. Discarding asks first, can't be undone, and leaves the team on screen as it is. Text that an earlier visit set aside is offered too. **If it happens twice, only the later text is kept.** If the browser has no room to set the text aside, it stays where it is, and the page says that changes aren't being saved.
+- A poem that breaks a rule can't be marked. **To record one that went on anyway,** loosen that rule under *Edit rules*, or mark its absent poet as here. Mark the poem, and then put the rule or the absence back. If a poem went on twice, add it again under another title, and mark that.
+- Unknown fields in a backup are ignored, so misspelling `rehearsals` in a hand-edited file drops those runs.
+- A limit that was tightened too late gets a warning above the poems, and a title that was saved twice gets one on every screen. Neither warning changes what's offered. Both are described below.
 
 ## The rules that it keeps
 
@@ -57,8 +59,6 @@ Four claims in app.stet cover every screen: `unread.discard` is called only afte
 
 A backup or a saved notebook can't be read if it repeats an id or a performance, casts a poet who isn't on the team, or has a number out of range. The checks in 11 are made only on a backup. So a notebook that was saved with a title twice, before backups were checked, still opens and offers both poems, and its own backups are refused for as long as the titles match. Every screen warns of that until the coach mends it. It's proved that a repeat is found whenever there is one.
 
-If the saved notebook can't be read, the page opens with the sample. Every screen has a warning, through changes, restores and reloads, until the coach discards that text. She can download it exactly as it was saved, which discards nothing. Discarding asks first, can't be undone, and leaves the team on screen as it is. Text that an earlier visit set aside is offered too. **If it happens twice, only the later text is kept.** If the browser has no room to set the text aside, it stays where it is, and the page says that changes aren't being saved.
-
 ### Only tested
 
 - That the latest text that couldn't be read can be downloaded, unchanged, until it's discarded. unread.tests plays random sessions in two tabs.
@@ -75,11 +75,10 @@ Speed was only measured by hand, in Chromium on a desktop-class machine. Weighin
 - A run is over only once it passes the limit *and* the grace, so 3:10 is safe by default and 3:11 isn't. Set the grace to 0 to count from the limit. The stopwatch rounds its tenths up.
 - A poem that was never timed isn't taken to be safe, so *Mostly under* and *Never over* both hide it.
 - The rules cover up to six rounds, each poet's appearances and solos, and the fewest and most group pieces. A group piece is an appearance for everyone in it. There are no rules about order, so a poet may go on twice in a row.
-- A dead end is flagged, and can still be marked. A poem that breaks a rule can't be.
+- A dead end is flagged, and can still be marked.
 - Looking ahead assumes that whoever is away stays away, and uses poems of any mood and risk. Absences carry over to a new bout.
 - Changing the rules or recasting a poem doesn't rewrite the rounds that have been performed. A limit that's tightened too late stops only the poems that would make it worse. So if more group pieces are owed than there are rounds left, group pieces can fill those rounds, and aren't flagged as dead ends. A warning above them says that the bout can't end within its rules.
-- No two poems share a title, and one that's on the set list can't be deleted, since either could get a poem offered twice. A poet can't be removed while they're in a poem, or in a round on the set list. Taking those rounds back, or starting a new bout, lifts the second refusal. The page can't tell if one poem has been entered under two different titles.
-- A restore replaces the bout too, since the page can't know which set list is tonight's. Its question warns of each performed poem that the backup has as unperformed, and each absent poet whom it has as here, and follows what another tab does meanwhile. **A poem or poet that was renamed since the backup isn't recognized.** If an old backup has two titles or names that read the same, it warns when either would come back.
+- No two poems share a title, and one that's on the set list can't be deleted, since either could get a poem offered twice. A poet can't be removed while they're in a poem. The page can't tell if one poem has been entered under two different titles.
 - A dialog asks before Escape or a reload loses what's in it. Cancel doesn't ask. A dialog that has closed stays closed until the coach opens it.
 - There are seven moods, which can't be edited.
 
@@ -87,4 +86,4 @@ Speed was only measured by hand, in Chromium on a desktop-class machine. Weighin
 
 In site/src, model/ has the rules as plain types and functions, with their claims. Start at choices.stet. state.stet saves the coach's notebook and keeps Undo, unread.stet looks after saved text that can't be read, and views/ draws the screens. Tests and styles are beside the files that they belong to.
 
-The page uses Stet's look, icons, avatars, data table, dialogs, tabs, toasts, tooltips, MultiSelect, file button and undo history. It leaves out menus, since no row has more than three buttons and each should take one tap, and shortcuts, since it's meant for a phone in one hand. Moods are checkboxes and not a MultiSelect, since all seven fit in view.
+The page uses Stet's look, icons, avatars, data table, dialogs, tabs, toasts, tooltips, MultiSelect, file button and undo history. It leaves out menus, since no row has more than three buttons and each should take one tap, and shortcuts, since it's meant for a phone in one hand. The restore question has a dialog of its own, since `dialog.confirm` can't show a warning that stands out or changes. Moods are checkboxes and not a MultiSelect, since all seven fit in view.

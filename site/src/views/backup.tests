@@ -234,3 +234,11 @@ test "a title or a name that a backup has twice is named if either would come ba
   choose_backup(tab, json.encode(sample_notebook()).replace(from, to))
   expect warned_of(tab) == [name]
 }
+
+test "a backup's unknown fields are ignored" {
+  tab = open_tab("/")
+  known = json.encode(sample_notebook()).replace("Theo", "Kai")
+  choose_backup(tab, known.replace(`"title":`, `"venue":"Oakland","title":`))
+  tab.click("Restore it")
+  expect download_backup(tab) == known
+}

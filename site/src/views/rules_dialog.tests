@@ -84,3 +84,13 @@ test "the coach is warned if more group pieces are owed than there are rounds le
   expect tab.texts(css(".shortfall strong")) == ["This bout can't end within its rules."]
   expect offered(tab) == ["Two Truths and a Landlord"]
 }
+
+test "a poem that went on against a rule is recorded by loosening the rule and putting it back" {
+  tab = open_tab("/")
+  perform(tab, "What the River Kept")
+  expect not offered(tab).has("Abuela Reviews the Afterlife")
+  set_rule(tab, "Solos per poet", "2")
+  perform(tab, "Abuela Reviews the Afterlife")
+  set_rule(tab, "Solos per poet", "1")
+  expect tab.is_visible("Round 4 of 4") and tab.is_visible("This bout can't end within its rules.")
+}
