@@ -15,10 +15,20 @@ It's written in Stet, whose pages are experimental. It has only been tried in Ch
     stet prove          # proves the claims
     stet release        # writes the site to site/dist
 
+## Tournaments
+
+- *Start a tournament* makes the current bout, as it stands, bout 1. *Next bout* then replaces *New bout*. It needs a performed poem, asks first, and keeps the set list as an earlier bout. While the set list is empty, *Reopen last bout* brings the latest one back to be corrected. Neither changes the rules or who's away.
+- A poem is **spent** if it's in an earlier bout whose switch, *May be repeated*, is off, however it has been retitled or recast. It's never offered, marked or counted on to fill a round. It's listed among those that can't go on, with the latest such bout as the reason, even if it has an absent poet too, or is on the set list because a switch was turned off late. *Next bout* always leaves the switch off, also for a bout that was reopened.
+- Any poem can be **held** for a later bout, from the repertoire or its closer look. It's still offered, and can be marked. A choice is flagged *Needs a held poem* when every way to fill the rounds after it uses one. Held and flagged choices come after the others, and dead ends last, where the held ones again come after the rest. A hold lasts until it's released, or its poem is deleted.
+- A poem or a poet in an earlier bout can't be deleted or removed, whatever its switch.
+- *End the tournament* asks first, and forgets the earlier bouts and the holds. The current bout stays. Starting an empty team ends it too.
+- If another tab changes what one of these questions is about while it's open, saying yes changes nothing, and the page says so. That goes for *New bout* too, if a tournament has started meanwhile.
+
 ## A coach's records
 
-- A restore replaces the bout too, since the page can't know which set list is tonight's. Its question warns of each performed poem that the backup has as unperformed, and each absent poet whom it has as here, and follows what another tab does meanwhile. **A poem or poet that was renamed since the backup isn't recognized.** If an old backup has two titles or names that read the same, it warns when either would come back.
-- A poet who performed in any round on the set list can't be removed. Taking those rounds back, or starting a new bout, lifts that refusal.
+- A restore replaces the bout and any tournament too, since the page can't know which set list is tonight's. Its question warns of each poem that's on the set list or spent, and that the backup has as neither, and each absent poet whom it has as here, and follows what another tab does meanwhile. **A poem or poet that was renamed since the backup isn't recognized.** If an old backup has two titles or names that read the same, it warns when either would come back.
+- A poet who performed in any round on the set list can't be removed. Taking those rounds back, or starting a new bout outside a tournament, lifts that refusal.
+- A backup is refused if its earlier bouts or holds have a poem that it lacks. A notebook or a backup from before there were tournaments opens with none.
 - If the saved notebook can't be read, the page opens with the sample. Every screen has a warning, through changes, restores and reloads, until the coach discards that text. She can download it exactly as it was saved, which discards nothing. Discarding asks first, can't be undone, and leaves the team on screen as it is. Text that an earlier visit set aside is offered too. **If it happens twice, only the later text is kept.** If the browser has no room to set the text aside, it stays where it is, and the page says that changes aren't being saved.
 - A poem that breaks a rule can't be marked. **To record one that went on anyway,** loosen that rule under *Edit rules*, or mark its absent poet as here. Mark the poem, and then put the rule or the absence back. If a poem went on twice, add it again under another title, and mark that.
 - Unknown fields in a backup are ignored, so misspelling `rehearsals` in a hand-edited file drops those runs.
