@@ -6,6 +6,7 @@ import widgets/dialog
 import widgets/tabs
 import widgets/toasts
 import widgets/tooltips
+import ./model/bout { Bout }
 import ./model/notebook { Notebook }
 import ./model/team { Team }
 import ./navigation { Screen }
@@ -25,6 +26,9 @@ claim before state.restore(backup, _) { backup.is_sound() }
 // Nor does one delete a single poem or poet without looking at the set list.
 claim never uses Team.remove_poem except [Notebook.delete_unless_performed]
 claim never uses Team.remove_poet except [Notebook.remove_poet]
+
+// Or clear a set list without looking for a tournament that needs it.
+claim never uses Bout.start_over except [Notebook.start_new_bout, Notebook.start_next_bout]
 
 // Or discard a text that couldn't be read, unless the coach has said yes.
 claim before unread.discard(_) { dialog.confirm returned true }

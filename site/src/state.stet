@@ -31,6 +31,7 @@ live saved = storage.slot(
 pub live notebook = @saved.value
 pub live team = @notebook.team
 pub live bout = @notebook.bout
+pub live is_in_tournament = @notebook.tournament is not none
 pub live choices = list_choices(@bout, @team)
 pub live is_sample = @team.poets == sample_notebook().team.poets
 pub live can_undo = @history.can_undo()
@@ -41,6 +42,13 @@ fn change<E>(description: Str, make_change: pure fn(edit Notebook) fails E) fail
   unread.prepare_for_save()
   @saved.change(make_change)
   if @saved.value != before.notebook { @history.record(before) }
+}
+
+// For a change that's only offered when it can be made, so that only another tab can stop it.
+fn change_unless_overtaken<E>(description: Str, make_change: pure fn(edit Notebook) fails E) {
+  change(description, make_change) catch _ {
+    toasts.show("Another tab has changed this, so nothing was done.", kind: :warning)
+  }
 }
 
 pub fn undo_last_change() {
@@ -66,7 +74,42 @@ pub action start_new_bout() {
 
   detail = "This clears the set list. The rules stay, and so does who's away."
   if await dialog.confirm("Start a new bout?", detail: detail, accept: "Clear the set list") {
-    change("starting a new bout", it => it.bout.start_over())
+    change_unless_overtaken("starting a new bout", it => it.start_new_bout())
+  }
+}
+
+pub fn start_tournament() {
+  change_unless_overtaken("starting a tournament", it => it.start_tournament())
+}
+
+pub action start_next_bout() {
+  skip if running
+
+  number = @notebook.bout_number() else return
+  seen = @bout
+  var detail = "This keeps the set list as bout {number}, and starts an empty one. The rules stay, and so does who's away."
+  if seen.rounds_left() > 0 {
+    detail = "{seen.rounds_left().with_noun("round is", "rounds are")} still open. {detail}"
+  }
+
+  next = "bout {number + 1}"
+  if await dialog.confirm("Go on to {next}?", detail: detail, accept: "Start {next}") {
+    change_unless_overtaken("starting {next}", it => it.start_next_bout(number, seen))
+  }
+}
+
+pub action end_tournament() {
+  skip if running
+
+  seen = @notebook.tournament else return
+  is_sure = await dialog.confirm(
+    "End the tournament?",
+    detail: "This forgets the earlier bouts. The current bout stays.",
+    accept: "End it",
+    is_destructive: true,
+  )
+  if is_sure {
+    change_unless_overtaken("ending the tournament", it => it.end_tournament(seen))
   }
 }
 
@@ -131,7 +174,8 @@ pub fn restore(backup: Notebook, shown: Forgotten) {
 pub action start_empty_team() {
   skip if running
 
-  detail = "This clears every poet, poem and rehearsal, and resets the bout and its rules."
+  var detail = "This clears every poet, poem and rehearsal, and resets the bout and its rules."
+  if @is_in_tournament { detail.add(" It ends the tournament too.") }
   if await dialog.confirm(
     "Start an empty team?",
     detail: detail,

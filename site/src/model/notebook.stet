@@ -1,13 +1,14 @@
-// All that a coach keeps: her team, and the bout that's under way.
+// All that a coach keeps: her team, the bout that's under way, and any tournament that it's in.
 import json { Json }
 import unicode
-import ./bout { Bout }
+import ./bout { Bout, Performance }
 import ./names { find_repeat, is_same_name, reading_key }
 import ./poem { Poem, PoemId, PoetId }
 import ./rules { Rules }
 import ./team { Refusal, Team }
+import ./tournament { EarlierBout, Tournament }
 
-pub data Notebook { team: Team, bout: Bout }
+pub data Notebook { team: Team, bout: Bout, tournament: Tournament? = none }
 pub Notebook is Json
 
 pub fn Notebook.blank() -> Notebook { Notebook { team: Team(), bout: Bout(Rules {}) } }
@@ -196,4 +197,73 @@ pub fn Notebook.remove_poet(edit self, id: PoetId) {
 
   if @bout.appearances(id) > 0 { fail Refusal.poet_performed }
   @team.remove_poet(id)
+}
+
+// In a tournament this would forget a set list that later bouts depend on.
+pub fn Notebook.start_new_bout(edit self) {
+  claim succeeds == (old @tournament is none)
+  claim if succeeds { @has_set_list([], old self) } else { identical(self, old self) }
+  claim identical(@tournament, old @tournament)
+
+  if @tournament is not none { fail Refusal.out_of_date }
+  @bout.start_over()
+}
+
+// Says that this is the set list, and that the team, the rules and the absences are as they were.
+pub spec fn Notebook.has_set_list(self, performed: [Performance], was: Notebook) -> Bool {
+  @bout.performed == performed
+    and @team == was.team
+    and @bout.rules == was.bout.rules
+    and @bout.absent == was.bout.absent
+}
+
+pub fn Notebook.earlier_bouts(self) -> [EarlierBout] {
+  claim if @tournament is some(under_way) { result == under_way.earlier } else { result.is_empty() }
+
+  if @tournament is some(under_way) { under_way.earlier } else { [] }
+}
+
+// A bout has a number only in a tournament.
+pub fn Notebook.bout_number(self) -> Int? {
+  @tournament.map(under_way => under_way.earlier.size + 1)
+}
+
+pub fn Notebook.start_tournament(edit self) {
+  claim succeeds == (old @tournament is none)
+  claim if succeeds { @bout_number() == 1 } else { identical(self, old self) }
+  claim identical(@team, old @team) and identical(@bout, old @bout)
+
+  if @tournament is not none { fail Refusal.out_of_date }
+  @tournament = Tournament()
+}
+
+// The coach was asked about ending bout `number`, as `seen`. Another tab may have moved on since.
+pub fn Notebook.start_next_bout(edit self, number: Int, seen: Bout) {
+  spec is_as_seen = (old self).bout_number() == number
+    and old @bout.performed == seen.performed
+    and (old @bout).open_rounds() == seen.open_rounds()
+  claim succeeds == (is_as_seen and not seen.performed.is_empty())
+  claim if succeeds { @has_set_list([], old self) } else { identical(self, old self) }
+  claim if succeeds {
+    @earlier_bouts().last() is some(ended)
+      and @earlier_bouts() == (old self).earlier_bouts() + [ended]
+      and ended.performed == old @bout.performed
+  }
+
+  is_same_bout = @bout_number() == number and @bout.performed == seen.performed
+  if not is_same_bout or @bout.rounds_left() != seen.rounds_left() { fail Refusal.out_of_date }
+  if @bout.performed.is_empty() { fail NotAllowed {} }
+  edit under_way = @tournament else fail Refusal.out_of_date
+  under_way.record(@bout)
+  @bout.start_over()
+}
+
+// `seen` is the tournament that the coach was asked about.
+pub fn Notebook.end_tournament(edit self, seen: Tournament) {
+  claim succeeds == (old @tournament == seen)
+  claim if succeeds { @tournament is none } else { identical(self, old self) }
+  claim identical(@team, old @team) and identical(@bout, old @bout)
+
+  if @tournament != seen { fail Refusal.out_of_date }
+  @tournament = none
 }

@@ -67,6 +67,12 @@ view RestoreDialog(chosen: Chosen, forgotten: Forgotten, on.close) {
   var problem: Text? = none
   live poets = chosen.backup.team.poets.size.with_noun("poet", "poets")
   live poems = chosen.backup.team.poems.size.with_noun("poem", "poems")
+  live replaced = if state.is_in_tournament {
+    "the team, the bout and the tournament"
+  } else {
+    "the team and the bout"
+  }
+
   live has_warning = forgotten != Forgotten {}
 
   fn restore() {
@@ -86,7 +92,7 @@ view RestoreDialog(chosen: Chosen, forgotten: Forgotten, on.close) {
     <h2 id="restore-question">"Restore this backup?"</h2>
     <div class="stack" id="restore-detail">
       <p class="muted">
-        "It has {@poets} and {@poems}, and replaces the team and the bout that are here now."
+        "It has {@poets} and {@poems}, and replaces {@replaced} that are here now."
       </p>
       if @has_warning {
         <div class="alert danger" role="alert">

@@ -12,6 +12,30 @@ pub fn perform(tab: BrowserTab, title: Str) {
   tab.click("Mark performed")
 }
 
+pub fn next_bout(tab: BrowserTab) {
+  tab.click("Next bout")
+  tab.click(css("dialog .primary"))
+}
+
+// Bout 1 has the sample's "Group Chat, 3 A.M." and these three.
+pub fn reach_bout_2(tab: BrowserTab) {
+  tab.click("Start a tournament")
+  for title in ["Random Screening", "Hot Comb Gospel", "Abuela Reviews the Afterlife"] {
+    perform(tab, title)
+  }
+
+  next_bout(tab)
+}
+
+pub fn end_tournament(tab: BrowserTab) {
+  tab.click("End the tournament")
+  tab.click("End it")
+}
+
+pub fn is_in_bout(tab: BrowserTab, number: Int) -> Bool {
+  tab.is_visible("Bout {number} · Set list")
+}
+
 pub fn set_rule(tab: BrowserTab, field: Str, typed: Str) {
   tab.click("Edit rules")
   tab.type(field, typed)

@@ -2,16 +2,24 @@
 import icons { Icon }
 import ../model/bout { Performance }
 import ../state
-import ./wording { cast_names }
+import ./wording { cast_names, title_of }
 
 pub view SetList() {
   live played = state.bout.performed.size
 
   <section class="set-list">
     <header class="section-top">
-      <h2 class="eyebrow">"Set list"</h2>
-      if @played > 0 {
-        <button class="link" on.click={state.start_new_bout()}>"New bout"</button>
+      if state.notebook.bout_number() is some(number) {
+        <h2 class="eyebrow">"Bout {number} · Set list"</h2>
+        if @played > 0 {
+          <button class="link" on.click={state.start_next_bout()}>"Next bout"</button>
+        }
+      } else {
+        <h2 class="eyebrow">"Set list"</h2>
+        <button class="link end" on.click={state.start_tournament()}>"Start a tournament"</button>
+        if @played > 0 {
+          <button class="link" on.click={state.start_new_bout()}>"New bout"</button>
+        }
       }
     </header>
     <ol tabindex="-1">
@@ -31,7 +39,7 @@ pub view SetList() {
 }
 
 view Tape(round: Int, past: Performance) {
-  live title = state.team.poem(past.poem)?.title else "A deleted poem"
+  live title = title_of(state.team, past.poem)
 
   <li class="tape">
     <b>"{round}"</b>

@@ -1,6 +1,6 @@
 // The sentences that several views share.
 import ../model/bout { Bout, Obstacle }
-import ../model/poem { PoetId }
+import ../model/poem { PoemId, PoetId }
 import ../model/team { Team }
 import ../model/timing { Overtime }
 
@@ -12,6 +12,8 @@ pub fn joined(words: [Text], conjunction: Str = "and") -> Text {
 }
 
 pub fn cast_names(team: Team, cast: [PoetId]) -> Text { joined(cast.map(id => team.name_of(id))) }
+
+pub fn title_of(team: Team, id: PoemId) -> Text { team.poem(id)?.title else "A deleted poem" }
 
 pub fn overtime_summary(overtime: Overtime) -> Text {
   if overtime.runs == 0 { return "Never timed" }
