@@ -98,6 +98,10 @@ pub action start_next_bout() {
   }
 }
 
+pub fn reopen_last_bout() {
+  change_unless_overtaken("reopening the last bout", it => it.reopen_last_bout())
+}
+
 pub action end_tournament() {
   skip if running
 

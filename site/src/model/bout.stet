@@ -3,6 +3,7 @@ import json { Json }
 import ./poem { Cast, Kind, Poem, PoemId, PoetId, kind_of }
 import ./rules { Rules }
 import ./team { Refusal }
+import ./tournament { EarlierBout }
 
 // This keeps its own cast, so that recasting a poem later doesn't change who was on stage.
 pub data Performance { poem: PoemId, cast: Cast }
@@ -237,4 +238,11 @@ pub fn Bout.start_over(edit self) {
   claim @performed.is_empty() and @rules == old @rules and @absent == old @absent
 
   @performed.clear()
+}
+
+// Puts an earlier bout's set list back.
+pub fn Bout.resume(edit self, earlier: EarlierBout) {
+  claim @performed == earlier.performed and @rules == old @rules and @absent == old @absent
+
+  @performed = earlier.performed
 }

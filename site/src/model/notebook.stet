@@ -258,6 +258,21 @@ pub fn Notebook.start_next_bout(edit self, number: Int, seen: Bout) {
   @bout.start_over()
 }
 
+pub fn Notebook.reopen_last_bout(edit self) {
+  claim succeeds == ((old @bout.performed).is_empty() and not (old self).earlier_bouts().is_empty())
+  claim if succeeds {
+    (old self).earlier_bouts().last() is some(latest)
+      and @earlier_bouts() + [latest] == (old self).earlier_bouts()
+      and @has_set_list(latest.performed, old self)
+  } else {
+    identical(self, old self)
+  }
+
+  if not @bout.performed.is_empty() { fail NotAllowed {} }
+  edit under_way = @tournament else fail NotAllowed {}
+  @bout.resume(under_way.remove_latest() else fail NotAllowed {})
+}
+
 // `seen` is the tournament that the coach was asked about.
 pub fn Notebook.end_tournament(edit self, seen: Tournament) {
   claim succeeds == (old @tournament == seen)

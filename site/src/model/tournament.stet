@@ -21,3 +21,5 @@ pub fn Tournament.new() -> Tournament { Tournament {} }
 pub fn Tournament.record(edit self, bout: Bout) {
   @earlier.push(EarlierBout { performed: bout.performed })
 }
+
+pub fn Tournament.remove_latest(edit self) -> EarlierBout? { @earlier.pop() }

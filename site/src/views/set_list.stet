@@ -13,6 +13,8 @@ pub view SetList() {
         <h2 class="eyebrow">"Bout {number} · Set list"</h2>
         if @played > 0 {
           <button class="link" on.click={state.start_next_bout()}>"Next bout"</button>
+        } else if number > 1 {
+          <button class="link" on.click={state.reopen_last_bout()}>"Reopen last bout"</button>
         }
       } else {
         <h2 class="eyebrow">"Set list"</h2>

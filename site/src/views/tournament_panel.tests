@@ -102,3 +102,29 @@ test "a tab that hasn't heard of a tournament can't start another over it" {
   tab.click("Start a tournament")
   expect tab.is_visible(overtaken) and is_in_bout(tab, 2)
 }
+
+test "reopening takes the latest bout, and leaves the rules and the absences as they are" {
+  tab = open_tab("/")
+  reach_bout_2(tab)
+  perform(tab, "Say My Whole Name")
+  next_bout(tab)
+  set_rule(tab, "Rounds", "3")
+  tab.click("Imani is here")
+  tab.click("Reopen last bout")
+  expect is_in_bout(tab, 2) and performed(tab) == ["Say My Whole Name"]
+  expect tab.is_visible("Round 2 of 3") and not tab.is_checked("Imani is here")
+
+  tab.click("Take back Say My Whole Name")
+  tab.click("Reopen last bout")
+  for title in performed(tab) { tab.click("Take back {title}") }
+  expect is_in_bout(tab, 1) and not tab.is_visible("Reopen last bout")
+}
+
+test "reopening can't erase a poem that this tab hasn't heard was marked" {
+  (tab, elsewhere) = (open_tab("/"), open_tab("/", browser: "phone"))
+  for either in [tab, elsewhere] { reach_bout_2(either) }
+  perform(elsewhere, "Say My Whole Name")
+  tab.store(:unsent, "notebook", elsewhere.stored(:unsent, "notebook"), is_heard: false)
+  tab.click("Reopen last bout")
+  expect tab.is_visible(overtaken) and performed(tab) == ["Say My Whole Name"]
+}
