@@ -11,6 +11,7 @@ import ./model/rules { Rules }
 import ./model/sample { sample_notebook }
 import ./model/team { Details, Poet }
 import ./model/timing { Seconds }
+import ./model/tournament { EarlierBout }
 import ./navigation
 import ./unread
 
@@ -32,7 +33,7 @@ pub live notebook = @saved.value
 pub live team = @notebook.team
 pub live bout = @notebook.bout
 pub live is_in_tournament = @notebook.tournament is not none
-pub live choices = list_choices(@bout, @team)
+pub live choices = list_choices(@notebook)
 pub live is_sample = @team.poets == sample_notebook().team.poets
 pub live can_undo = @history.can_undo()
 
@@ -102,13 +103,18 @@ pub fn reopen_last_bout() {
   change_unless_overtaken("reopening the last bout", it => it.reopen_last_bout())
 }
 
+pub fn set_repeatable(number: Int, seen: EarlierBout, is_on: Bool) {
+  description = "{if is_on { "allowing" } else { "barring" }} repeats from bout {number}"
+  change_unless_overtaken(description, it => it.set_repeatable(number, seen, is_on))
+}
+
 pub action end_tournament() {
   skip if running
 
   seen = @notebook.tournament else return
   is_sure = await dialog.confirm(
     "End the tournament?",
-    detail: "This forgets the earlier bouts. The current bout stays.",
+    detail: "This forgets the earlier bouts, so their poems can go on again. The current bout stays.",
     accept: "End it",
     is_destructive: true,
   )

@@ -3,8 +3,8 @@ import ./bout { Bout }
 import ./lineup {
   find_lineup, has_unique_ids, is_in_a_lineup, is_lineup, is_unfillable, workable_poems,
 }
+import ./notebook { Notebook }
 import ./poem { Mood, Poem }
-import ./team { Team }
 import ./timing { Overtime, count_overtime }
 
 pub data Choice {
@@ -106,25 +106,45 @@ pub proof fn no_mood_is_lost_silently(choice: Choice, bout: Bout, pool: [Poem], 
   claim if was_open and not is_open { choice.moods_lost().has(mood) }
 }
 
-// Returns every poem that the rules allow next, with the least likely to run over first and the
-// dead ends last.
-pub fn list_choices(bout: Bout, team: Team) -> List<Choice> {
-  claim every choice in result { team.poems.has(choice.poem) and bout.allows(choice.poem) }
-  claim every poem in team.poems {
-    if bout.allows(poem) { result.any(choice => choice.poem == poem) }
+// The poems that a bout can count on, if its own rules allow them.
+pub spec fn unspent_poems(notebook: Notebook) -> List<Poem> {
+  notebook.team.poems.filter(poem => not notebook.is_spent(poem.id))
+}
+
+// Returns every unspent poem that the rules allow next, with the least likely to run over first and
+// the dead ends last.
+pub fn list_choices(notebook: Notebook) -> List<Choice> {
+  spec unspent = unspent_poems(notebook)
+  claim every choice in result {
+    unspent.has(choice.poem) and notebook.bout.allows(choice.poem)
+  }
+
+  claim every poem in unspent {
+    if notebook.bout.allows(poem) { result.any(choice => choice.poem == poem) }
   }
 
   claim result.all_distinct(choice => choice.poem.id)
-  claim every choice in result { choice.is_truthful(bout, team.poems) }
-  claim every choice in result {
-    choice.is_dead_end() == is_unfillable(choice.next, team.poems)
-  }
+  claim every choice in result { choice.is_truthful(notebook.bout, unspent) }
+  claim every choice in result { choice.is_dead_end() == is_unfillable(choice.next, unspent) }
 
   // Whatever the rules say, nobody is sent on to repeat a poem, or with a poet missing.
-  claim every choice in result { bout.performed.all(past => past.poem != choice.poem.id) }
-  claim every choice in result { bout.absent.all(poet => not choice.poem.cast.has(poet)) }
+  claim every choice in result {
+    notebook.bout.performed.all(past => past.poem != choice.poem.id)
+  }
 
-  pool = team.safest_first(bout.rules.cutoff())
+  claim every choice in result {
+    notebook.bout.absent.all(poet => not choice.poem.cast.has(poet))
+  }
+
+  // Nor is a spent poem offered, or counted on for a later round.
+  claim every choice in result {
+    every poem in [choice.poem] + (choice.finish else []) + choice.leaves {
+      not notebook.is_spent(poem.id)
+    }
+  }
+
+  bout = notebook.bout
+  pool = pool_of(notebook)
   workable = workable_poems(bout, pool)
   choices = pool.filter(poem => bout.allows(poem)).map(poem => weigh(poem, bout, pool, workable))
   prove every poem in pool {
@@ -132,20 +152,30 @@ pub fn list_choices(bout: Bout, team: Team) -> List<Choice> {
   }
 
   prove every choice in choices {
-    choice.is_truthful(bout, team.poems)
-      and choice.is_dead_end() == is_unfillable(choice.next, team.poems)
+    choice.is_truthful(bout, unspent)
+      and choice.is_dead_end() == is_unfillable(choice.next, unspent)
   } by {
-    order_is_ignored(choice, bout, pool, team.poems)
+    order_is_ignored(choice, bout, pool, unspent)
   }
 
   choices.sorted_by(choice => choice.is_dead_end())
 }
 
 // The coach is warned unless the bout can still be filled, and end within every limit.
-pub fn can_finish(bout: Bout, team: Team) -> Bool {
-  claim result == (bout.is_within_limits() and not is_unfillable(bout, team.poems))
+pub fn can_finish(notebook: Notebook) -> Bool {
+  spec is_fillable = not is_unfillable(notebook.bout, unspent_poems(notebook))
+  claim result == (notebook.bout.is_within_limits() and is_fillable)
 
-  not bout.is_past_a_limit() and find_lineup(bout, team.poems) is not none
+  not notebook.bout.is_past_a_limit() and find_lineup(notebook.bout, pool_of(notebook)) is not none
+}
+
+// The unspent poems, safest first.
+fn pool_of(notebook: Notebook) -> List<Poem> {
+  claim every poem: Poem { result.has(poem) == unspent_poems(notebook).has(poem) }
+  claim result.all_distinct(poem => poem.id)
+
+  poems = notebook.team.safest_first(notebook.bout.rules.cutoff())
+  poems.filter(poem => notebook.spent_in(poem.id) is none)
 }
 
 fn weigh(poem: Poem, bout: Bout, pool: [Poem], workable: [Poem]) -> Choice {

@@ -3,7 +3,7 @@
 import random
 import ./poem { PoetId }
 import ./rules { Rules }
-import ./team { Details }
+import ./team { Details, Team }
 
 const poet_count = 4
 
@@ -85,7 +85,7 @@ test "every round of a random bout agrees with the slow model" (seed: u32) {
   if rng.below(4) == 0 { bout.set_present(team.poets[0].id, false) }
   model = Model { rules: bout.rules, absent: bout.absent, poems: team.poems }
   loop {
-    choices = list_choices(bout, team)
+    choices = list_choices(Notebook { team, bout })
     expect titles(choices.map(choice => choice.poem))
       == titles(team.poems.filter(poem => model.is_legal(played + [poem])))
     for choice in choices { model.check(choice, played) }
@@ -106,7 +106,7 @@ test "the safest poems come first, and a dead end comes last however punctual it
   team.add_poem(Details { title: "2 of 7", cast: [ana] }, [200, 200, 100, 100, 100, 100, 100])
   team.add_poem(Details { title: "0 of 1", cast: [bo] }, [100])
   team.add_poem(Details { title: "0 of 2", cast: [bo] }, [100, 190])
-  choices = list_choices(Bout(Rules { rounds: 2, max_appearances: 1 }), team)
+  choices = list_choices(Notebook { team, bout: Bout(Rules { rounds: 2, max_appearances: 1 }) })
   expect choices.map(choice => choice.poem.title)
     == ["0 of 2", "0 of 1", "2 of 7", "1 of 3", "untimed", "1 of 2", "dead end"]
 }

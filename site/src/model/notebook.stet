@@ -143,13 +143,17 @@ pub data NotAllowed {}
 
 // Marks a poem as performed in the next round.
 pub fn Notebook.perform(edit self, id: PoemId) {
-  claim succeeds == any listed in @team.poems { listed.id == id and (old @bout).permits([listed]) }
+  spec is_permitted = any listed in old @team.poems {
+    listed.id == id and (old @bout).permits([listed])
+  }
+
+  claim succeeds == (is_permitted and not (old self).is_spent(id))
   claim if succeeds {
     any listed in @team.poems { listed.id == id and @bout.follows(old @bout, listed) }
   }
 
   claim if fails { identical(@bout, old @bout) }
-  claim identical(@team, old @team)
+  claim identical(@team, old @team) and identical(@tournament, old @tournament)
 
   // However it's retitled or recast afterwards, a poem that has been marked isn't allowed again.
   claim if succeeds {
@@ -157,6 +161,7 @@ pub fn Notebook.perform(edit self, id: PoemId) {
   }
 
   poem = @team.poem(id) else fail NotAllowed {}
+  if @spent_in(id) is not none { fail NotAllowed {} }
   @bout = @bout.after(poem) else fail NotAllowed {}
 }
 
@@ -248,6 +253,13 @@ pub fn Notebook.start_next_bout(edit self, number: Int, seen: Bout) {
     @earlier_bouts().last() is some(ended)
       and @earlier_bouts() == (old self).earlier_bouts() + [ended]
       and ended.performed == old @bout.performed
+      and not ended.may_be_repeated
+  }
+
+  // Nothing that has just been performed, or was spent already, comes back.
+  claim every id: PoemId {
+    was_performed = any past in old @bout.performed { past.poem == id }
+    if succeeds { @is_spent(id) == (was_performed or (old self).is_spent(id)) }
   }
 
   is_same_bout = @bout_number() == number and @bout.performed == seen.performed
@@ -281,4 +293,43 @@ pub fn Notebook.end_tournament(edit self, seen: Tournament) {
 
   if @tournament != seen { fail Refusal.out_of_date }
   @tournament = none
+}
+
+// `seen` is the bout beside the switch. Another tab may have put a different one in its place.
+pub fn Notebook.set_repeatable(edit self, number: Int, seen: EarlierBout, is_on: Bool) {
+  spec before = (old self).earlier_bouts()
+  claim succeeds == (1 <= number <= before.size and before[number - 1].performed == seen.performed)
+  claim identical(@team, old @team) and identical(@bout, old @bout)
+  claim @earlier_bouts().size == before.size
+  claim every at, was in before {
+    now = @earlier_bouts()[at]
+    now.performed == was.performed
+      and now.may_be_repeated
+        == if succeeds and at + 1 == number { is_on } else { was.may_be_repeated }
+  }
+
+  edit under_way = @tournament else fail Refusal.out_of_date
+  under_way.set_repeatable(number, seen, is_on)
+}
+
+pub spec fn Notebook.is_spent(self, id: PoemId) -> Bool {
+  any earlier in @earlier_bouts() { earlier.spends(id) }
+}
+
+// Returns the number of the latest bout that bars this poem, or none if it isn't spent.
+pub fn Notebook.spent_in(self, id: PoemId) -> Int? {
+  claim (result is not none) == @is_spent(id)
+  claim if result is some(number) {
+    1 <= number <= @earlier_bouts().size
+      and @earlier_bouts()[number - 1].spends(id)
+      and every later in @earlier_bouts()[number..] { not later.spends(id) }
+  }
+
+  at = try @earlier_bouts().find_last_where(it => not it.may_be_repeated and it.has_poem(id))
+  at + 1
+}
+
+// Whatever is done to the team or to the bout and its rules, the same poems are spent.
+pub proof fn only_the_tournament_spends(notebook: Notebook, team: Team, bout: Bout, id: PoemId) {
+  claim Notebook { ..notebook, team, bout }.is_spent(id) == notebook.is_spent(id)
 }

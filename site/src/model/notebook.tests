@@ -32,7 +32,7 @@ fn Night.compare(self) {
   expect team.poems == @paper.poems and team.poets.map(poet => poet.id) == @paper.poets
   expect bout.performed.map(past => (past.poem, past.cast))
     == @paper.played.map(past => (past.id, past.cast))
-  @paper.check(list_choices(bout, team))
+  @paper.check(list_choices(@notebook))
 }
 
 fn Night.change_something(edit self) {

@@ -1,8 +1,13 @@
 // What a tournament carries from one bout to the next.
 import json { Json }
 import ./bout { Bout, Performance }
+import ./poem { PoemId }
+import ./team { Refusal }
 
-pub type EarlierBout { pub readonly performed: List<Performance> }
+pub type EarlierBout {
+  pub readonly performed: List<Performance>,
+  pub readonly may_be_repeated: Bool = false,
+}
   // allow(slow-guard): A bout has only a few rounds.
   claim every later in 0..@performed.size {
     every earlier in 0..later { @performed[earlier].poem != @performed[later].poem }
@@ -10,6 +15,12 @@ pub type EarlierBout { pub readonly performed: List<Performance> }
     "must not have a poem twice"
 
 pub EarlierBout is Json
+
+pub spec fn EarlierBout.spends(self, id: PoemId) -> Bool {
+  not @may_be_repeated and any past in @performed { past.poem == id }
+}
+
+pub fn EarlierBout.has_poem(self, id: PoemId) -> Bool { @performed.any(past => past.poem == id) }
 
 // Bout 1 is the first in `earlier`.
 pub type Tournament { pub readonly earlier: List<EarlierBout> = [] }
@@ -23,3 +34,11 @@ pub fn Tournament.record(edit self, bout: Bout) {
 }
 
 pub fn Tournament.remove_latest(edit self) -> EarlierBout? { @earlier.pop() }
+
+pub fn Tournament.set_repeatable(edit self, number: Int, seen: EarlierBout, is_on: Bool) {
+  if not (1 <= number <= @earlier.size) or @earlier[number - 1].performed != seen.performed {
+    fail Refusal.out_of_date
+  }
+
+  @earlier[number - 1].may_be_repeated = is_on
+}

@@ -29,7 +29,7 @@ pub view Finder() {
       <p class="eyebrow">"Round {state.bout.performed.size + 1} of {state.bout.rules.rounds}"</p>
       <h2>"What does the room need?"</h2>
     </hgroup>
-    if not can_finish(state.bout, state.team) { <Shortfall/> }
+    if not can_finish(state.notebook) { <Shortfall/> }
     <MoodPicker wish={edit @wish}/>
     <div class="narrowing">
       <p class="tally" role="status">{tally(@shortlist, @wish)}</p>

@@ -7,6 +7,18 @@ pub fn dead_ends(tab: BrowserTab) -> List<Text> { tab.texts(css(".dead-end h3"))
 
 pub fn performed(tab: BrowserTab) -> List<Text> { tab.texts(css(".tape cite")) }
 
+// Each is a title and its reason, as in "Fire Drill: Dev is away".
+pub fn sidelined(tab: BrowserTab) -> List<Text> {
+  if tab.count(css(".sidelined[open]")) == 0 { tab.click(css(".sidelined summary")) }
+  tab.texts(css(".sidelined li > *")).chunks(2).map(pair => pair.join(": "))
+}
+
+// What a poem's card says that it rules out, and leaves.
+pub fn cost_of(tab: BrowserTab, title: Str) -> List<Text> {
+  at = offered(tab).find(title) else panic("{title} isn't offered")
+  tab.texts(css(".choice:nth-child({at + 1}) :is(.rules-out, .leaves)"))
+}
+
 pub fn perform(tab: BrowserTab, title: Str) {
   tab.click(title)
   tab.click("Mark performed")

@@ -1,20 +1,27 @@
-// The poems that haven't been performed but can't go on, each with its reason.
+// The poems that can't go on, each with its reason. One that's on the set list is left out, unless
+// it's spent too.
+import ../model/notebook { Notebook }
+import ../model/poem { Poem }
 import ../state
 import ./wording { explain }
 
 pub view Sidelined() {
-  live poems = state.team.poems.filter(
-    poem => not state.bout.allows(poem) and not state.bout.has_performed(poem.id)
-  )
+  live poems = state.team.poems.filter(poem => reason_for(poem, state.notebook) is not none)
 
   if @poems.is_empty() { return }
   <details class="sidelined">
     <summary>"{@poems.size.with_noun("poem", "poems")} can't go on"</summary>
     <ul class="ledger">
       for poem in @poems {
-        obstacle = state.bout.obstacle(poem) else continue
-        <li><span>{poem.title}</span><small>{explain(obstacle, state.team)}</small></li>
+        reason = reason_for(poem, state.notebook) else continue
+        <li><span>{poem.title}</span><small>{reason}</small></li>
       }
     </ul>
   </details>
+}
+
+fn reason_for(poem: Poem, notebook: Notebook) -> Text? {
+  if notebook.spent_in(poem.id) is some(number) { return "Performed in bout {number}" }
+  if notebook.bout.has_performed(poem.id) { return none }
+  explain(try notebook.bout.obstacle(poem), notebook.team)
 }

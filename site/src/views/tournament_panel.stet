@@ -20,6 +20,16 @@ view EarlierSetList(number: Int, earlier: EarlierBout) {
   <section class="earlier-bout">
     <header>
       <h3>"Bout {number}"</h3>
+      <label>
+        <input
+          type="checkbox"
+          role="switch"
+          aria-label="Bout {number} may be repeated"
+          checked={earlier.may_be_repeated}
+          on.change={state.set_repeatable(number, earlier, checked)}
+        />
+        "May be repeated"
+      </label>
     </header>
     <ol>
       for past in earlier.performed key past.poem {
