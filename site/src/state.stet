@@ -155,9 +155,8 @@ pub fn revise_poem(seen: Poem, details: Details) {
 pub action delete_poem(poem: Poem) {
   skip if running
 
-  // If a performed poem were deleted and then entered again, it could be offered twice.
-  if @bout.has_performed(poem.id) {
-    toasts.show("“{poem.title}” is on this bout's set list, so it can't be deleted yet.")
+  if reason_to_keep(poem) is some(reason) {
+    toasts.show(reason)
     return
   }
 
@@ -165,8 +164,22 @@ pub action delete_poem(poem: Poem) {
   if await dialog.confirm(question, accept: "Delete it", is_destructive: true) {
     change("deleting “{poem.title}”", it => it.delete_unless_performed(poem)) catch _ {
       toasts.show("“{poem.title}” was changed in another tab, so nothing was deleted.")
+      return
     }
+
+    // Another tab may have marked it while the question was open.
+    if reason_to_keep(poem) is some(reason) { toasts.show(reason) }
   }
+}
+
+// If a performed poem were deleted and then entered again, it could be offered twice.
+fn reason_to_keep(poem: Poem) -> Text? {
+  if @notebook.last_bout_with_poem(poem.id) is some(number) {
+    return "“{poem.title}” was performed in bout {number}, so it can't be deleted until the tournament ends."
+  }
+
+  if not @bout.has_performed(poem.id) { return none }
+  "“{poem.title}” is on this bout's set list, so it can't be deleted yet."
 }
 
 pub fn add_rehearsals(poem: Poem, runs: [Seconds]) {

@@ -171,17 +171,22 @@ pub fn Notebook.delete_unless_performed(edit self, seen: Poem) {
   claim every was in old @team.poems { was == seen or @team.poems.has(was) }
 
   spec is_performed = any past in old @bout.performed { past.poem == seen.id }
-  claim if fails or is_performed {
+  spec has_competed = any earlier in (old self).earlier_bouts() {
+    any past in earlier.performed { past.poem == seen.id }
+  }
+
+  claim if fails or is_performed or has_competed {
     identical(@team, old @team)
   } else {
     @team.poems == (old @team.poems).filter(poem => poem.id != seen.id)
   }
 
-  claim identical(@bout, old @bout)
+  claim identical(@bout, old @bout) and @earlier_bouts() == (old self).earlier_bouts()
   claim if (old self).is_sound() { @is_sound() }
 
   if not @team.poems.has(seen) { fail Refusal.out_of_date }
-  if not @bout.has_performed(seen.id) { @team.remove_poem(seen.id) }
+  if @bout.has_performed(seen.id) or @last_bout_with_poem(seen.id) is not none { return }
+  @team.remove_poem(seen.id)
 }
 
 // If a poet who had performed were removed and added again, they would get fresh appearances.
@@ -191,15 +196,20 @@ pub fn Notebook.remove_poet(edit self, id: PoetId) {
   }
 
   spec has_performed = any past in old @bout.performed { past.cast.has(id) }
-  claim fails == (has_performed or (old @team.poems).any(poem => poem.cast.has(id)))
+  spec has_competed = any earlier in (old self).earlier_bouts() {
+    any past in earlier.performed { past.cast.has(id) }
+  }
+
+  claim fails == (has_performed or has_competed or (old @team.poems).any(poem => poem.cast.has(id)))
   claim if fails {
     identical(@team, old @team)
   } else {
     @team.poets == (old @team.poets).filter(poet => poet.id != id)
   }
 
-  claim identical(@bout, old @bout)
+  claim identical(@bout, old @bout) and identical(@tournament, old @tournament)
 
+  if @last_bout_with_poet(id) is not none { fail Refusal.poet_competed }
   if @bout.appearances(id) > 0 { fail Refusal.poet_performed }
   @team.remove_poet(id)
 }
@@ -231,6 +241,14 @@ pub fn Notebook.earlier_bouts(self) -> [EarlierBout] {
 // A bout has a number only in a tournament.
 pub fn Notebook.bout_number(self) -> Int? {
   @tournament.map(under_way => under_way.earlier.size + 1)
+}
+
+pub fn Notebook.last_bout_with_poem(self, id: PoemId) -> Int? {
+  @earlier_bouts().find_last_where(earlier => earlier.has_poem(id)).map(at => at + 1)
+}
+
+pub fn Notebook.last_bout_with_poet(self, id: PoetId) -> Int? {
+  @earlier_bouts().find_last_where(earlier => earlier.has_poet(id)).map(at => at + 1)
 }
 
 pub fn Notebook.start_tournament(edit self) {

@@ -34,6 +34,7 @@ pub table Refusal | message: Str {
   no_cast         | "Choose who performs it."
   poet_needed     | "That poet is still in a poem."
   poet_performed  | "That poet is on this bout's set list."
+  poet_competed   | "That poet performed in an earlier bout."
   poet_gone       | "That poet has been removed from the team."
   poem_gone       | "That poem has been deleted."
   out_of_date     | "This was changed in another tab. Cancel, and open it again."

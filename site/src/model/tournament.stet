@@ -1,7 +1,7 @@
 // What a tournament carries from one bout to the next.
 import json { Json }
 import ./bout { Bout, Performance }
-import ./poem { PoemId }
+import ./poem { PoemId, PoetId }
 import ./team { Refusal }
 
 pub type EarlierBout {
@@ -21,6 +21,8 @@ pub spec fn EarlierBout.spends(self, id: PoemId) -> Bool {
 }
 
 pub fn EarlierBout.has_poem(self, id: PoemId) -> Bool { @performed.any(past => past.poem == id) }
+
+pub fn EarlierBout.has_poet(self, id: PoetId) -> Bool { @performed.any(past => past.cast.has(id)) }
 
 // Bout 1 is the first in `earlier`.
 pub type Tournament { pub readonly earlier: List<EarlierBout> = [] }

@@ -59,6 +59,15 @@ pub fn pick_performer(tab: BrowserTab, name: Str) {
   tab.click(css("[role=option]", text: name))
 }
 
+// The poem has to be a solo already.
+pub fn recast(tab: BrowserTab, title: Str, name: Str) {
+  tab.click("Poems")
+  tab.click("Edit {title}")
+  tab.press_in(css("#performers"), "backspace")
+  pick_performer(tab, name)
+  tab.click("Save poem")
+}
+
 pub fn add_poem(tab: BrowserTab, title: Str, cast: [Str], moods: [Str], times: Str) {
   tab.click("Add a poem")
   tab.type("Title", title)

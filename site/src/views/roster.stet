@@ -35,8 +35,11 @@ view PoetRow(poet: Poet) {
 
   fn remove() {
     state.remove_poet(poet) catch refusal {
-      reason = if refusal == :poet_performed {
-        "{poet.name} is on this bout's set list, so can't be removed. Take back their rounds or start a new bout first."
+      reason = if state.notebook.last_bout_with_poet(poet.id) is some(number) {
+        "{poet.name} performed in bout {number}, so can't be removed until the tournament ends."
+      } else if refusal == :poet_performed {
+        other_way = if state.is_in_tournament { "" } else { " or start a new bout" }
+        "{poet.name} is on this bout's set list, so can't be removed. Take back their rounds{other_way} first."
       } else {
         titles = joined(@poems.map(poem => "“{poem.title}”"))
         "{poet.name} is still in {titles}. Recast or delete each one first."

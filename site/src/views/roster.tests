@@ -1,5 +1,5 @@
 import test_tabs { css, open_tab }
-import ./helpers { add_poem, perform, pick_performer }
+import ./helpers { add_poem, end_tournament, next_bout, perform, recast }
 
 with test_tabs
 
@@ -59,11 +59,7 @@ test "a poet who is on the set list can't be removed until that round is gone" {
   add_poem(tab, "Late Entry", ["Kai"], [], "")
   tab.click("Bout")
   perform(tab, "Late Entry")
-  tab.click("Poems")
-  tab.click("Edit Late Entry")
-  tab.press_in(css("#performers"), "backspace")
-  pick_performer(tab, "Rosa")
-  tab.click("Save poem")
+  recast(tab, "Late Entry", "Rosa")
 
   tab.click("Team")
   tab.click("Remove Kai")
@@ -88,4 +84,39 @@ test "the set list is the reason given for a poet who is also in a poem" {
   tab.click("Remove Theo")
   expect tab.has_text(css(".toast"), "Theo is on this bout's set list")
     and tab.is_visible("5 poets")
+}
+
+test "a poet who performed in an earlier bout can't be removed until the tournament ends" {
+  tab = open_tab("/")
+  tab.click("Team")
+  tab.type("New poet's name", "Kai")
+  tab.click("Add poet")
+  tab.click("Poems")
+  add_poem(tab, "Late Entry", ["Kai"], [], "")
+  tab.click("Bout")
+  tab.click("Start a tournament")
+  perform(tab, "Late Entry")
+  next_bout(tab)
+  if each("off", "on") == "on" { tab.click("Bout 1 may be repeated") }
+  recast(tab, "Late Entry", "Rosa")
+
+  tab.click("Team")
+  tab.click("Remove Kai")
+  expect tab.is_visible("Kai performed in bout 1, so can't be removed until the tournament ends.")
+  expect tab.is_visible("6 poets")
+  tab.click("Bout")
+  end_tournament(tab)
+  tab.click("Team")
+  tab.click("Remove Kai")
+  expect tab.is_visible("5 poets")
+}
+
+test "in a tournament, a new bout isn't suggested as a way to remove a poet" {
+  tab = open_tab("/")
+  tab.click("Start a tournament")
+  tab.click("Team")
+  tab.click("Remove Theo")
+  expect tab.is_visible(
+    "Theo is on this bout's set list, so can't be removed. Take back their rounds first."
+  )
 }

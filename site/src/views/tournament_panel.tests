@@ -1,7 +1,7 @@
 import test_tabs { css, open_tab }
 import ./helpers {
-  download_backup, end_tournament, is_in_bout, next_bout, perform, performed, reach_bout_2,
-  set_rule,
+  download_backup, end_tournament, is_in_bout, next_bout, offered, perform, performed, reach_bout_2,
+  recast, set_rule, sidelined,
 }
 
 with test_tabs
@@ -127,4 +127,41 @@ test "reopening can't erase a poem that this tab hasn't heard was marked" {
   tab.store(:unsent, "notebook", elsewhere.stored(:unsent, "notebook"), is_heard: false)
   tab.click("Reopen last bout")
   expect tab.is_visible(overtaken) and performed(tab) == ["Say My Whole Name"]
+}
+
+test "a poem stays spent when it's retitled and recast, and can't be deleted until the end" {
+  tab = open_tab("/")
+  reach_bout_2(tab)
+  recast(tab, "Random Screening", "Rosa")
+  tab.click("Edit Random Screening")
+  tab.type("Title", "Gate 12")
+  tab.click("Save poem")
+  tab.click("Bout")
+  expect sidelined(tab).has("Gate 12: Performed in bout 1") and offered(tab).size == 8
+  expect tab.texts(css(".earlier-bout li:nth-child(2) > *")) == ["Gate 12", "Dev"]
+
+  if each("off", "on") == "on" { tab.click("Bout 1 may be repeated") }
+  tab.click("Poems")
+  tab.click("Delete Gate 12")
+  expect tab.count(css("dialog")) == 0
+  expect tab.is_visible(
+    "“Gate 12” was performed in bout 1, so it can't be deleted until the tournament ends."
+  )
+
+  tab.click("Bout")
+  end_tournament(tab)
+  expect offered(tab).size == 12
+  tab.click("Poems")
+  tab.click("Delete Gate 12")
+  tab.click("Delete it")
+  expect tab.is_visible("13 poems")
+}
+
+test "a question that was left open doesn't delete a poem that another tab has spent" {
+  (tab, other) = (open_tab("/"), open_tab("/"))
+  tab.click("Poems")
+  tab.click("Delete Hot Comb Gospel")
+  reach_bout_2(other)
+  tab.click("Delete it")
+  expect tab.is_visible("14 poems") and tab.has_text(css(".toast"), "was performed in bout 1")
 }
