@@ -18,6 +18,7 @@ pub table BadBackup | message: Str {
   shared_title      | "That backup has two poems with the same title."
   shared_name       | "That backup has two poets with the same name."
   missing_poem      | "That backup's set list has a poem that isn't in its repertoire."
+  missing_earlier   | "That backup's earlier bouts have a poem that isn't in its repertoire."
   blank_name        | "That backup has a blank title or name."
   misnumbered       | "That backup's poets are numbered wrongly."
 }
@@ -40,12 +41,19 @@ pub fn Notebook.from_backup(text: Str) -> Notebook {
   }
 
   if bout.performed.any(past => team.poem(past.poem) is none) { fail BadBackup.missing_poem }
+  if notebook.earlier_bouts()
+      .any(earlier => earlier.performed.any(past => team.poem(past.poem) is none)) {
+    fail BadBackup.missing_earlier
+  }
+
   if team.poems.any(poem => unicode.trim(poem.title).is_empty()) { fail BadBackup.blank_name }
   if team.poets.any(poet => unicode.trim(poet.name).is_empty()) { fail BadBackup.blank_name }
 
   is_well_numbered = team.has_ids_to_spare()
     and bout.absent.all(poet => team.has_issued(poet))
     and bout.performed.all(past => past.cast.all(poet => team.has_issued(poet)))
+    and notebook.earlier_bouts()
+      .all(earlier => earlier.performed.all(past => past.cast.all(poet => team.has_issued(poet))))
   if not is_well_numbered { fail BadBackup.misnumbered }
   notebook
 }
@@ -65,24 +73,30 @@ pub spec fn Notebook.is_sound(self) -> Bool {
 pub spec fn Notebook.has_room_for_a_poet(self) -> Bool {
   @team.has_ids_to_spare()
     and (every poet in @bout.absent { @team.has_issued(poet) })
-    and every past in @bout.performed { past.cast.all(poet => @team.has_issued(poet)) }
+    and (every past in @bout.performed { past.cast.all(poet => @team.has_issued(poet)) })
+    and every earlier in @earlier_bouts() {
+      every past in earlier.performed { past.cast.all(poet => @team.has_issued(poet)) }
+    }
 }
 
 // If a performed poem were missing, it could be entered again, and offered twice.
 pub spec fn Notebook.has_performed_poems(self) -> Bool {
-  every past in @bout.performed { @team.poems.any(poem => poem.id == past.poem) }
+  (every past in @bout.performed { @team.poems.any(poem => poem.id == past.poem) })
+    and every earlier in @earlier_bouts() {
+      every past in earlier.performed { @team.poems.any(poem => poem.id == past.poem) }
+    }
 }
 
-// The performed poems and the absent poets that restoring a backup would bring back.
+// The performed or spent poems and the absent poets that restoring a backup would bring back.
 pub data Forgotten { titles: List<Text> = [], names: List<Text> = [] }
 
 // Ids mean nothing from one notebook to another, so this goes by titles and names.
 pub fn Notebook.forgotten_by(self, backup: Notebook) -> Forgotten {
   // There are no false alarms. That nothing is left out is claimed of `restore`.
   claim every title in result.titles {
-    (any ours in @team.poems { ours.title == title and @is_on_set_list(ours) })
+    (any ours in @team.poems { ours.title == title and @is_used_up(ours) })
       and any theirs in backup.team.poems {
-        reading_key(theirs.title) == reading_key(title) and not backup.is_on_set_list(theirs)
+        reading_key(theirs.title) == reading_key(title) and not backup.is_used_up(theirs)
       }
   }
 
@@ -93,14 +107,17 @@ pub fn Notebook.forgotten_by(self, backup: Notebook) -> Forgotten {
       }
   }
 
-  poems =
-    @team.poems.filter(poem => @bout.has_performed(poem.id) and backup.has_unperformed(poem.title))
+  poems = @team.poems.filter(poem => @has_used(poem.id) and backup.has_unused(poem.title))
   poets = @team.poets.filter(poet => @bout.absent.has(poet.id) and backup.has_present(poet.name))
   Forgotten { titles: poems.map(poem => poem.title), names: poets.map(poet => poet.name) }
 }
 
-fn Notebook.has_unperformed(self, title: Str) -> Bool {
-  @team.poems.any(poem => not @bout.has_performed(poem.id) and is_same_name(poem.title, title))
+fn Notebook.has_used(self, id: PoemId) -> Bool {
+  @bout.has_performed(id) or @spent_in(id) is not none
+}
+
+fn Notebook.has_unused(self, title: Str) -> Bool {
+  @team.poems.any(poem => not @has_used(poem.id) and is_same_name(poem.title, title))
 }
 
 fn Notebook.has_present(self, name: Str) -> Bool {
@@ -112,12 +129,12 @@ pub fn Notebook.restore(edit self, backup: Notebook, shown: Forgotten) {
   claim succeeds == (shown == (old self).forgotten_by(backup))
   claim if succeeds { self == backup } else { identical(self, old self) }
 
-  // No poem stops being performed, and no poet stops being away, unless she was told.
+  // No poem stops being performed or spent, and no poet stops being away, unless she was told.
   claim every was in old @team.poems {
     every now in @team.poems {
       is_same = reading_key(now.title) == reading_key(was.title)
-      if succeeds and is_same and (old self).is_on_set_list(was) {
-        @is_on_set_list(now) or shown.titles.has(was.title)
+      if succeeds and is_same and (old self).is_used_up(was) {
+        @is_used_up(now) or shown.titles.has(was.title)
       }
     }
   }
@@ -135,8 +152,8 @@ pub fn Notebook.restore(edit self, backup: Notebook, shown: Forgotten) {
   self = copy backup
 }
 
-pub spec fn Notebook.is_on_set_list(self, poem: Poem) -> Bool {
-  any past in @bout.performed { past.poem == poem.id }
+pub spec fn Notebook.is_used_up(self, poem: Poem) -> Bool {
+  @is_spent(poem.id) or any past in @bout.performed { past.poem == poem.id }
 }
 
 pub data NotAllowed {}

@@ -1,9 +1,14 @@
 import test_tabs { BrowserTab, css, open_tab, wait }
 import ../model/sample { sample_notebook }
 import ../model/team { Details }
-import ./helpers { choose_backup, download_backup, offered, perform, performed, set_rule }
+import ./helpers {
+  choose_backup, download_backup, is_in_bout, offered, perform, performed, reach_bout_2, set_rule,
+}
 
 with test_tabs
+
+// The sample, exactly as the page saved it before it had tournaments.
+const old_sample: [u8] = embed "before_tournaments.json"
 
 fn warned_of(tab: BrowserTab) -> List<Text> { tab.texts(css("dialog .alert li")) }
 
@@ -241,4 +246,58 @@ test "a backup's unknown fields are ignored" {
   choose_backup(tab, known.replace(`"title":`, `"venue":"Oakland","title":`))
   tab.click("Restore it")
   expect download_backup(tab) == known
+}
+
+test "a notebook from before tournaments opens with nothing lost, and no tournament" {
+  tab = open_tab("/")
+  saved = old_sample.utf8_lossy().replace("Theo", "Kai")
+  tab.store(:unsent, "notebook", saved)
+  tab.reload()
+  expect tab.is_visible("Start a tournament") and download_backup(tab) == saved
+}
+
+test "a restore names the spent poems that it would bring back, and a backup has its tournament" {
+  tab = open_tab("/")
+  reach_bout_2(tab)
+  backup = download_backup(tab)
+  choose_backup(tab, old_sample)
+  expect tab.has_text(css("dialog"), "replaces the team, the bout and the tournament")
+  expect warned_of(tab) == ["Hot Comb Gospel", "Random Screening", "Abuela Reviews the Afterlife"]
+  tab.click("Restore it")
+  tab.click("Bout")
+  expect tab.is_visible("Start a tournament") and offered(tab).size == 11
+
+  choose_backup(tab, backup)
+  expect tab.count(css("dialog .alert")) == 0
+  tab.click("Restore it")
+  tab.click("Bout")
+  expect is_in_bout(tab, 2) and offered(tab).size == 8
+}
+
+test "a poem that may be repeated isn't spent, here or in a backup" {
+  tab = open_tab("/")
+  reach_bout_2(tab)
+  tab.click("Bout 1 may be repeated")
+  repeatable = download_backup(tab)
+  choose_backup(tab, old_sample)
+  expect warned_of(tab).is_empty()
+  tab.click("Cancel")
+
+  tab.click("Undo")
+  choose_backup(tab, repeatable)
+  expect warned_of(tab)
+    == ["Group Chat, 3 A.M.", "Hot Comb Gospel", "Random Screening", "Abuela Reviews the Afterlife"]
+}
+
+test "a backup is refused if its tournament doesn't fit its team" {
+  hot_comb = `{"id":12,"title":"Hot Comb Gospel","first_line":"On Saturdays the kitchen was a church","cast":[1],"moods":["tender","joyful"],"rehearsals":[174,169,182,177,172]},`
+  (from, to, reason) = each(
+    (hot_comb, "", "That backup's earlier bouts have a poem that isn't in its repertoire."),
+    (`"poem":12,"cast":[1]`, `"poem":12,"cast":[20]`, "That backup's poets are numbered wrongly."),
+    (`"poem":12`, `"poem":6`, "That file isn't a backup from this page."),
+  )
+  tab = open_tab("/")
+  reach_bout_2(tab)
+  choose_backup(tab, download_backup(tab).replace(from, to))
+  expect tab.is_visible("{reason} Nothing was changed.") and tab.count(css("dialog")) == 0
 }
