@@ -39,6 +39,9 @@ hgroup h2 { margin: 0; font-size: clamp(1.55rem, 4vw, 2.3rem); line-height: 1.15
 .section-top { display: flex; align-items: baseline; justify-content: space-between; gap: 1rem; margin-bottom: 0.5rem }
 .section-top :is(button, small) { color: var(--muted-foreground); font-size: 0.85rem }
 
+/* A poem's moods or title, and then its label. */
+.tags { display: flex; flex-wrap: wrap; align-items: center; gap: 0.1rem 0.75rem; min-height: 1.4rem }
+
 /* A list of titles, each with a remark at the end of its line. */
 .ledger { margin: 0; padding: 0; list-style: none }
 .ledger li {
@@ -52,7 +55,7 @@ hgroup h2 { margin: 0; font-size: clamp(1.55rem, 4vw, 2.3rem); line-height: 1.15
   overflow-wrap: anywhere;
 }
 .ledger li + li { border-top: 1px solid var(--border) }
-.ledger span { font: 1.08rem/1.3 var(--font-heading) }
+.ledger span:not(.badge) { font: 1.08rem/1.3 var(--font-heading) }
 .ledger small { color: var(--muted-foreground) }
 
 dialog { overflow-wrap: anywhere }

@@ -108,13 +108,18 @@ pub fn set_repeatable(number: Int, seen: EarlierBout, is_on: Bool) {
   change_unless_overtaken(description, it => it.set_repeatable(number, seen, is_on))
 }
 
+pub fn set_held(poem: Poem, is_held: Bool) {
+  description = "{if is_held { "holding" } else { "releasing" }} “{poem.title}”"
+  change_unless_overtaken(description, it => it.set_held(poem.id, is_held))
+}
+
 pub action end_tournament() {
   skip if running
 
   seen = @notebook.tournament else return
   is_sure = await dialog.confirm(
     "End the tournament?",
-    detail: "This forgets the earlier bouts, so their poems can go on again. The current bout stays.",
+    detail: "This forgets the earlier bouts and the holds, so no poem will be spent or held. The current bout stays.",
     accept: "End it",
     is_destructive: true,
   )

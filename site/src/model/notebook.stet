@@ -19,6 +19,7 @@ pub table BadBackup | message: Str {
   shared_name       | "That backup has two poets with the same name."
   missing_poem      | "That backup's set list has a poem that isn't in its repertoire."
   missing_earlier   | "That backup's earlier bouts have a poem that isn't in its repertoire."
+  missing_held      | "That backup holds a poem that isn't in its repertoire."
   blank_name        | "That backup has a blank title or name."
   misnumbered       | "That backup's poets are numbered wrongly."
 }
@@ -46,6 +47,7 @@ pub fn Notebook.from_backup(text: Str) -> Notebook {
     fail BadBackup.missing_earlier
   }
 
+  if notebook.held().any(id => team.poem(id) is none) { fail BadBackup.missing_held }
   if team.poems.any(poem => unicode.trim(poem.title).is_empty()) { fail BadBackup.blank_name }
   if team.poets.any(poet => unicode.trim(poet.name).is_empty()) { fail BadBackup.blank_name }
 
@@ -64,6 +66,7 @@ pub spec fn Notebook.is_sound(self) -> Bool {
   @team.poems.all_distinct(poem => unicode.name_key(poem.title))
     and @team.poets.all_distinct(poet => unicode.name_key(poet.name))
     and @has_performed_poems()
+    and (every id in @held() { @team.poems.any(poem => poem.id == id) })
     and (every poem in @team.poems { not unicode.trim(poem.title).is_empty() })
     and (every poet in @team.poets { not unicode.trim(poet.name).is_empty() })
     and @has_room_for_a_poet()
@@ -199,11 +202,15 @@ pub fn Notebook.delete_unless_performed(edit self, seen: Poem) {
   }
 
   claim identical(@bout, old @bout) and @earlier_bouts() == (old self).earlier_bouts()
+  claim every poem in @team.poems { @held().has(poem.id) == (old self).held().has(poem.id) }
   claim if (old self).is_sound() { @is_sound() }
 
   if not @team.poems.has(seen) { fail Refusal.out_of_date }
   if @bout.has_performed(seen.id) or @last_bout_with_poem(seen.id) is not none { return }
   @team.remove_poem(seen.id)
+
+  // A hold on a deleted poem would get every later backup refused.
+  if edit @tournament is some(under_way) { under_way.set_held(seen.id, false) }
 }
 
 // If a poet who had performed were removed and added again, they would get fresh appearances.
@@ -270,7 +277,12 @@ pub fn Notebook.last_bout_with_poet(self, id: PoetId) -> Int? {
 
 pub fn Notebook.start_tournament(edit self) {
   claim succeeds == (old @tournament is none)
-  claim if succeeds { @bout_number() == 1 } else { identical(self, old self) }
+  claim if succeeds {
+    @bout_number() == 1 and @held().is_empty()
+  } else {
+    identical(self, old self)
+  }
+
   claim identical(@team, old @team) and identical(@bout, old @bout)
 
   if @tournament is not none { fail Refusal.out_of_date }
@@ -367,4 +379,25 @@ pub fn Notebook.spent_in(self, id: PoemId) -> Int? {
 // Whatever is done to the team or to the bout and its rules, the same poems are spent.
 pub proof fn only_the_tournament_spends(notebook: Notebook, team: Team, bout: Bout, id: PoemId) {
   claim Notebook { ..notebook, team, bout }.is_spent(id) == notebook.is_spent(id)
+}
+
+pub fn Notebook.held(self) -> [PoemId] {
+  claim if @tournament is some(under_way) { result == under_way.held } else { result.is_empty() }
+
+  if @tournament is some(under_way) { under_way.held } else { [] }
+}
+
+pub fn Notebook.set_held(edit self, id: PoemId, is_held: Bool) {
+  claim succeeds == (old @tournament is not none and (old @team.poems).any(poem => poem.id == id))
+  claim every other: PoemId {
+    @held().has(other)
+      == if succeeds and other == id { is_held } else { (old self).held().has(other) }
+  }
+
+  claim identical(@team, old @team) and identical(@bout, old @bout)
+  claim @earlier_bouts() == (old self).earlier_bouts()
+
+  if @team.poem(id) is none { fail Refusal.poem_gone }
+  edit under_way = @tournament else fail Refusal.out_of_date
+  under_way.set_held(id, is_held)
 }

@@ -25,7 +25,12 @@ pub fn EarlierBout.has_poem(self, id: PoemId) -> Bool { @performed.any(past => p
 pub fn EarlierBout.has_poet(self, id: PoetId) -> Bool { @performed.any(past => past.cast.has(id)) }
 
 // Bout 1 is the first in `earlier`.
-pub type Tournament { pub readonly earlier: List<EarlierBout> = [] }
+pub type Tournament {
+  pub readonly earlier: List<EarlierBout> = [],
+  pub readonly held: List<PoemId> = [],
+}
+  // A hold lasts from bout to bout.
+  claim every method except [set_held] { @held == old @held }
 
 pub Tournament is Json
 
@@ -43,4 +48,8 @@ pub fn Tournament.set_repeatable(edit self, number: Int, seen: EarlierBout, is_o
   }
 
   @earlier[number - 1].may_be_repeated = is_on
+}
+
+pub fn Tournament.set_held(edit self, id: PoemId, is_held: Bool) {
+  if not is_held { @held.retain(other => other != id) } else if not @held.has(id) { @held.push(id) }
 }

@@ -2,7 +2,8 @@ import test_tabs { BrowserTab, css, open_tab, wait }
 import ../model/sample { sample_notebook }
 import ../model/team { Details }
 import ./helpers {
-  choose_backup, download_backup, is_in_bout, offered, perform, performed, reach_bout_2, set_rule,
+  choose_backup, download_backup, held, hold, is_in_bout, offered, perform, performed, reach_bout_2,
+  set_rule,
 }
 
 with test_tabs
@@ -259,6 +260,7 @@ test "a notebook from before tournaments opens with nothing lost, and no tournam
 test "a restore names the spent poems that it would bring back, and a backup has its tournament" {
   tab = open_tab("/")
   reach_bout_2(tab)
+  hold(tab, ["Fire Drill"])
   backup = download_backup(tab)
   choose_backup(tab, old_sample)
   expect tab.has_text(css("dialog"), "replaces the team, the bout and the tournament")
@@ -271,7 +273,7 @@ test "a restore names the spent poems that it would bring back, and a backup has
   expect tab.count(css("dialog .alert")) == 0
   tab.click("Restore it")
   tab.click("Bout")
-  expect is_in_bout(tab, 2) and offered(tab).size == 8
+  expect is_in_bout(tab, 2) and offered(tab).size == 8 and held(tab) == ["Fire Drill"]
 }
 
 test "a poem that may be repeated isn't spent, here or in a backup" {
@@ -293,11 +295,13 @@ test "a backup is refused if its tournament doesn't fit its team" {
   hot_comb = `{"id":12,"title":"Hot Comb Gospel","first_line":"On Saturdays the kitchen was a church","cast":[1],"moods":["tender","joyful"],"rehearsals":[174,169,182,177,172]},`
   (from, to, reason) = each(
     (hot_comb, "", "That backup's earlier bouts have a poem that isn't in its repertoire."),
+    (`"held":[7]`, `"held":[20]`, "That backup holds a poem that isn't in its repertoire."),
     (`"poem":12,"cast":[1]`, `"poem":12,"cast":[20]`, "That backup's poets are numbered wrongly."),
     (`"poem":12`, `"poem":6`, "That file isn't a backup from this page."),
   )
   tab = open_tab("/")
   reach_bout_2(tab)
+  hold(tab, ["Fire Drill"])
   choose_backup(tab, download_backup(tab).replace(from, to))
   expect tab.is_visible("{reason} Nothing was changed.") and tab.count(css("dialog")) == 0
 }

@@ -2,6 +2,7 @@
 import icons { Icon }
 import ../model/choices { Choice }
 import ../state
+import ./holds { HeldLabel }
 import ./moods { MoodTags }
 import ./timings { Timings }
 import ./wording { cast_names, joined, remaining_rounds }
@@ -12,7 +13,7 @@ const titles_shown = 6
 pub view ChoiceCard(choice: Choice, on.open) {
   <li class="choice" class.dead-end={choice.is_dead_end()}>
     <header>
-      <MoodTags moods={choice.poem.moods}/>
+      <div class="tags"><MoodTags moods={choice.poem.moods}/><HeldLabel poem={choice.poem}/></div>
       <h3><button class="plain" on.click={on.open()}>{choice.poem.title}</button></h3>
       <p class="cast">
         <Icon name={if choice.poem.cast.size == 1 { icons.user } else { icons.users }}/>

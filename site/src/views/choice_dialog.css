@@ -5,3 +5,5 @@ blockquote {
   color: var(--foreground);
   font: italic 1.15rem/1.35 var(--font-heading);
 }
+
+.hold { margin-inline-end: auto }

@@ -4,11 +4,14 @@ import ../model/choices { Choice }
 import ../navigation
 import ../state
 import ./choice_card { DeadEndFlag }
+import ./holds { HeldLabel }
 import ./moods { MoodTags }
 import ./timings { Timings }
 import ./wording { cast_names, explain, remaining_rounds }
 
 pub view ChoiceDialog(choice: Choice, on.close) {
+  live is_held = state.notebook.held().has(choice.poem.id)
+
   fn mark_performed() {
     state.mark_performed(choice.poem)
     on.close()
@@ -18,7 +21,7 @@ pub view ChoiceDialog(choice: Choice, on.close) {
   <dialog.Dialog class="choice-dialog" aria-label={choice.poem.title} on.close={on.close()}>
     <div class="stack">
       <hgroup tabindex="-1" autofocus>
-        <MoodTags moods={choice.poem.moods}/>
+        <p class="tags"><MoodTags moods={choice.poem.moods}/><HeldLabel poem={choice.poem}/></p>
         <h2>{choice.poem.title}</h2>
         <p>"{cast_names(state.team, choice.poem.cast)}, in round {choice.next.performed.size}"</p>
       </hgroup>
@@ -35,6 +38,11 @@ pub view ChoiceDialog(choice: Choice, on.close) {
       }
     </div>
     <footer class="dialog-buttons">
+      if state.is_in_tournament {
+        <button class="hold" on.click={state.set_held(choice.poem, not @is_held)}>
+          if @is_held { "Release" } else { "Hold for later" }
+        </button>
+      }
       <button on.click={on.close()}>"Keep looking"</button>
       <button
         class={if choice.is_dead_end() { "danger" } else { "primary" }}
@@ -71,7 +79,10 @@ view Finish(choice: Choice) {
     <h3 class="eyebrow">"One way to fill {remaining_rounds(choice.next)}"</h3>
     <ol class="ledger">
       for poem in finish {
-        <li><span>{poem.title}</span><small>{cast_names(state.team, poem.cast)}</small></li>
+        <li>
+          <div class="tags"><span>{poem.title}</span><HeldLabel poem={poem}/></div>
+          <small>{cast_names(state.team, poem.cast)}</small>
+        </li>
       }
     </ol>
   </section>

@@ -39,6 +39,15 @@ pub fn reach_bout_2(tab: BrowserTab) {
   next_bout(tab)
 }
 
+// Comes back to the Bout screen afterwards.
+pub fn hold(tab: BrowserTab, titles: [Str]) {
+  tab.click("Poems")
+  for title in titles { tab.click("Hold {title}") }
+  tab.click("Bout")
+}
+
+pub fn held(tab: BrowserTab) -> List<Text> { tab.texts(css(".choice:has(.held) h3")) }
+
 pub fn end_tournament(tab: BrowserTab) {
   tab.click("End the tournament")
   tab.click("End it")

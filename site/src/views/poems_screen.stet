@@ -7,6 +7,7 @@ import ../model/team { Team }
 import ../model/timing { Overtime, count_overtime }
 import ../state
 import ./forms { IconButton }
+import ./holds { HeldLabel }
 import ./moods { MoodTags }
 import ./poem_dialog { PoemDialog }
 import ./rehearsal_dialog { RehearsalDialog }
@@ -52,7 +53,7 @@ pub view PoemsScreen() {
     data_table.column("cast", "Performers", cell_class: "wrap"),
     data_table.column("moods", "Moods"),
     data_table.column("safety_rank", "Overtime", cell_class: "timing-cell", searchable: false),
-    data_table.actions_column("Actions", width: 140),
+    data_table.actions_column("Actions", width: if state.is_in_tournament { 176 } else { 140 }),
   ]
   live table = data_table.table(@rows, row => "{Int(row.poem.id)}", @columns, default_sort: "title")
 
@@ -90,11 +91,24 @@ pub view PoemsScreen() {
 }
 
 view PoemCell(row: PoemRow, field: Str, on.start: Errand) {
+  live is_held = state.notebook.held().has(row.poem.id)
+
   match field {
-    "title" => <p class="title"><b>{row.title}</b><small>{row.poem.first_line}</small></p>
+    "title" => <p class="title">
+      <span class="tags"><b>{row.title}</b><HeldLabel poem={row.poem}/></span>
+      <small>{row.poem.first_line}</small>
+    </p>
     "cast" => <span class="cast">{row.cast}</span>
     "moods" => <MoodTags moods={row.poem.moods}/>
     "actions" => <div class="actions">
+      if state.is_in_tournament {
+        <IconButton
+          icon={if @is_held { icons.bookmark_off } else { icons.bookmark }}
+          verb={if @is_held { "Release" } else { "Hold" }}
+          subject={row.title}
+          on.click={state.set_held(row.poem, not @is_held)}
+        />
+      }
       <IconButton
         icon={icons.timer}
         verb="Rehearse"

@@ -1,7 +1,7 @@
 import test_tabs { css, open_tab }
 import ./helpers {
-  download_backup, end_tournament, is_in_bout, next_bout, offered, perform, performed, reach_bout_2,
-  recast, set_rule, sidelined,
+  download_backup, end_tournament, held, hold, is_in_bout, next_bout, offered, perform, performed,
+  reach_bout_2, recast, set_rule, sidelined,
 }
 
 with test_tabs
@@ -148,9 +148,10 @@ test "a poem stays spent when it's retitled and recast, and can't be deleted unt
     "“Gate 12” was performed in bout 1, so it can't be deleted until the tournament ends."
   )
 
-  tab.click("Bout")
+  hold(tab, ["Fire Drill"])
+  expect held(tab) == ["Fire Drill"]
   end_tournament(tab)
-  expect offered(tab).size == 12
+  expect offered(tab).size == 12 and held(tab).is_empty()
   tab.click("Poems")
   tab.click("Delete Gate 12")
   tab.click("Delete it")
