@@ -1,10 +1,11 @@
 // The poems that can go on next, and what each would cost in later rounds.
 import ./bout { Bout }
 import ./lineup {
-  find_lineup, has_unique_ids, is_in_a_lineup, is_lineup, is_unfillable, workable_poems,
+  always_uses_held, find_lineup, find_sparing_lineup, has_unique_ids, is_in_a_lineup, is_lineup,
+  is_unfillable, workable_poems,
 }
 import ./notebook { Notebook }
-import ./poem { Mood, Poem }
+import ./poem { Mood, Poem, PoemId }
 import ./timing { Overtime, count_overtime }
 
 pub data Choice {
@@ -15,6 +16,7 @@ pub data Choice {
   bars: List<Poem>,     // The other poems that the rules would stop allowing.
   strands: List<Poem>,  // Those that would still be allowed, but would turn into dead ends.
   leaves: List<Poem>,   // Those that could still be part of a full bout.
+  needs_held: Bool,     // The later rounds can be filled, but only by using a held poem.
 }
 
 pub fn Choice.is_dead_end(self) -> Bool { @finish is none }
@@ -75,6 +77,14 @@ pub spec fn Choice.has_true_leaves(self, pool: [Poem]) -> Bool {
   every other: Poem { @leaves.has(other) == is_in_a_lineup(@next, pool, other) }
 }
 
+// A lineup has a held poem exactly when its choice is flagged.
+pub spec fn Choice.has_true_flag(self, pool: [Poem], held: [PoemId]) -> Bool {
+  @needs_held == (not is_unfillable(@next, pool) and always_uses_held(@next, pool, held))
+    and if @finish is some(plan) {
+      @needs_held == any poem in plan { held.has(poem.id) }
+    }
+}
+
 // "Rules out 3" and "Leaves 5 poems" are the sizes of these lists.
 pub spec fn Choice.names_each_poem_once(self) -> Bool {
   @bars.all_distinct(poem => poem.id)
@@ -111,8 +121,8 @@ pub spec fn unspent_poems(notebook: Notebook) -> List<Poem> {
   notebook.team.poems.filter(poem => not notebook.is_spent(poem.id))
 }
 
-// Returns every unspent poem that the rules allow next, with the least likely to run over first and
-// the dead ends last.
+// Returns every unspent poem that the rules allow next, with the least likely to run over first.
+// Those that would use up a held poem come after the others, and the dead ends last.
 pub fn list_choices(notebook: Notebook) -> List<Choice> {
   spec unspent = unspent_poems(notebook)
   claim every choice in result {
@@ -126,6 +136,7 @@ pub fn list_choices(notebook: Notebook) -> List<Choice> {
   claim result.all_distinct(choice => choice.poem.id)
   claim every choice in result { choice.is_truthful(notebook.bout, unspent) }
   claim every choice in result { choice.is_dead_end() == is_unfillable(choice.next, unspent) }
+  claim every choice in result { choice.has_true_flag(unspent, notebook.held()) }
 
   // Whatever the rules say, nobody is sent on to repeat a poem, or with a poet missing.
   claim every choice in result {
@@ -143,10 +154,11 @@ pub fn list_choices(notebook: Notebook) -> List<Choice> {
     }
   }
 
-  bout = notebook.bout
+  (bout, held) = (notebook.bout, notebook.held())
   pool = pool_of(notebook)
   workable = workable_poems(bout, pool)
-  choices = pool.filter(poem => bout.allows(poem)).map(poem => weigh(poem, bout, pool, workable))
+  choices =
+    pool.filter(poem => bout.allows(poem)).map(poem => weigh(poem, bout, pool, workable, held))
   prove every poem in pool {
     if bout.allows(poem) { choices.any(choice => choice.poem == poem) }
   }
@@ -158,7 +170,7 @@ pub fn list_choices(notebook: Notebook) -> List<Choice> {
     order_is_ignored(choice, bout, pool, unspent)
   }
 
-  choices.sorted_by(choice => choice.is_dead_end())
+  choices.sorted_by(choice => (choice.is_dead_end(), held.has(choice.poem.id) or choice.needs_held))
 }
 
 // The coach is warned unless the bout can still be filled, and end within every limit.
@@ -178,13 +190,15 @@ fn pool_of(notebook: Notebook) -> List<Poem> {
   poems.filter(poem => notebook.spent_in(poem.id) is none)
 }
 
-fn weigh(poem: Poem, bout: Bout, pool: [Poem], workable: [Poem]) -> Choice {
+fn weigh(poem: Poem, bout: Bout, pool: [Poem], workable: [Poem], held: [PoemId]) -> Choice {
   proved require pool.all_distinct(other => other.id), workable.all_distinct(other => other.id)
   proved require every other: Poem { workable.has(other) == is_in_a_lineup(bout, pool, other) }
   claim result.poem == poem and result.is_truthful(bout, pool)
+  claim result.has_true_flag(pool, held)
 
   next = bout.after(poem) else panic("only an allowed poem is weighed")
-  finish = find_lineup(next, pool)
+  finish = find_sparing_lineup(next, pool, held)
+  needs_held = finish is some(plan) and plan.any(other => held.has(other.id))
   var leaves = List<Poem>(), strands = List<Poem>()
   if finish is not none {
     leaves = workable_poems(next, pool)
@@ -193,7 +207,7 @@ fn weigh(poem: Poem, bout: Bout, pool: [Poem], workable: [Poem]) -> Choice {
 
   overtime = count_overtime(poem.rehearsals, bout.rules.cutoff())
   bars = pool.filter(other => other.id != poem.id and bout.allows(other) and not next.allows(other))
-  Choice { poem, overtime, next, finish, bars, strands, leaves }
+  Choice { poem, overtime, next, finish, bars, strands, leaves, needs_held }
 }
 
 proof fn order_is_ignored(choice: Choice, bout: Bout, pool: [Poem], reordered: [Poem]) {

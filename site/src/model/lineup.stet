@@ -1,6 +1,6 @@
 // Looks ahead for a way to fill the rest of a bout.
 import ./bout { Bout }
-import ./poem { Kind, Poem, PoetId, kind_of }
+import ./poem { Kind, Poem, PoemId, PoetId, kind_of }
 
 part proofs/lineup
 
@@ -56,6 +56,29 @@ pub fn find_lineup(bout: Bout, pool: [Poem]) -> List<Poem>? {
   }
 
   find_lineup(bout, others)
+}
+
+pub spec fn always_uses_held(bout: Bout, pool: [Poem], held: [PoemId]) -> Bool {
+  every plan: List<Poem> {
+    if is_lineup(bout, pool, plan) {
+      any poem in plan { held.has(poem.id) }
+    }
+  }
+}
+
+// Like `find_lineup`, but it uses a held poem only if every lineup does.
+pub fn find_sparing_lineup(bout: Bout, pool: [Poem], held: [PoemId]) -> List<Poem>? {
+  proved require has_unique_ids(pool)
+  claim if result is some(plan) { is_lineup(bout, pool, plan) }
+  claim if result is none { is_unfillable(bout, pool) }
+  claim if result is some(plan) {
+    plan.any(poem => held.has(poem.id)) == always_uses_held(bout, pool, held)
+  }
+
+  held_last = pool.sorted_by(poem => held.has(poem.id))
+  found = try find_lineup(bout, held_last)
+  if not found.any(poem => held.has(poem.id)) { return found }
+  find_lineup(bout, pool.filter(poem => not held.has(poem.id))) else found
 }
 
 // The poems that are allowed next, and aren't dead ends.

@@ -29,3 +29,9 @@ test "a lineup has the group pieces that the rules ask for" {
   expect lineup_ids(bout, [piece(1, [1]), piece(2, [2])]) is none
   expect lineup_ids(bout, [piece(1, [1]), piece(2, [2]), piece(3, [1, 2])]) == [1, 3]
 }
+
+test "a held solo is spared for a group piece, though solos are tried first" {
+  (bout, pool) = (Bout(Rules { rounds: 2 }), [piece(1, [1]), piece(2, [2]), piece(3, [2, 3])])
+  expect find_sparing_lineup(bout, pool, []) == [pool[0], pool[1]]
+  expect find_sparing_lineup(bout, pool, [PoemId(1)]) == [pool[1], pool[2]]
+}

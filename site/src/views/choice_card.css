@@ -45,3 +45,4 @@ em { color: var(--caution); font-style: normal }
   background: var(--stop);
   color: var(--ink);
 }
+.needs-held { background: var(--caution) }

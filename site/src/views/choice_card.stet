@@ -39,9 +39,7 @@ view Cost(choice: Choice) {
   live lost = choice.bars + choice.strands
   live lost_moods = choice.moods_lost().map(mood => "{mood.name}")
 
-  if choice.is_dead_end() {
-    <DeadEndFlag choice={choice}/>
-  }
+  <Flag choice={choice}/>
   <p class="rules-out">
     if @lost.is_empty() {
       <b>"Rules out nothing"</b>
@@ -60,11 +58,18 @@ view Cost(choice: Choice) {
   }
 }
 
-pub view DeadEndFlag(choice: Choice) {
-  <p class="flag">
-    <Icon name={icons.octagon_alert}/>
-    <span>
-      <strong>"Dead end. "</strong>"Leaves no way to fill {remaining_rounds(choice.next)}."
-    </span>
-  </p>
+pub view Flag(choice: Choice) {
+  live rounds = remaining_rounds(choice.next)
+
+  if choice.is_dead_end() {
+    <p class="flag">
+      <Icon name={icons.octagon_alert}/>
+      <span><strong>"Dead end. "</strong>"Leaves no way to fill {@rounds}."</span>
+    </p>
+  } else if choice.needs_held {
+    <p class="flag needs-held">
+      <Icon name={icons.bookmark}/>
+      <span><strong>"Needs a held poem"</strong>" to fill {@rounds}."</span>
+    </p>
+  }
 }

@@ -3,7 +3,7 @@ import widgets/dialog
 import ../model/choices { Choice }
 import ../navigation
 import ../state
-import ./choice_card { DeadEndFlag }
+import ./choice_card { Flag }
 import ./holds { HeldLabel }
 import ./moods { MoodTags }
 import ./timings { Timings }
@@ -26,7 +26,7 @@ pub view ChoiceDialog(choice: Choice, on.close) {
         <p>"{cast_names(state.team, choice.poem.cast)}, in round {choice.next.performed.size}"</p>
       </hgroup>
       if not choice.poem.first_line.is_empty() { <blockquote>{choice.poem.first_line}</blockquote> }
-      if choice.is_dead_end() { <DeadEndFlag choice={choice}/> }
+      <Flag choice={choice}/>
       <Timings
         overtime={choice.overtime}
         rehearsals={choice.poem.rehearsals}
