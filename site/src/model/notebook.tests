@@ -1,8 +1,8 @@
 // Plays out random nights, in which anything may change between rounds. Each change is made in a
 // notebook and on paper, and the two are then compared.
 import random
-import ./choices { list_choices }
-import ./paper { Paper }
+import ./choices { Choice, list_choices }
+import ./paper { Paper, PaperBout }
 import ./poem { Mood, PoetId }
 import ./team { Details, Refusal }
 import ./timing { Seconds }
@@ -14,6 +14,15 @@ data Night { rng: random.Rng, notebook: Notebook, paper: Paper }
 
 test "a night of random changes agrees with the notebook on paper" (seed: u32) {
   set_time_limit(120s)
+  play(seed, has_tournaments: false)
+}
+
+test "so does a night of tournaments" (seed: u32) {
+  set_time_limit(120s)
+  play(seed, has_tournaments: true)
+}
+
+fn play(seed: u32, has_tournaments: Bool) {
   var night = Night { rng: random.new(seed), notebook: Notebook.blank(), paper: Paper {} }
   for _ in 0..=night.rng.below(7) { night.add_poet() }
   for _ in 0..night.rng.below(2 * max_poems) { night.add_poem() }
@@ -21,6 +30,9 @@ test "a night of random changes agrees with the notebook on paper" (seed: u32) {
   night.compare()
   for _ in 0..40 {
     night.change_something()
+    night.compare()
+    if not has_tournaments { continue }
+    night.change_tournament()
     night.compare()
   }
 
@@ -32,7 +44,78 @@ fn Night.compare(self) {
   expect team.poems == @paper.poems and team.poets.map(poet => poet.id) == @paper.poets
   expect bout.performed.map(past => (past.poem, past.cast))
     == @paper.played.map(past => (past.id, past.cast))
-  @paper.check(list_choices(@notebook))
+  choices = list_choices(@notebook)
+  @paper.check(choices)
+  expect (@notebook.tournament is not none) == @paper.is_in_tournament
+  if @paper.is_in_tournament { @compare_tournament(choices) }
+}
+
+fn Night.compare_tournament(self, choices: [Choice]) {
+  expect @notebook.bout_number() == @paper.earlier.size + 1
+  for at, earlier in @notebook.earlier_bouts() {
+    expect earlier.performed.map(past => (past.poem, past.cast))
+      == @paper.earlier[at].played.map(past => (past.id, past.cast))
+  }
+
+  var released = copy @notebook
+  for listed in @paper.poems {
+    expect @notebook.spent_in(listed.id) == @paper.barring(listed.id).last()
+    expect @notebook.held().has(listed.id) == @paper.held.has(listed.id)
+    released.set_held(listed.id, false)
+  }
+
+  @paper.check_order(choices, list_choices(released))
+}
+
+fn Night.change_tournament(edit self) {
+  under_way = copy @notebook.tournament else {
+    @notebook.start_tournament()
+    @paper.is_in_tournament = true
+    return
+  }
+
+  match @rng.below(20) {
+    0..=3 => @start_next_bout()
+    4 => @reopen_last_bout()
+    5..=9 => if not @paper.earlier.is_empty() { @flip_switch(@rng.below(@paper.earlier.size)) }
+    10..=18 => if pick(edit @rng, @paper.poems) is some(listed) {
+      @set_held(listed.id, @rng.below(3) > 0)
+    }
+    else => {
+      @notebook.end_tournament(under_way)
+      @paper = Paper { ..@paper, is_in_tournament: false, earlier: [], held: [] }
+    }
+  }
+}
+
+fn Night.start_next_bout(edit self) {
+  (number, seen) = (@paper.earlier.size + 1, copy @notebook.bout)
+  if @paper.played.is_empty() {
+    expect @notebook.start_next_bout(number, seen) fails NotAllowed {}
+  } else {
+    @notebook.start_next_bout(number, seen)
+    @paper.earlier.push(PaperBout { played: replace(edit @paper.played, []) })
+  }
+}
+
+fn Night.reopen_last_bout(edit self) {
+  if @paper.played.is_empty() and @paper.earlier.pop() is some(latest) {
+    @notebook.reopen_last_bout()
+    @paper.played = latest.played
+  } else {
+    expect @notebook.reopen_last_bout() fails NotAllowed {}
+  }
+}
+
+fn Night.flip_switch(edit self, at: Int) {
+  is_on = not @paper.earlier[at].may_be_repeated
+  @notebook.set_repeatable(at + 1, copy @notebook.earlier_bouts()[at], is_on)
+  @paper.earlier[at].may_be_repeated = is_on
+}
+
+fn Night.set_held(edit self, id: PoemId, is_held: Bool) {
+  @notebook.set_held(id, is_held)
+  if is_held { @paper.held.push(id) } else { @paper.held.retain(other => other != id) }
 }
 
 fn Night.change_something(edit self) {
@@ -75,8 +158,12 @@ fn Night.take_back(edit self, id: PoemId) {
 }
 
 fn Night.start_over(edit self) {
-  @notebook.bout.start_over()
-  @paper.played = []
+  if @paper.is_in_tournament {
+    expect @notebook.start_new_bout() fails Refusal.out_of_date
+  } else {
+    @notebook.start_new_bout()
+    @paper.played = []
+  }
 }
 
 fn Night.set_present(edit self, poet: PoetId, is_present: Bool) {
@@ -106,7 +193,9 @@ fn Night.add_poet(edit self) {
 }
 
 fn Night.remove_poet(edit self, poet: PoetId) {
-  if @paper.played.any(past => past.cast.has(poet)) {
+  if @paper.played_earlier().any(past => past.cast.has(poet)) {
+    expect @notebook.remove_poet(poet) fails Refusal.poet_competed
+  } else if @paper.played.any(past => past.cast.has(poet)) {
     expect @notebook.remove_poet(poet) fails Refusal.poet_performed
   } else if @paper.poems.any(listed => listed.cast.has(poet)) {
     expect @notebook.remove_poet(poet) fails Refusal.poet_needed
@@ -139,7 +228,9 @@ fn Night.revise_poem(edit self, at: Int) {
 fn Night.delete_poem(edit self, at: Int) {
   id = @paper.poems[at].id
   @notebook.delete_unless_performed(@paper.poems[at])
-  if @paper.played.all(past => past.id != id) { _ = @paper.poems.remove(at) }
+  if (@paper.played + @paper.played_earlier()).all(past => past.id != id) {
+    _ = @paper.poems.remove(at)
+  }
 }
 
 fn Night.add_runs(edit self, at: Int) {

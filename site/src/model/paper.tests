@@ -4,13 +4,30 @@ import ./choices { Choice }
 import ./poem { Mood, Poem, PoemId, PoetId }
 import ./rules { Rules }
 
+pub data PaperBout { played: List<Poem>, may_be_repeated: Bool = false }
+
 pub data Paper {
   rules: Rules = Rules {},
   poets: List<PoetId> = [],
   away: List<PoetId> = [],
   poems: List<Poem> = [],
   played: List<Poem> = [],  // Each as it was when it went on.
+  is_in_tournament: Bool = false,
+  earlier: List<PaperBout> = [],
+  held: List<PoemId> = [],
 }
+
+// The numbers of the earlier bouts that bar this poem.
+pub fn Paper.barring(self, id: PoemId) -> List<Int> {
+  var numbers = List<Int>()
+  for at, bout in @earlier {
+    if not bout.may_be_repeated and bout.played.any(past => past.id == id) { numbers.push(at + 1) }
+  }
+
+  numbers
+}
+
+pub fn Paper.played_earlier(self) -> List<Poem> { @earlier.flat_map(bout => bout.played) }
 
 // A limit that was tightened too late may be broken already, but this poem mustn't make that worse.
 pub fn Paper.can_follow(self, before: [Poem], poem: Poem) -> Bool {
@@ -19,6 +36,7 @@ pub fn Paper.can_follow(self, before: [Poem], poem: Poem) -> Bool {
   unplayed = @rules.rounds - set.size
   is_solo = poem.cast.size == 1
   if unplayed < 0 or before.any(other => other.id == poem.id) { return false }
+  if not @barring(poem.id).is_empty() { return false }
   if is_solo and groups + unplayed < @rules.min_groups { return false }
   if not is_solo and groups > @rules.max_groups { return false }
 
@@ -56,7 +74,27 @@ pub fn Paper.check(self, choices: [Choice]) {
     expect @poems.has(choice.poem) and choice.overtime.runs == runs.size
     expect choice.overtime.over == runs.count(run => run - @rules.time_limit > @rules.grace)
     @check_cost(choice, lineups)
+    @check_flag(choice, lineups)
   }
+}
+
+fn Paper.check_flag(self, choice: Choice, lineups: [List<Poem>]) {
+  kept = lineups.filter(lineup => lineup.has(choice.poem))
+  sparing = kept.filter(lineup => lineup.all(poem => poem == choice.poem or not @held.has(poem.id)))
+  expect choice.needs_held == (not kept.is_empty() and sparing.is_empty())
+  expect choice.needs_held == (choice.finish else []).any(poem => @held.has(poem.id))
+}
+
+// `before` is the same choices, in the order that they'd have with no holds.
+pub fn Paper.check_order(self, choices: [Choice], before: [Choice]) {
+  var groups = List.filled(4, List<PoemId>())
+  for choice in before {
+    id = choice.poem.id
+    is_late = @held.has(id) or choices.any(now => now.poem.id == id and now.needs_held)
+    groups[(if choice.is_dead_end() { 2 } else { 0 }) + (if is_late { 1 } else { 0 })].push(id)
+  }
+
+  expect choices.map(choice => choice.poem.id) == groups.flat_map(group => group)
 }
 
 fn Paper.check_cost(self, choice: Choice, lineups: [List<Poem>]) {
