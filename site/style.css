@@ -78,6 +78,7 @@ dialog h2 { font-size: 1.7rem }
 .dialog-buttons button { min-height: 2.9rem }
 
 @media (max-width: 40rem) {
+  .section-top { gap: 0.75rem; margin-bottom: 0.25rem }
   .ledger li { flex-direction: column }
   .dialog-buttons button { flex: 1 1 auto }
 }

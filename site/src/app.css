@@ -15,7 +15,8 @@ main, .screen { padding: 0 }
 
 /* On a phone, the tabs move to where a thumb can reach them. */
 @media (max-width: 44rem) {
-  .masthead { gap: 0; padding: 0.5rem 0 }
+  .masthead { gap: 0; padding: 0.15rem 0 }
+  .sample { margin-bottom: 0.5rem; padding-block: 0.2rem }
   .screens { position: fixed; inset: auto 0 0; z-index: 2; gap: 0; border-top: 1px solid var(--border); background: var(--popover) }
   .screens :global([role="tab"]) { flex: 1; justify-content: center; min-height: 3.3rem }
   .notices { --toasts-inset: auto 1rem 4.2rem auto }

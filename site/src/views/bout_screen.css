@@ -12,6 +12,10 @@ aside { display: grid; gap: 1.6rem }
   aside { display: contents }
 }
 
+@media (max-width: 40rem) {
+  .bout { gap: 0.55rem }
+}
+
 @media (width > 56rem) {
   aside { position: sticky; top: 0.5rem; max-height: calc(100dvh - 1rem); margin: -0.4rem; padding: 0.4rem; overflow-y: auto }
 }

@@ -1,5 +1,7 @@
-import test_tabs { css, open_tab, wait }
-import ./helpers { dead_ends, offered, perform, performed }
+import json
+import test_tabs { BrowserTab, css, open_tab, wait }
+import ../model/sample { sample_notebook }
+import ./helpers { dead_ends, offered, open_touch_screen, perform, performed, reach_bout_2 }
 
 with test_tabs
 
@@ -101,4 +103,69 @@ test "a double tap takes back only one poem" {
   wait(1s)
   tab.double_click("Take back Group Chat, 3 A.M.")
   expect performed(tab) == ["Hot Comb Gospel"] and tab.is_visible("Round 2 of 4")
+}
+
+fn open_phone() -> BrowserTab {
+  tab = open_touch_screen()
+  tab.resize(390, 800)
+  tab
+}
+
+fn expect_first_card_in_view(tab: BrowserTab, round: Int, flags: Int = 0) {
+  wait(1s)
+  expect tab.is_visible("Round {round} of 4") and tab.bounding_box(css(".masthead")).y == 0.0
+  parts = tab.bounding_boxes(css(".choice:first-child :is(h3, .overtime, .flag)"))
+  expect parts.size == 2 + flags and not tab.overflows_horizontally(css("html"))
+  for part in parts {
+    expect part.y + part.height <= tab.bounding_box(css(".screens")).y
+  }
+}
+
+test "on a phone, the first card's title and count show without scrolling in every round" {
+  set_time_limit(120s)
+  tab = open_phone()
+  if each("tournament", "one bout") == "tournament" {
+    reach_bout_2(tab)
+  } else {
+    tab.click("Take back Group Chat, 3 A.M.")
+  }
+
+  for at, title in ["Ode to My Father's Voicemail", "Say My Whole Name", "What the River Kept"] {
+    expect_first_card_in_view(tab, at + 1)
+    perform(tab, title)
+  }
+
+  expect_first_card_in_view(tab, 4)
+}
+
+test "so does a dead end's flag" {
+  set_time_limit(120s)
+  tab = open_phone()
+  tab.click("Fierce")
+  tab.click("Never over")
+  expect_first_card_in_view(tab, 2, flags: 1)
+}
+
+test "so does a held poem's flag, under a long title and three rows of poets" {
+  set_time_limit(120s)
+  var notebook = sample_notebook()
+  notebook.start_new_bout()
+  notebook.start_tournament()
+  for poem in copy notebook.team.poems { notebook.set_held(poem.id, true) }
+  for poet in copy notebook.team.poets { notebook.team.rename_poet(poet, "{poet.name} Washington") }
+  saved =
+    json.encode(notebook).replace("Fire Drill", "Fire Drill in a School That Has Only One Door")
+
+  tab = open_phone()
+  tab.store(:unsent, "notebook", saved)
+  for at, title in [
+    "Abuela Reviews the Afterlife",
+    "Inventory of My Brother's Room",
+    "Hot Comb Gospel",
+  ] {
+    expect_first_card_in_view(tab, at + 1, flags: 1)
+    perform(tab, title)
+  }
+
+  expect_first_card_in_view(tab, 4)
 }

@@ -46,3 +46,12 @@ em { color: var(--caution); font-style: normal }
   color: var(--ink);
 }
 .needs-held { background: var(--caution) }
+
+@media (max-width: 40rem) {
+  .choice { gap: 0.15rem; padding: 0.55rem 0.9rem 0.75rem }
+  h3 { margin: 0; font-size: 1.2rem }
+  .cast { font-size: 0.85rem; line-height: 1.3 }
+  footer { padding-top: 0.4rem }
+  footer:has(.flag) { padding-top: 0; border-top: 0 }
+  .flag { gap: 0.3rem; padding: 0.3rem 0.35rem }
+}

@@ -21,3 +21,12 @@
   mask: radial-gradient(70rem 38rem at 60% -6rem, #0003, transparent);
   transition: background-color 0.5s;
 }
+
+/* On a phone, the first card has to show without scrolling. */
+@media (max-width: 40rem) {
+  .finder { gap: 0.45rem }
+  hgroup { display: flex; flex-wrap: wrap; align-items: baseline; justify-content: space-between; gap: 0 0.5rem }
+  hgroup h2 { font-size: 1.15rem }
+  .narrowing { gap: 0.35rem }
+  .tally { font-size: 0.85rem }
+}

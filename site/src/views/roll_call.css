@@ -18,3 +18,8 @@ i { width: 0.6rem; height: 0.6rem; border: 1px solid var(--input); border-radius
   button { flex: 1 1 auto; flex-direction: column; gap: 0.25rem; border: 1px solid var(--border); background: var(--card) }
   .portrait, .who small { display: none }
 }
+
+@media (max-width: 40rem) {
+  .poets { gap: 0.3rem }
+  button { gap: 0.15rem; padding-block: 0.3rem }
+}

@@ -25,3 +25,13 @@ b { font: 700 1.3rem/1 var(--font-heading) }
   .open { flex: 1 1 auto }
   .tape small { display: none }
 }
+
+/* Two rounds share a line on a phone, so that the poems don't sink as the bout goes on. */
+@media (max-width: 40rem) {
+  ol { display: grid; grid-template-columns: repeat(2, minmax(0, 1fr)); gap: 0.3rem }
+  li { gap: 0.4rem; min-height: 2.4rem; padding-inline-start: 0.6rem }
+  b { font-size: 1.1rem }
+  .tape { padding-inline-end: 0 }
+  .tape cite { display: -webkit-box; overflow: hidden; font-size: 0.9rem; -webkit-box-orient: vertical; -webkit-line-clamp: 2 }
+  .tape button { margin-inline-start: -0.4rem }
+}

@@ -30,6 +30,7 @@
 }
 
 @media (max-width: 40rem) {
+  .mood-picker button { padding-block: 0.3rem 0.2rem; line-height: 1.15 }
   .segmented { width: 100% }
   .segmented button { flex: 1 }
 }
