@@ -1,8 +1,9 @@
 import json
-import test_tabs { css, open_tab, wait }
+import test_tabs { BrowserTab, css, open_tab, wait }
 import ./model/sample { sample_notebook }
 import ./views/helpers {
-  add_poem, choose_backup, dead_ends, offered, open_touch_screen, perform, performed, set_rule,
+  add_poem, choose_backup, dead_ends, hold, offered, open_touch_screen, perform, performed,
+  reach_bout_2, set_rule,
 }
 
 with test_tabs
@@ -45,15 +46,26 @@ test "the page says so if what was saved can't be read" {
   expect tab.count(css(".unreadable")) == 1
 }
 
+fn open_in_or_out_of_tournament() -> BrowserTab {
+  tab = open_tab("/")
+  if each("one bout", "tournament") == "tournament" {
+    reach_bout_2(tab)
+    hold(tab, ["Fire Drill"])
+  }
+
+  tab
+}
+
 test "random use never breaks the page" {
   set_time_limit(120s)
-  tab = open_tab("/")
+  tab = open_in_or_out_of_tournament()
   tab.click(each("Bout", "Poems", "Team"))
   tab.run_random_steps(60)
 }
 
 test "every screen fits a small phone" {
-  tab = open_tab("/")
+  set_time_limit(120s)
+  tab = open_in_or_out_of_tournament()
   tab.resize(340, 700)
   for screen in ["Poems", "Team", "Bout"] {
     tab.click(screen)
