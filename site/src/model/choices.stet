@@ -79,6 +79,8 @@ pub spec fn Choice.has_true_leaves(self, pool: [Poem]) -> Bool {
 
 // A lineup has a held poem exactly when its choice is flagged.
 pub spec fn Choice.has_true_flag(self, pool: [Poem], held: [PoemId]) -> Bool {
+  opaque
+
   @needs_held == (not is_unfillable(@next, pool) and always_uses_held(@next, pool, held))
     and if @finish is some(plan) {
       @needs_held == any poem in plan { held.has(poem.id) }
@@ -121,6 +123,16 @@ pub spec fn unspent_poems(notebook: Notebook) -> List<Poem> {
   notebook.team.poems.filter(poem => not notebook.is_spent(poem.id))
 }
 
+pub spec fn Choice.avoids_spent(self, notebook: Notebook) -> Bool {
+  opaque
+
+  not notebook.is_spent(@poem.id)
+    and (every poem in @leaves { not notebook.is_spent(poem.id) })
+    and if @finish is some(plan) {
+      every poem in plan { not notebook.is_spent(poem.id) }
+    }
+}
+
 // Returns every unspent poem that the rules allow next, with the least likely to run over first.
 // Those that would use up a held poem come after the others, and the dead ends last.
 pub fn list_choices(notebook: Notebook) -> List<Choice> {
@@ -148,11 +160,7 @@ pub fn list_choices(notebook: Notebook) -> List<Choice> {
   }
 
   // Nor is a spent poem offered, or counted on for a later round.
-  claim every choice in result {
-    every poem in [choice.poem] + (choice.finish else []) + choice.leaves {
-      not notebook.is_spent(poem.id)
-    }
-  }
+  claim every choice in result { choice.avoids_spent(notebook) }
 
   (bout, held) = (notebook.bout, notebook.held())
   pool = pool_of(notebook)
@@ -168,6 +176,14 @@ pub fn list_choices(notebook: Notebook) -> List<Choice> {
       and choice.is_dead_end() == is_unfillable(choice.next, unspent)
   } by {
     order_is_ignored(choice, bout, pool, unspent)
+  }
+
+  prove every choice in choices { choice.has_true_flag(unspent, held) } by {
+    flag_ignores_order(choice, held, pool, unspent)
+  }
+
+  prove every choice in choices { choice.avoids_spent(notebook) } by {
+    no_spent_poem_is_used(choice, notebook)
   }
 
   choices.sorted_by(choice => (choice.is_dead_end(), held.has(choice.poem.id) or choice.needs_held))
@@ -214,4 +230,16 @@ proof fn order_is_ignored(choice: Choice, bout: Bout, pool: [Poem], reordered: [
   require choice.is_truthful(bout, pool), every poem: Poem { pool.has(poem) == reordered.has(poem) }
   claim choice.is_truthful(bout, reordered)
   claim choice.is_dead_end() == is_unfillable(choice.next, reordered)
+}
+
+proof fn flag_ignores_order(choice: Choice, held: [PoemId], pool: [Poem], reordered: [Poem]) {
+  require choice.has_true_flag(pool, held),
+    every poem: Poem { pool.has(poem) == reordered.has(poem) }
+  claim choice.has_true_flag(reordered, held)
+}
+
+proof fn no_spent_poem_is_used(choice: Choice, notebook: Notebook) {
+  require choice.is_truthful(notebook.bout, unspent_poems(notebook)),
+    unspent_poems(notebook).has(choice.poem)
+  claim choice.avoids_spent(notebook)
 }

@@ -303,6 +303,8 @@ pub fn Notebook.start_next_bout(edit self, number: Int, seen: Bout) {
       and not ended.may_be_repeated
   }
 
+  claim @held() == (old self).held()
+
   // Nothing that has just been performed, or was spent already, comes back.
   claim every id: PoemId {
     was_performed = any past in old @bout.performed { past.poem == id }
@@ -327,6 +329,8 @@ pub fn Notebook.reopen_last_bout(edit self) {
     identical(self, old self)
   }
 
+  claim @held() == (old self).held() and (@tournament is none) == (old @tournament is none)
+
   if not @bout.performed.is_empty() { fail NotAllowed {} }
   edit under_way = @tournament else fail NotAllowed {}
   @bout.resume(under_way.remove_latest() else fail NotAllowed {})
@@ -347,7 +351,7 @@ pub fn Notebook.set_repeatable(edit self, number: Int, seen: EarlierBout, is_on:
   spec before = (old self).earlier_bouts()
   claim succeeds == (1 <= number <= before.size and before[number - 1].performed == seen.performed)
   claim identical(@team, old @team) and identical(@bout, old @bout)
-  claim @earlier_bouts().size == before.size
+  claim @earlier_bouts().size == before.size and @held() == (old self).held()
   claim every at, was in before {
     now = @earlier_bouts()[at]
     now.performed == was.performed
