@@ -278,7 +278,7 @@ pub fn Notebook.last_bout_with_poet(self, id: PoetId) -> Int? {
 pub fn Notebook.start_tournament(edit self) {
   claim succeeds == (old @tournament is none)
   claim if succeeds {
-    @bout_number() == 1 and @held().is_empty()
+    @tournament is not none and @earlier_bouts().is_empty() and @held().is_empty()
   } else {
     identical(self, old self)
   }
