@@ -2,11 +2,11 @@
 
 A backstage finder for a poetry slam coach, who has a minute between rounds to pick what goes on next. It runs in the browser, with no server, and opens without a signal after the first visit.
 
-- **Bout.** Tap anyone who's away, and then the mood that the room needs. Each poem that can go on shows how often it ran over in rehearsal, which poems it would rule out, and what it leaves for later. Tap one to see the reasons and a way to finish the bout, and to mark it performed. *Edit rules* sets the time limit, the rounds and the appearances.
-- **Poems.** Add solos and group pieces. Type their rehearsal times, or use the stopwatch.
+- **Bout.** Tap anyone who's away, and then the mood that the room needs. Each poem that can go on shows how often it ran over in rehearsal, which poems it would rule out, and what it leaves for later. Tap one to see the reasons and a way to finish the bout, and to mark it performed. *Edit rules* sets the time limit, the rounds and the appearances. *Start a tournament* is above the set list, and earlier bouts are below the rules.
+- **Poems.** Add solos and group pieces. Type their rehearsal times, or use the stopwatch. In a tournament, hold poems for a later bout.
 - **Team.** Add poets, and download a backup to keep or to move to your phone.
 
-The first visit has a sample team, one round into a bout. Tap *Fierce* to see why its most punctual poem is the wrong one. Undo takes back any change to the team or the bout, until you reload or make one in another tab.
+The first visit has a sample team, one round into a bout. Tap *Fierce* to see why its most punctual poem is the wrong one. Undo takes back any change to the team, the bout or the tournament, until you reload or make one in another tab.
 
 It's written in Stet, whose pages are experimental. It has only been tried in Chromium.
 
@@ -22,7 +22,8 @@ It's written in Stet, whose pages are experimental. It has only been tried in Ch
 - Any poem can be **held** for a later bout, from the repertoire or its closer look. It's still offered, and can be marked. A choice is flagged *Needs a held poem* when every way to fill the rounds after it uses one. Held and flagged choices come after the others, and dead ends last, where the held ones again come after the rest. A hold lasts until it's released, or its poem is deleted.
 - A poem or a poet in an earlier bout can't be deleted or removed, whatever its switch.
 - *End the tournament* asks first, and forgets the earlier bouts and the holds. The current bout stays. Starting an empty team ends it too.
-- If another tab changes what one of these questions is about while it's open, saying yes changes nothing, and the page says so. That goes for *New bout* too, if a tournament has started meanwhile.
+- If another tab changes what *Next bout* or *End the tournament* is asking about, saying yes changes nothing, and the page says so. That goes for *New bout* too, if a tournament has started meanwhile.
+- **Reload any tab that has been open since before the page had tournaments.** The older page drops the tournament when it saves.
 
 ## A coach's records
 
@@ -30,7 +31,7 @@ It's written in Stet, whose pages are experimental. It has only been tried in Ch
 - A poet who performed in any round on the set list can't be removed. Taking those rounds back, or starting a new bout outside a tournament, lifts that refusal.
 - A backup is refused if its earlier bouts or holds have a poem that it lacks. A notebook or a backup from before there were tournaments opens with none.
 - If the saved notebook can't be read, the page opens with the sample. Every screen has a warning, through changes, restores and reloads, until the coach discards that text. She can download it exactly as it was saved, which discards nothing. Discarding asks first, can't be undone, and leaves the team on screen as it is. Text that an earlier visit set aside is offered too. **If it happens twice, only the later text is kept.** If the browser has no room to set the text aside, it stays where it is, and the page says that changes aren't being saved.
-- A poem that breaks a rule can't be marked. **To record one that went on anyway,** loosen that rule under *Edit rules*, or mark its absent poet as here. Mark the poem, and then put the rule or the absence back. If a poem went on twice, add it again under another title, and mark that.
+- A poem that breaks a rule can't be marked. **To record one that went on anyway,** loosen that rule under *Edit rules*, mark its absent poet as here, or let the bouts that spent it be repeated. Mark the poem, and then put the rule, the absence or the switches back. If a poem went on twice, add it again under another title, and mark that.
 - Unknown fields in a backup are ignored, so misspelling `rehearsals` in a hand-edited file drops those runs.
 - A limit that was tightened too late gets a warning above the poems, and a title that was saved twice gets one on every screen. Neither warning changes what's offered. Both are described below.
 
@@ -40,9 +41,9 @@ It's written in Stet, whose pages are experimental. It has only been tried in Ch
 
 These hold for every team, bout and setting of the rules, whenever the call returns. Nothing proves that it won't panic.
 
-**The list that the Bout screen draws from** (choices.stet):
+**The list that the Bout screen draws from** (choices.stet). In all of these, a spent poem counts as one that the rules don't allow:
 
-1. **No poem is offered twice in a bout, or with an absent performer.** Every poem that the rules do allow is offered, once.
+1. **No poem is offered twice in a bout, with an absent performer, or while it's spent.** Every poem that the rules do allow is offered, once.
 2. **A choice is a dead end exactly when the remaining rounds couldn't be filled after it.** Every other choice comes with a lineup that fills them within the rules.
 3. **Overtime counts come exactly from the recorded rehearsals.** A count is the number of runs that were longer than the limit plus the grace, out of all the runs.
 4. **A choice rules out exactly the other poems that the rules would stop allowing, and those that it would turn into dead ends.** A choice that's a dead end itself lists only the first kind.
@@ -55,15 +56,23 @@ A warning is called for exactly when the bout can't be filled, or can't end with
 
 **What the notebook records** (notebook.stet, team.stet and bout.stet):
 
-7. **A poem can be marked exactly when the rules allow it.** That adds it to the set list with the cast that it has then, and changes nothing else. Taking it back, marking a poet away and starting a new bout also change only what they're about.
+7. **A poem can be marked exactly when the rules allow it and it isn't spent.** That adds it to the set list with the cast that it has then, and changes nothing else. Taking it back, marking a poet away and starting a new bout also change only what they're about.
 8. **Adding runs appends just those runs to just that poem.** Removing one takes out just that run, or nothing if a different time is now in its place. No other edit to the team changes a poem's runs, and only editing that poem changes its cast.
 9. **A poem is accepted exactly when it has a title of its own and performers from the team,** and is recorded with the performers and moods that were given. **A form never overwrites what the coach hasn't seen.** If another tab has changed that poem, name or set of rules since the form opened, it's refused. So is deleting a poem that has changed since she was asked.
 10. **No edit to the team makes two titles, or two poets' names, the same,** if none were before. Case, extra spaces, invisible characters and the style of quotes, dashes and ellipses don't count. That the comparison ignores just those is only tested.
-11. **A backup is accepted exactly when it can be read, has no blank or repeated title or name, has every poem that's on its set list, and leaves a clean record for the next poet to join.** In looking for repeats here, only case and spaces at either end are ignored, so that older backups still restore.
-12. **A restore never makes a performed poem unperformed, or an absent poet present, under the same title or name, unless its warning had that title or name.** The warning has no others. Titles and names are compared as in 10. A restore replaces everything if its warning is up to date, and otherwise changes nothing.
-13. **No edit to the team removes a poet who's on the set list.** Removing a poet is refused exactly when they performed in one of its rounds, or are still in a poem.
+11. **A backup is accepted exactly when it can be read, has no blank or repeated title or name, has every poem that's on its set list, in its earlier bouts or held, and leaves a clean record for the next poet to join.** In looking for repeats here, only case and spaces at either end are ignored, so that older backups still restore.
+12. **A restore never turns a poem that's on the set list or spent into one that's neither, or makes an absent poet present, under the same title or name, unless its warning had that title or name.** The warning has no others. Titles and names are compared as in 10. A restore replaces everything if its warning is up to date, and otherwise changes nothing.
+13. **No edit to the team removes a poet who's on the set list or in an earlier bout.** Removing a poet is refused exactly when they performed in one of those rounds, or are still in a poem. A poem from one of those rounds isn't deleted either.
 
-Four claims in app.stet cover every screen: `unread.discard` is called only after the coach has said yes, only a backup that passes 11 reaches `state.restore`, and a single poem or poet is only removed by a function that's proved to keep those on the set list. Undo, a restore and an empty team replace the whole notebook, and the last two claims leave them out. They rely on Stet's experimental model of a page.
+**Tournaments** (notebook.stet and choices.stet):
+
+14. **A spent poem is in no lineup, and isn't among those that a choice leaves.** The bout that's found for its reason is the latest that has it and may not be repeated.
+15. **A choice needs a held poem exactly when the later rounds can be filled, and every way to fill them uses one.** Its lineup has a held poem then, and only then. 1 to 6 hold whatever is held.
+16. **No edit to the team or the bout's rules changes which poems are spent.** That depends only on the earlier bouts and their switches.
+17. **Next bout keeps the set list as it was, and spends its poems along with those that were spent already.** It's refused exactly when the set list is empty, or the bout's number, set list or open rounds aren't those that the coach was asked about. Reopening puts the latest set list back, and never over a performed poem. Neither changes the team, the rules, the absences or the holds. New bout is refused in a tournament.
+18. A switch changes no set list and no other switch. Holding or releasing a poem changes no other hold. Starting or ending a tournament leaves the team and the current bout as they are.
+
+Five claims in app.stet cover every screen: `unread.discard` is called only after the coach has said yes, only a backup that passes 11 reaches `state.restore`, a single poem or poet is only removed by a function that's proved to keep those in 13, and `Bout.start_over` is only reached through New bout and Next bout. Undo, a restore and an empty team replace the whole notebook, and the last three claims leave them out. They rely on Stet's experimental model of a page.
 
 ### Checked when data is read
 
@@ -72,13 +81,14 @@ A backup or a saved notebook can't be read if it repeats an id or a performance,
 ### Only tested
 
 - That the latest text that couldn't be read can be downloaded, unchanged, until it's discarded. unread.tests plays random sessions in two tabs.
-- What the page draws, including the dead-end flag, the warnings, the charts, the wording of the reasons, and the adding up of "Rules out N". Page tests read them back against answers that were worked out by hand.
+- What the page draws, including both flags, the *Held* labels, the bouts' numbers, the warnings, the charts, the wording of the reasons, and the adding up of "Rules out N". Page tests read them back against answers that were worked out by hand.
 - That each button and form passes the right poem, poet and times to the proved functions, and that a restore is passed the warning that was drawn.
-- The order of the poems, reading a typed time, the stopwatch, Undo, saving, asking before a dialog's input is lost, that a closed dialog stays closed, double presses, that a backup reads back as it was written, and two tabs at once.
+- The order of the poems, reading a typed time, the stopwatch, Undo, saving, asking before a dialog's input is lost, that a closed dialog stays closed, double presses, that a backup reads back as it was written, that one from before tournaments opens, and two tabs at once.
+- That at 390 by 800, with five poets and no warning, the first card's title, count and flag show without scrolling in each of four rounds. That's tried with a title of two lines and names that take three rows. Longer ones could still push the flag out of view.
 
-Two slow models check the rules a second way. choices.tests plays random bouts against one that tries every order of every poem. notebook.tests plays random nights against one that keeps its own records. Those start with one to seven poets, and have up to ten poems and one to six rounds. Between rounds, poets leave and return, the rules change, and poems are added, recast, timed, deleted and taken back.
+Two slow models check the rules a second way. choices.tests plays random bouts against one that tries every order of every poem. notebook.tests plays random nights against one that keeps its own records. Those start with one to seven poets, and have up to ten poems and one to six rounds. Between rounds, poets leave and return, the rules change, and poems are added, recast, timed, deleted and taken back. Other nights have tournaments too, with bouts ended and reopened, switches turned, and poems held and released.
 
-Speed was only measured by hand, in Chromium on a desktop-class machine. Weighing 60 poems took 0.05 s under the usual rules. The slowest case that was tried took 1.3 s: six rounds that couldn't be filled from 60 group pieces by eight poets. Nothing proves a bound.
+Speed was only measured by hand, in Chromium on a desktop-class machine. Weighing 60 poems took 0.05 s under the usual rules. It took as long with 200 earlier bouts, and 200 poems took 0.3 s. The slowest case that was tried was six rounds that could barely be filled from 60 group pieces by eight poets. That took 1.7 s, or 2.2 s when nearly every choice needed a held poem. Nothing proves a bound.
 
 ## Where the brief was silent
 
@@ -86,14 +96,15 @@ Speed was only measured by hand, in Chromium on a desktop-class machine. Weighin
 - A poem that was never timed isn't taken to be safe, so *Mostly under* and *Never over* both hide it.
 - The rules cover up to six rounds, each poet's appearances and solos, and the fewest and most group pieces. A group piece is an appearance for everyone in it. There are no rules about order, so a poet may go on twice in a row.
 - A dead end is flagged, and can still be marked.
-- Looking ahead assumes that whoever is away stays away, and uses poems of any mood and risk. Absences carry over to a new bout.
+- Looking ahead covers only the current bout. It assumes that whoever is away stays away, and uses poems of any mood and risk. Absences carry over to a new bout.
 - Changing the rules or recasting a poem doesn't rewrite the rounds that have been performed. A limit that's tightened too late stops only the poems that would make it worse. So if more group pieces are owed than there are rounds left, group pieces can fill those rounds, and aren't flagged as dead ends. A warning above them says that the bout can't end within its rules.
 - No two poems share a title, and one that's on the set list can't be deleted, since either could get a poem offered twice. A poet can't be removed while they're in a poem. The page can't tell if one poem has been entered under two different titles.
 - A dialog asks before Escape or a reload loses what's in it. Cancel doesn't ask. A dialog that has closed stays closed until the coach opens it.
+- On a phone, the set list has two rounds to a line, and cuts a title short after two lines.
 - There are seven moods, which can't be edited.
 
 ## The code
 
 In site/src, model/ has the rules as plain types and functions, with their claims. Start at choices.stet. state.stet saves the coach's notebook and keeps Undo, unread.stet looks after saved text that can't be read, and views/ draws the screens. Tests and styles are beside the files that they belong to.
 
-The page uses Stet's look, icons, avatars, data table, dialogs, tabs, toasts, tooltips, MultiSelect, file button and undo history. It leaves out menus, since no row has more than three buttons and each should take one tap, and shortcuts, since it's meant for a phone in one hand. The restore question has a dialog of its own, since `dialog.confirm` can't show a warning that stands out or changes. Moods are checkboxes and not a MultiSelect, since all seven fit in view.
+The page uses Stet's look, icons, avatars, data table, dialogs, tabs, toasts, tooltips, MultiSelect, file button and undo history. It leaves out menus, since no row has more than four buttons and each should take one tap, and shortcuts, since it's meant for a phone in one hand. The restore question has a dialog of its own, since `dialog.confirm` can't show a warning that stands out or changes. Moods are checkboxes and not a MultiSelect, since all seven fit in view.
