@@ -15,6 +15,22 @@ It's written in Stet, whose pages are experimental. It has only been tried in Ch
     stet prove          # proves the claims
     stet release        # writes the site to site/dist
 
+## Rehearsal times
+
+Under *Rehearse* and in a new poem's form, a time can be written in any of these ways:
+
+| | Whole seconds | Tenths | Hundredths |
+|-|-|-|-|
+| With a colon | `3:05` | `2:58.4` | `03:14.62` |
+| With a full stop, on a number pad | `3.05` | `2.47.3` | `3.14.62` |
+| With a comma, on a number pad | `3,05` | `2,47.3` | `3,14.62` |
+
+- Minutes have one or two digits, and seconds have two, so `3.5` is refused. Only a full stop starts a fraction, which has one or two digits. A time has to be from 0:01 to 59:59 as typed, so `0:00.7` and `59:59.2` are refused.
+- Several times can be typed at once, with spaces or commas between them. One that's written with a comma needs spaces. If any is refused, the message names it, and none is added.
+- A run is shown to the nearest second, and a half goes up: 2:58.4 shows as 2:58, and 2:58.5 as 2:59.
+- **A run is kept and judged as it was typed.** So by default 3:10.4 shows as 3:10 and is over, as it would be on the page's own stopwatch. Otherwise *Never over* could show a poem that had run over.
+- The bout's time limit and grace are typed in whole seconds.
+
 ## Tournaments
 
 - *Start a tournament* makes the current bout, as it stands, bout 1. *Next bout* then replaces *New bout*. It needs a performed poem, asks first, and keeps the set list as an earlier bout. While the set list is empty, *Reopen last bout* brings the latest one back to be corrected. Neither changes the rules or who's away.
