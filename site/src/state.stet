@@ -10,7 +10,7 @@ import ./model/poem { Poem, PoemId }
 import ./model/rules { Rules }
 import ./model/sample { sample_notebook }
 import ./model/team { Details, Poet }
-import ./model/timing { Seconds }
+import ./model/timing { RunTime }
 import ./model/tournament { EarlierBout }
 import ./navigation
 import ./unread
@@ -149,7 +149,7 @@ pub fn remove_poet(poet: Poet) {
   change("removing {poet.name}", it => it.remove_poet(poet.id))
 }
 
-pub fn add_poem(details: Details, rehearsals: [Seconds]) {
+pub fn add_poem(details: Details, rehearsals: [RunTime]) {
   change("adding “{details.title.trim()}”", it => _ = it.team.add_poem(details, rehearsals))
 }
 
@@ -187,11 +187,11 @@ fn reason_to_keep(poem: Poem) -> Text? {
   "“{poem.title}” is on this bout's set list, so it can't be deleted yet."
 }
 
-pub fn add_rehearsals(poem: Poem, runs: [Seconds]) {
+pub fn add_rehearsals(poem: Poem, runs: [RunTime]) {
   change("timing “{poem.title}”", it => it.team.add_rehearsals(poem.id, runs))
 }
 
-pub fn remove_rehearsal(poem: Poem, place: Int, run: Seconds) {
+pub fn remove_rehearsal(poem: Poem, place: Int, run: RunTime) {
   change("removing a run of “{poem.title}”", it => it.team.remove_rehearsal(poem.id, place, run))
 }
 

@@ -43,7 +43,7 @@ pub spec fn Choice.is_truthful(self, bout: Bout, pool: [Poem]) -> Bool {
   @next.follows(bout, @poem)
     and @overtime.runs == @poem.rehearsals.size
     and @overtime.over
-      == @poem.rehearsals.count(run => run > bout.rules.time_limit + bout.rules.grace)
+      == @poem.rehearsals.count(run => run.units > 100 * (bout.rules.time_limit + bout.rules.grace))
     and (if @finish is some(plan) {
       is_lineup(@next, pool, plan)
     } else {

@@ -4,6 +4,7 @@ import random
 import ./poem { PoetId }
 import ./rules { Rules }
 import ./team { Details, Team }
+import ./timing { Elapsed }
 
 const poet_count = 4
 
@@ -61,7 +62,7 @@ fn random_team(edit rng: random.Rng) -> Team {
     size = if rng.below(2) == 0 { 1 } else { 1 + rng.below(poet_count) }
     moods = Mood.all.filter(_ => rng.below(4) == 0)
     team.add_poem(Details { title: "Poem {number}", cast: poets[..size], moods }, [
-      185 + rng.below(10),
+      Elapsed(185 + rng.below(10)),
     ])
   }
 

@@ -5,7 +5,7 @@ import ./choices { Choice, list_choices }
 import ./paper { Paper, PaperBout }
 import ./poem { Mood, PoetId }
 import ./team { Details, Refusal }
-import ./timing { Seconds }
+import ./timing { Elapsed, RunTime }
 
 // The model takes up to twice as long for each poem.
 const max_poems = 10
@@ -241,7 +241,8 @@ fn Night.add_runs(edit self, at: Int) {
 
 // The place and the time may be stale, as when another tab has changed the list.
 fn Night.remove_run(edit self, at: Int) {
-  (place, run) = (@rng.below(3), @draw_run())
+  (place, stale) = (@rng.below(3), @draw_run())
+  run = if @rng.below(4) == 0 { @paper.poems[at].rehearsals.get(place) else stale } else { stale }
   @notebook.team.remove_rehearsal(@paper.poems[at].id, place, run)
   edit runs = @paper.poems[at].rehearsals
   if place < runs.size and runs[place] == run { runs.remove_range(place, place + 1) }
@@ -256,13 +257,17 @@ fn Night.draw_details(edit self) -> Details {
   Details { title, cast: poets[..size], moods: Mood.all.filter(_ => @rng.below(4) == 0) }
 }
 
-fn Night.draw_run(edit self) -> Seconds { 180 + @rng.below(4) }
+// Half are whole seconds. The rest have a fraction at either end of rounding down, or up.
+fn Night.draw_run(edit self) -> RunTime {
+  hundredths = if @rng.below(2) == 0 { 0 } else { [1, 49, 50, 99][@rng.below(4)] }
+  Elapsed(180 + @rng.below(4)) + Elapsed.units(hundredths)
+}
 
-fn Night.draw_runs(edit self) -> List<Seconds> { List.filled_by(@rng.below(5), _ => @draw_run()) }
+fn Night.draw_runs(edit self) -> List<RunTime> { List.filled_by(@rng.below(5), _ => @draw_run()) }
 
 fn is_titled(listed: Poem, typed: Str) -> Bool { listed.title.equals_no_case_ascii(typed.trim()) }
 
-fn written_down(id: PoemId, details: Details, rehearsals: [Seconds]) -> Poem {
+fn written_down(id: PoemId, details: Details, rehearsals: [RunTime]) -> Poem {
   cast = details.cast.sorted_by(poet => Int(poet))
   Poem { id, title: details.title.trim(), cast, moods: details.moods, rehearsals }
 }

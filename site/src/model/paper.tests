@@ -3,6 +3,7 @@
 import ./choices { Choice }
 import ./poem { Mood, Poem, PoemId, PoetId }
 import ./rules { Rules }
+import ./timing { Elapsed }
 
 pub data PaperBout { played: List<Poem>, may_be_repeated: Bool = false }
 
@@ -72,7 +73,8 @@ pub fn Paper.check(self, choices: [Choice]) {
   for choice in choices {
     runs = choice.poem.rehearsals
     expect @poems.has(choice.poem) and choice.overtime.runs == runs.size
-    expect choice.overtime.over == runs.count(run => run - @rules.time_limit > @rules.grace)
+    expect choice.overtime.over
+      == runs.count(run => run - Elapsed(@rules.time_limit) > Elapsed(@rules.grace))
     @check_cost(choice, lineups)
     @check_flag(choice, lineups)
   }

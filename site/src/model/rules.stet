@@ -1,6 +1,6 @@
 // A bout's rules for time and appearances, which differ from one slam to the next.
 import ./poem { Kind }
-import ./timing { Seconds }
+import ./timing { Elapsed, Seconds }
 
 // Looking ahead tries every way to fill a bout, which is only quick for a few rounds.
 pub const max_rounds = 6
@@ -35,10 +35,11 @@ pub fn Rules.rounds_for(self, kind: Kind) -> Int {
 
 pub type Pace = on_time | in_grace | over
 
-pub fn Rules.pace(self, run: Int) -> Pace {
+pub fn Rules.pace(self, run: Elapsed) -> Pace {
   // A run is drawn as over exactly when it's counted as over.
-  claim (result == :over) == (run > @time_limit + @grace)
-  claim (result == :on_time) == (run <= @time_limit)
+  claim (result == :over) == (run.units > 100 * (@time_limit + @grace))
+  claim (result == :on_time) == (run.units <= 100 * @time_limit)
 
-  if run > @cutoff() { :over } else if run > @time_limit { :in_grace } else { :on_time }
+  if run > Elapsed(@cutoff()) { return :over }
+  if run > Elapsed(@time_limit) { :in_grace } else { :on_time }
 }

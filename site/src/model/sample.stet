@@ -3,7 +3,7 @@
 import ./notebook { Notebook }
 import ./poem { Mood, PoemId, PoetId }
 import ./team { Details, Team }
-import ./timing { Seconds }
+import ./timing { RunTime }
 
 pub fn sample_notebook() -> Notebook {
   build() catch _ { panic("the sample breaks a rule") }
@@ -142,7 +142,7 @@ fn add(
   first_line: Str,
   cast: [PoetId],
   moods: [Mood],
-  rehearsals: [Seconds],
+  rehearsals: [RunTime],
 ) -> ignorable PoemId {
   team.add_poem(Details { title, first_line, cast, moods }, rehearsals)
 }

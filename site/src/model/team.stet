@@ -3,7 +3,7 @@ import json { Json }
 import unicode
 import ./names { find_repeat, is_same_name, reading_key }
 import ./poem { Cast, Mood, Poem, PoemId, PoetId }
-import ./timing { Seconds, count_overtime }
+import ./timing { RunTime, count_overtime }
 
 pub data Poet { key id: PoetId, name: Text }
 
@@ -193,7 +193,7 @@ pub spec fn Team.accepts(self, details: Details, revised: PoemId?) -> Bool {
     }
 }
 
-pub fn Team.add_poem(edit self, details: Details, rehearsals: [Seconds]) -> ignorable PoemId {
+pub fn Team.add_poem(edit self, details: Details, rehearsals: [RunTime]) -> ignorable PoemId {
   claim succeeds == (old self).accepts(details, none)
   claim if fails { identical(self, old self) }
   claim if succeeds {
@@ -235,7 +235,7 @@ pub fn Team.revise_poem(edit self, id: PoemId, seen: Details, details: Details) 
 
 pub fn Team.remove_poem(edit self, id: PoemId) { @poems.retain(poem => poem.id != id) }
 
-pub fn Team.add_rehearsals(edit self, id: PoemId, runs: [Seconds]) {
+pub fn Team.add_rehearsals(edit self, id: PoemId, runs: [RunTime]) {
   claim succeeds == (old @poems).any(poem => poem.id == id)
   claim @poets == old @poets and @poems.size == old @poems.size
   claim every at, was in old @poems {
@@ -252,7 +252,7 @@ pub fn Team.add_rehearsals(edit self, id: PoemId, runs: [Seconds]) {
 }
 
 // It takes the run's time as well as its place, since another tab may have changed the list.
-pub fn Team.remove_rehearsal(edit self, id: PoemId, place: Int, run: Seconds) {
+pub fn Team.remove_rehearsal(edit self, id: PoemId, place: Int, run: RunTime) {
   claim succeeds == (old @poems).any(poem => poem.id == id)
   claim @poets == old @poets and @poems.size == old @poems.size
   claim every at, was in old @poems {
@@ -290,7 +290,7 @@ fn Team.checked_name(self, id: PoetId, typed: Str) -> Text {
 }
 
 // Titles have to differ, since a poem that was entered twice could be offered twice.
-fn Team.checked_poem(self, id: PoemId, details: Details, rehearsals: [Seconds]) -> Poem {
+fn Team.checked_poem(self, id: PoemId, details: Details, rehearsals: [RunTime]) -> Poem {
   title = unicode.trim(details.title)
   if title.is_empty() { fail Refusal.no_title }
   if @is_title_taken(id, title) { fail Refusal.title_taken }

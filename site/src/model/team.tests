@@ -54,6 +54,13 @@ test "removing a rehearsal leaves the others, even those with the same time" {
   expect team.poems[0].rehearsals == [191, 185, 191]
 }
 
+test "a stale list doesn't remove a run that's only shown as the same time" {
+  var team = small_team()
+  team.add_rehearsals(salt, [190.4])
+  team.remove_rehearsal(salt, 3, 190)
+  expect team.poems[0].rehearsals == [185, 191, 185, 190.4]
+}
+
 // Each row has the ways in which a keyboard, or a paste from a document, may write one thing.
 const spellings: List<List<Text>> = [
   ["'", "’", "‘", "ʼ"],

@@ -5,8 +5,30 @@ pub const max_seconds = 3599
 
 pub type Seconds = Int where 1 <= it <= max_seconds
 
+// A number of seconds, to the hundredth.
+pub type Elapsed = Decimal(2)
+
+// A run keeps its fraction, since 3:10.4 is past a cutoff of 3:10 although it's shown as 3:10.
+pub type RunTime = Elapsed where 1 <= it <= Elapsed(max_seconds)
+
+pub fn nearest_second(run: RunTime) -> Seconds {
+  // It's never more than half a second out, and a half goes up.
+  claim 100 * result - 50 <= run.units < 100 * result + 50
+
+  (run.units + 50) / 100
+}
+
+pub fn rounded_up(run: RunTime) -> Seconds {
+  // It's past just the same cutoffs as the run is.
+  claim every cutoff: Int { (result > cutoff) == (run.units > 100 * cutoff) }
+
+  (run.units + 99) / 100
+}
+
 // Writes 185 seconds as "3:05".
 pub fn clock(seconds: Int) -> Text { "{seconds / 60}:{(seconds % 60).zero_pad(2)}" }
+
+pub fn run_clock(run: RunTime) -> Text { clock(nearest_second(run)) }
 
 // Reads "3:05". A phone's number pad has no colon, so "3.05" and "3,05" mean the same. The seconds
 // need both digits, since "3.5" could be 3:05, 3:30 or 3:50.
@@ -23,17 +45,19 @@ pub fn read_clock(text: Str) -> Seconds? {
 pub data UnclearTime { word: Text }
 
 // Reads several times, with spaces or commas between them. If any is unclear, it reads none.
-pub fn read_clocks(text: Str) -> List<Seconds> {
-  var times = List<Seconds>()
+pub fn read_clocks(text: Str) -> List<RunTime> {
+  var times = List<RunTime>()
   for word in text.words() {
     // The comma in "3,05" is part of a time, but the one in "3:05,2:58" is between two.
     if read_clock(word) is some(time) {
-      times.push(time)
+      times.push(Elapsed(time))
       continue
     }
 
     for piece in word.split(',') {
-      if not piece.is_empty() { times.push(read_clock(piece) else fail UnclearTime { word }) }
+      if not piece.is_empty() {
+        times.push(Elapsed(read_clock(piece) else fail UnclearTime { word }))
+      }
     }
   }
 
@@ -44,16 +68,16 @@ pub fn read_clocks(text: Str) -> List<Seconds> {
 pub data Overtime { over: Int, runs: Int }
 
 // A run that ends exactly at the cutoff isn't over.
-pub fn count_overtime(rehearsals: [Seconds], cutoff: Int) -> Overtime {
+pub fn count_overtime(rehearsals: [RunTime], cutoff: Int) -> Overtime {
   claim result.runs == rehearsals.size
-  claim result.over == rehearsals.count(run => run > cutoff)
+  claim result.over == rehearsals.count(run => run.units > 100 * cutoff)
 
   // No poem looks spotless if even one of its runs was too long.
-  claim (result.over == 0) == (every run in rehearsals { run <= cutoff })
+  claim (result.over == 0) == (every run in rehearsals { run.units <= 100 * cutoff })
 
   var over = 0
   for run in rehearsals {
-    if run > cutoff { over += 1 }
+    if run > Elapsed(cutoff) { over += 1 }
   }
 
   Overtime { over, runs: rehearsals.size }

@@ -18,6 +18,16 @@ test "only a run past the cutoff is over, and equal runs each count" {
   expect count_overtime([191, 190, 120, 191, 189], 190) == Overtime { over: 2, runs: 5 }
 }
 
+test "a run that's shown as the cutoff is over if it's past it at all" {
+  expect run_clock(each(189.5, 190, 190.01, 190.49)) == "3:10"
+  expect count_overtime([189.5, 190, 190.01, 190.49], 190) == Overtime { over: 2, runs: 4 }
+}
+
+test "a run is shown to the nearest second, and a half goes up" {
+  expect run_clock(178.49) == "2:58" and run_clock(178.5) == "2:59" and run_clock(179.96) == "3:00"
+  expect run_clock(1) == "0:01" and run_clock(3598.5) == "59:59"
+}
+
 test "a poem is often over once half of its runs are" {
   expect count_overtime([], 190).risk() == :untimed
   expect count_overtime([190], 190).risk() == :spotless

@@ -305,3 +305,17 @@ test "a backup is refused if its tournament doesn't fit its team" {
   choose_backup(tab, download_backup(tab).replace(from, to))
   expect tab.is_visible("{reason} Nothing was changed.") and tab.count(css("dialog")) == 0
 }
+
+test "a backup keeps each run's fraction, which is counted but not shown" {
+  tab = open_tab("/")
+  runs = `[179,190,191],"exact_rehearsals":[178.50,190.00,190.01]`
+  backup = old_sample.utf8_lossy().replace("[174,169,182,177,172]", runs)
+  choose_backup(tab, backup)
+  tab.click("Restore it")
+  tab.reload()
+  expect download_backup(tab) == backup
+  tab.click("Poems")
+  tab.click("Rehearse Hot Comb Gospel")
+  expect tab.texts(css(".runs span")) == ["2:59", "3:10", "3:10"]
+  expect tab.texts(css("dialog .timings p > *")) == ["Over in 1 of 3 runs", "2:59 to 3:10"]
+}

@@ -3,7 +3,7 @@ import text_search
 import widgets/combobox
 import ../model/poem { Poem, PoetId }
 import ../model/team { Details, Poet }
-import ../model/timing { Seconds, read_clocks }
+import ../model/timing { RunTime, read_clocks }
 import ../state
 import ./forms { FormButtons, FormDialog }
 import ./moods { MoodChecks }
@@ -18,7 +18,7 @@ pub view PoemDialog(poem: Poem?, on.close) {
   live is_unsaved = @details != @opened_with or not @times.is_blank()
   live heading = if poem is none { "A new poem" } else { "Edit the poem" }
 
-  fn store(rehearsals: [Seconds]) {
+  fn store(rehearsals: [RunTime]) {
     if poem is some(known) {
       state.revise_poem(known, @details)
     } else {

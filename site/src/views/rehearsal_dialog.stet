@@ -1,7 +1,7 @@
 // A poem's recorded rehearsals, with ways to add to them and correct them.
 import icons { Icon }
 import ../model/poem { Poem }
-import ../model/timing { Seconds, clock, count_overtime, read_clocks }
+import ../model/timing { RunTime, count_overtime, read_clocks, run_clock }
 import ../state
 import ./forms { FormDialog, Problem, confirm_leaving }
 import ./stopwatch { Stopwatch, Watch }
@@ -71,12 +71,12 @@ pub view RehearsalDialog(poem: Poem, on.close) {
   </FormDialog>
 }
 
-view Run(poem: Poem, place: Int, run: Seconds) {
+view Run(poem: Poem, place: Int, run: RunTime) {
   <li class="pace-{state.bout.rules.pace(run).name}">
-    <span>{clock(run)}</span>
+    <span>{run_clock(run)}</span>
     <button
       class="ghost icon small"
-      aria-label="Remove run {place + 1}, {clock(run)}"
+      aria-label="Remove run {place + 1}, {run_clock(run)}"
       on.click={state.remove_rehearsal(poem, place, run)}
     >
       <Icon name={icons.x}/>

@@ -1,7 +1,7 @@
 // Times a run in rehearsal. Nothing is recorded until the coach says so.
 import icons { Icon }
 import ../model/rules { Rules }
-import ../model/timing { Seconds, clock }
+import ../model/timing { Elapsed, RunTime, Seconds, clock }
 
 pub type Watch = idle | running(since: Moment) | stopped(tenths: Int)
 
@@ -11,7 +11,7 @@ fn tenths_since(start: Moment) -> Int { max(0, (Clock.now() - start).ms() / 100)
 // Limits are whole seconds, so rounding up is the one way that keeps 3:10.1 over a limit of 3:10.
 fn whole_seconds(tenths: Int) -> Int { tenths.ceil_div(10) }
 
-pub view Stopwatch(edit watch: Watch, rules: Rules, on.record: Seconds) {
+pub view Stopwatch(edit watch: Watch, rules: Rules, on.record: RunTime) {
   <div class="stopwatch">
     match @watch {
       :idle => {
@@ -34,7 +34,7 @@ pub view Stopwatch(edit watch: Watch, rules: Rules, on.record: Seconds) {
             class="primary"
             autofocus
             on.click={
-              on.record(run)
+              on.record(Elapsed(run))
               @watch = :idle
             }
           >
@@ -65,7 +65,7 @@ view RunningFace(since: Moment, rules: Rules) {
 }
 
 view Face(tenths: Int, rules: Rules) {
-  <p role="timer" class="pace-{rules.pace(whole_seconds(tenths)).name}">
+  <p role="timer" class="pace-{rules.pace(Elapsed(whole_seconds(tenths))).name}">
     {clock(tenths / 10)}<small>".{tenths % 10}"</small>
   </p>
 }
