@@ -42,6 +42,19 @@ pub fn read_clock(text: Str) -> Seconds? {
   Seconds.of(minutes * 60 + seconds)
 }
 
+// Also reads a time that ends in tenths or hundredths, such as "2:58.4" or "3.14.62".
+fn read_run(text: Str) -> RunTime? {
+  // A time in whole seconds means just what it does as a time limit.
+  claim if read_clock(text) is some(seconds) { result is some(run) and run.units == 100 * seconds }
+
+  if read_clock(text) is some(seconds) { return Elapsed(seconds) }
+  (whole, some(fraction)) = text.cut_last('.') else return none
+  if fraction.size > 2 { return none }
+  digits = try fraction.parse_digits(10)
+  hundredths = if fraction.size == 1 { 10 * digits } else { digits }
+  RunTime.of(Elapsed(try read_clock(whole)) + Elapsed.units(hundredths))
+}
+
 pub data UnclearTime { word: Text }
 
 // Reads several times, with spaces or commas between them. If any is unclear, it reads none.
@@ -49,15 +62,13 @@ pub fn read_clocks(text: Str) -> List<RunTime> {
   var times = List<RunTime>()
   for word in text.words() {
     // The comma in "3,05" is part of a time, but the one in "3:05,2:58" is between two.
-    if read_clock(word) is some(time) {
-      times.push(Elapsed(time))
+    if read_run(word) is some(time) {
+      times.push(time)
       continue
     }
 
     for piece in word.split(',') {
-      if not piece.is_empty() {
-        times.push(Elapsed(read_clock(piece) else fail UnclearTime { word }))
-      }
+      if not piece.is_empty() { times.push(read_run(piece) else fail UnclearTime { word }) }
     }
   }
 
