@@ -1,5 +1,5 @@
 import test_tabs { css, open_tab }
-import ./helpers { add_poem, offered, perform, pick_performer }
+import ./helpers { add_poem, choose_backup, download_backup, offered, perform, pick_performer }
 
 with test_tabs
 
@@ -107,4 +107,23 @@ test "Escape after picking a performer doesn't lose a new poem and its times" {
   tab.click("Stay")
   tab.click("Save poem")
   expect tab.is_visible("Salt") and tab.is_visible("Over in 1 of 2 runs")
+}
+
+test "a new poem's times can have fractions, and a backup brings them back" {
+  tab = open_tab("/")
+  tab.click("Poems")
+  add_poem(tab, "Last Call", ["Rosa"], [], "2:51.2,3:24.75, 3:06")
+  if each("at once", "from a backup") == "from a backup" {
+    backup = download_backup(tab)
+    tab.click("Team")
+    tab.click("Start an empty team")
+    tab.click("Clear it all")
+    choose_backup(tab, backup)
+    tab.click("Restore it")
+    tab.click("Poems")
+  }
+
+  tab.click("Rehearse Last Call")
+  expect tab.texts(css(".runs span")) == ["2:51", "3:25", "3:06"]
+  expect tab.texts(css("dialog .overtime")) == ["Over in 1 of 3 runs"]
 }

@@ -1,10 +1,30 @@
-import test_tabs { css, open_tab, wait }
-import ./helpers { open_touch_screen, rehearse }
+import test_tabs { BrowserTab, css, open_tab, wait }
+import ./helpers { offered, open_touch_screen, rehearse }
 
 with test_tabs
 
+const moth = "The Moth Explains Himself"
+
+fn add_runs(tab: BrowserTab, times: Str) {
+  tab.type("Type a time", times)
+  tab.click("Add run")
+}
+
+// The runs as they're shown, and then how many were over.
+fn shown(tab: BrowserTab) -> List<Text> {
+  tab.texts(css(".runs span")) + tab.texts(css("dialog .overtime"))
+}
+
+// Leaves the rehearsals for the Bout screen.
+fn never_over(tab: BrowserTab) -> List<Text> {
+  tab.click("Done")
+  tab.click("Bout")
+  tab.click("Never over")
+  offered(tab)
+}
+
 test "typed runs are counted at once, here and in the bout" {
-  tab = rehearse("The Moth Explains Himself")
+  tab = rehearse(moth)
   tab.type("Type a time", "3:10 3:11 3.11")
   tab.click("Add run")
   expect tab.texts(css(".runs span")) == ["3:10", "3:11", "3:11"] and tab.is_disabled("Add run")
@@ -24,7 +44,7 @@ test "a run that's removed no longer counts, and a double click removes only one
 }
 
 test "an unclear time records nothing, and isn't dropped without asking" {
-  tab = rehearse("The Moth Explains Himself")
+  tab = rehearse(moth)
   tab.type("Type a time", "3:05 305")
   tab.click("Add run")
   expect tab.is_visible("“305” isn't a time. Write minutes and seconds, such as 3:05.")
@@ -38,7 +58,7 @@ test "an unclear time records nothing, and isn't dropped without asking" {
 }
 
 test "the grace starts just after the limit, and takes in its own last second" {
-  tab = rehearse("The Moth Explains Himself")
+  tab = rehearse(moth)
   tab.type("Type a time", "3:00 3:01 3:10 3:11")
   tab.click("Add run")
   expect tab.texts(css(".runs .pace-in_grace span")) == ["3:01", "3:10"]
@@ -69,4 +89,67 @@ test "the rehearsals stay closed when another tab deletes their poem and then un
   expect tab.has_text(css("tr", showing: "Fire Drill"), "Over in 0 of 6 runs")
   tab.click("Rehearse Fire Drill")
   expect tab.count(css(".runs li")) == 6
+}
+
+test "a time with tenths is a run like any other" {
+  tab = rehearse(moth)
+  add_runs(tab, "2:58.4")
+  expect shown(tab) == ["2:58", "Over in 0 of 1 run"] and never_over(tab).has(moth)
+}
+
+test "a phone's times are shown to the nearest second, here and on the card" {
+  tab = rehearse(moth)
+  add_runs(tab, "2:58.5 03:14.62 3:21.07")
+  expect shown(tab) == ["2:59", "3:15", "3:21", "Over in 2 of 3 runs"]
+  tab.click("Done")
+  tab.click("Bout")
+  if each("at once", "after a reload") == "after a reload" { tab.reload() }
+  tab.click("Strange")
+  expect tab.texts(css(".choice .timings p > *")) == ["Over in 2 of 3 runs", "2:59 to 3:21"]
+  expect tab.attribute(css(".choice .timings svg"), "aria-label") == "Runs: 2:59, 3:15, 3:21"
+}
+
+test "times from a number pad can have fractions or not" {
+  tab = rehearse(moth)
+  add_runs(tab, "2.47.3 2:59.96 3,05 3.05")
+  expect shown(tab) == ["2:47", "3:00", "3:05", "3:05", "Over in 0 of 4 runs"]
+}
+
+test "a time with a bad fraction, or out of range, is named, and its entry adds nothing" {
+  tab = rehearse(moth)
+  for word in ["3:04.", "3:04.123", "3:4.5", "3:04,6", "3.5", "0:00.7", "59:59.2", "3:04.x"] {
+    for entry in [word, "2:58.4 {word}"] {
+      add_runs(tab, entry)
+      expect tab.is_visible("“{word}” isn't a time. Write minutes and seconds, such as 3:05.")
+      expect shown(tab) == ["Never timed"]
+    }
+  }
+}
+
+test "a run with a fraction can be undone, or removed" {
+  tab = rehearse("Hot Comb Gospel")
+  runs: List<Text> = ["2:54", "2:49", "3:02", "2:57", "2:52"]
+  add_runs(tab, "3:12.8")
+  expect shown(tab) == runs + ["3:13", "Over in 1 of 6 runs"]
+  expect not never_over(tab).has("Hot Comb Gospel")
+  tab.click("Undo")
+  tab.click("Poems")
+  tab.click("Rehearse Hot Comb Gospel")
+  expect shown(tab) == runs + ["Over in 0 of 5 runs"]
+  add_runs(tab, "3:12.8")
+  tab.click("Remove run 6, 3:13")
+  expect shown(tab) == runs + ["Over in 0 of 5 runs"]
+}
+
+test "a run that's a fraction past the cutoff is over, although it's shown as the cutoff" {
+  tab = rehearse(moth)
+  add_runs(tab, "3:00.4 3:10.0 3:10.4")
+  tab.reload()
+  tab.click("Poems")
+  tab.click("Rehearse {moth}")
+  expect shown(tab) == ["3:00", "3:10", "3:10", "Over in 1 of 3 runs"]
+  expect tab.texts(css(".runs .pace-in_grace span")) == ["3:00", "3:10"]
+  expect tab.texts(css(".runs .pace-over span")) == ["3:10"]
+  expect tab.attribute(css("dialog rect.pace-over"), "y") == "-2"
+  expect not never_over(tab).has(moth)
 }

@@ -52,6 +52,8 @@ test "a group piece that's owed takes the last round" {
 test "rules that make no sense are refused, and Cancel forgets them" {
   (field, typed, problem) = each(
     ("Time limit", "3", "Write the time limit as minutes and seconds, such as 3:00."),
+    ("Time limit", "2:30.5", "Write the time limit as minutes and seconds, such as 3:00."),
+    ("Seconds of grace", "5.5", "The grace has to be from 0 to 60 seconds."),
     ("Seconds of grace", "", "The grace has to be from 0 to 60 seconds."),
     ("Seconds of grace", "61", "The grace has to be from 0 to 60 seconds."),
     ("Fewest group pieces", "3", "Those rules ask for more group pieces than they allow."),
