@@ -3,7 +3,7 @@
 A backstage finder for a poetry slam coach, who has a minute between rounds to pick what goes on next. It runs in the browser, with no server, and opens without a signal after the first visit.
 
 - **Bout.** Tap anyone who's away, and then the mood that the room needs. Each poem that can go on shows how often it ran over in rehearsal, which poems it would rule out, and what it leaves for later. Tap one to see the reasons and a way to finish the bout, and to mark it performed. *Edit rules* sets the time limit, the rounds and the appearances. *Start a tournament* is above the set list, and earlier bouts are below the rules.
-- **Poems.** Add solos and group pieces. Type their rehearsal times, or use the stopwatch. In a tournament, hold poems for a later bout.
+- **Poems.** Add solos and group pieces. Type their rehearsal times as a phone gives them, or use the page's stopwatch. In a tournament, hold poems for a later bout.
 - **Team.** Add poets, and download a backup to keep or to move to your phone.
 
 The first visit has a sample team, one round into a bout. Tap *Fierce* to see why its most punctual poem is the wrong one. Undo takes back any change to the team, the bout or the tournament, until you reload or make one in another tab.
@@ -26,10 +26,11 @@ Under *Rehearse* and in a new poem's form, a time can be written in any of these
 | With a comma, on a number pad | `3,05` | `2,47.3` | `3,14.62` |
 
 - Minutes have one or two digits, and seconds have two, so `3.5` is refused. Only a full stop starts a fraction, which has one or two digits. A time has to be from 0:01 to 59:59 as typed, so `0:00.7` and `59:59.2` are refused.
-- Several times can be typed at once, with spaces or commas between them. One that's written with a comma needs spaces. If any is refused, the message names it, and none is added.
+- Several times can be typed at once, with spaces or commas between them. A time such as `3,05` can't have another comma beside it. If any is refused, the message names it, and none is added.
 - A run is shown to the nearest second, and a half goes up: 2:58.4 shows as 2:58, and 2:58.5 as 2:59.
 - **A run is kept and judged as it was typed.** So by default 3:10.4 shows as 3:10 and is over, as it would be on the page's own stopwatch. Otherwise *Never over* could show a poem that had run over.
 - The bout's time limit and grace are typed in whole seconds.
+- A tab that's been open since before the page took fractions still reads the notebook, and counts the same runs as over. If it saves, each run with a fraction is rounded up for good, so reload it.
 
 ## Tournaments
 
@@ -48,7 +49,7 @@ Under *Rehearse* and in a new poem's form, a time can be written in any of these
 - A backup is refused if its earlier bouts or holds have a poem that it lacks. A notebook or a backup from before there were tournaments opens with none.
 - If the saved notebook can't be read, the page opens with the sample. Every screen has a warning, through changes, restores and reloads, until the coach discards that text. She can download it exactly as it was saved, which discards nothing. Discarding asks first, can't be undone, and leaves the team on screen as it is. Text that an earlier visit set aside is offered too. **If it happens twice, only the later text is kept.** If the browser has no room to set the text aside, it stays where it is, and the page says that changes aren't being saved.
 - A poem that breaks a rule can't be marked. **To record one that went on anyway,** loosen that rule under *Edit rules*, mark its absent poet as here, or let the bouts that spent it be repeated. Mark the poem, and then put the rule, the absence or the switches back. If a poem went on twice, add it again under another title, and mark that.
-- Unknown fields in a backup are ignored, so misspelling `rehearsals` in a hand-edited file drops those runs.
+- Unknown fields in a backup are ignored, so misspelling `rehearsals` in a hand-edited file drops those runs. That list is in whole seconds, rounded up. If a poem has a run with a fraction, `exact_rehearsals` has all its runs as typed, and the two lists have to agree.
 - A limit that was tightened too late gets a warning above the poems, and a title that was saved twice gets one on every screen. Neither warning changes what's offered. Both are described below.
 
 ## The rules that it keeps
@@ -61,7 +62,7 @@ These hold for every team, bout and setting of the rules, whenever the call retu
 
 1. **No poem is offered twice in a bout, with an absent performer, or while it's spent.** Every poem that the rules do allow is offered, once.
 2. **A choice is a dead end exactly when the remaining rounds couldn't be filled after it.** Every other choice comes with a lineup that fills them within the rules.
-3. **Overtime counts come exactly from the recorded rehearsals.** A count is the number of runs that were longer than the limit plus the grace, out of all the runs.
+3. **Overtime counts come exactly from the recorded rehearsals.** A count is the number of runs that were longer than the limit plus the grace, even by a hundredth, out of all the runs.
 4. **A choice rules out exactly the other poems that the rules would stop allowing, and those that it would turn into dead ends.** A choice that's a dead end itself lists only the first kind.
 5. **It leaves exactly the poems that are in some way of finishing the bout.** No poem is counted twice.
 6. **A mood is called lost only if no way of finishing has it,** and always if one did before the choice. Dead ends show no lost moods, and this leaves them out.
@@ -88,18 +89,25 @@ A warning is called for exactly when the bout can't be filled, or can't end with
 17. **Next bout keeps the set list as it was, and spends its poems along with those that were spent already.** It's refused exactly when the set list is empty, or the bout's number, set list or open rounds aren't those that the coach was asked about. Reopening puts the latest set list back, and never over a performed poem. Neither changes the team, the rules, the absences or the holds. New bout is refused in a tournament.
 18. A switch changes no set list and no other switch. Holding or releasing a poem changes no other hold. Starting or ending a tournament leaves the team and the current bout as they are.
 
+**Rehearsal times** (timing.stet and poem.stet):
+
+19. A run is rounded to the nearest second for showing, and a half goes up. That each screen shows it so is only tested.
+20. A single time that would be accepted as a time limit means the same as a run. Reading fractions, and splitting an entry into times, are only tested.
+21. Putting a poem into its saved form and back changes nothing, and a run that's rounded up there is past just the same cutoffs. Writing that form as text is only tested.
+
 Five claims in app.stet cover every screen: `unread.discard` is called only after the coach has said yes, only a backup that passes 11 reaches `state.restore`, a single poem or poet is only removed by a function that's proved to keep those in 13, and `Bout.start_over` is only reached through New bout and Next bout. Undo, a restore and an empty team replace the whole notebook, and the last three claims leave them out. They rely on Stet's experimental model of a page.
 
 ### Checked when data is read
 
-A backup or a saved notebook can't be read if it repeats an id or a performance, casts a poet who isn't on the team, or has a number out of range. The checks in 11 are made only on a backup. So a notebook that was saved with a title twice, before backups were checked, still opens and offers both poems, and its own backups are refused for as long as the titles match. Every screen warns of that until the coach mends it. It's proved that a repeat is found whenever there is one.
+A backup or a saved notebook can't be read if it repeats an id or a performance, casts a poet who isn't on the team, has a number out of range, or has a poem whose two lists of runs disagree. The checks in 11 are made only on a backup. So a notebook that was saved with a title twice, before backups were checked, still opens and offers both poems, and its own backups are refused for as long as the titles match. Every screen warns of that until the coach mends it. It's proved that a repeat is found whenever there is one.
 
 ### Only tested
 
 - That the latest text that couldn't be read can be downloaded, unchanged, until it's discarded. unread.tests plays random sessions in two tabs.
 - What the page draws, including both flags, the *Held* labels, the bouts' numbers, the warnings, the charts, the wording of the reasons, and the adding up of "Rules out N". Page tests read them back against answers that were worked out by hand.
 - That each button and form passes the right poem, poet and times to the proved functions, and that a restore is passed the warning that was drawn.
-- The order of the poems, reading a typed time, the stopwatch, Undo, saving, asking before a dialog's input is lost, that a closed dialog stays closed, double presses, that a backup reads back as it was written, that one from before tournaments opens, and two tabs at once.
+- The order of the poems, reading a typed time, the stopwatch, Undo, saving, asking before a dialog's input is lost, that a closed dialog stays closed, double presses, that a backup reads back as it was written, that one from before tournaments or fractions opens, and two tabs at once.
+- That an entry which could be typed before fractions means what it did, against a separate reader in timing.tests, and that an entry with a refused time adds none.
 - That at 390 by 800, with five poets and no warning, the first card's title, count and flag show without scrolling in each of four rounds. That's tried with a title of two lines and names that take three rows. Longer ones could still push the flag out of view.
 
 Two slow models check the rules a second way. choices.tests plays random bouts against one that tries every order of every poem. notebook.tests plays random nights against one that keeps its own records. Those start with one to seven poets, and have up to ten poems and one to six rounds. Between rounds, poets leave and return, the rules change, and poems are added, recast, timed, deleted and taken back. Other nights have tournaments too, with bouts ended and reopened, switches turned, and poems held and released.
