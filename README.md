@@ -56,46 +56,54 @@ Under *Rehearse* and in a new poem's form, a time can be written in any of these
 
 ### Proved
 
-These hold for every team, bout and setting of the rules, whenever the call returns. Nothing proves that it won't panic.
+These hold for every team, bout and setting of the rules. They share three gaps:
+
+- They're about what the page works out and records. Drawing it, saving it, and tying each button to the right poem or poet are only tested.
+- Undo, a restore and *Start an empty team* replace the whole notebook. They aren't "edits" below, and can remove or bring back anything. Only 11 and 12 limit a restore.
+- Nothing proves that the page won't stop with an error before it has an answer.
 
 **The list that the Bout screen draws from** (choices.stet). In all of these, a spent poem counts as one that the rules don't allow:
 
 1. **No poem is offered twice in a bout, with an absent performer, or while it's spent.** Every poem that the rules do allow is offered, once.
 2. **A choice is a dead end exactly when the remaining rounds couldn't be filled after it.** Every other choice comes with a lineup that fills them within the rules.
 3. **Overtime counts come exactly from the recorded rehearsals.** A count is the number of runs that were longer than the limit plus the grace, even by a hundredth, out of all the runs.
-4. **A choice rules out exactly the other poems that the rules would stop allowing, and those that it would turn into dead ends.** A choice that's a dead end itself lists only the first kind.
+4. **A choice rules out exactly the other poems that the rules would stop allowing, and those that it would turn into dead ends.** A dead end lists only the first kind.
 5. **It leaves exactly the poems that are in some way of finishing the bout.** No poem is counted twice.
-6. **A mood is called lost only if no way of finishing has it,** and always if one did before the choice. Dead ends show no lost moods, and this leaves them out.
+6. **A choice says "nothing funny" only if no way to finish after it has a funny poem,** and always says so if it takes away the last such way. That goes for every mood. A dead end, or a choice for the last round, says nothing of moods.
 
-A warning is called for exactly when the bout can't be filled, or can't end within every limit. If a limit was tightened too late, the lineups in 2 only avoid making that worse.
+The page finds out exactly when the bout can't be filled, or can't end within every limit. It shows that warning only while a round is open, so **a full bout that broke a limit gets none.** If a limit was tightened too late, the lineups in 2 only avoid making that worse.
 
-"The rules" means `Bout.permits`, which does its own counting and shares no helper with the code. By it, each reason why a poem can't go on is true. As a check on the rules themselves, it's proved that marking a poem never takes a team that's within all the limits past one. The mood and risk filters match a choice exactly when their buttons say so (wish.stet).
+Each reason why a poem can't go on is true, and marking a poem never takes a team that's within all the limits past one. The mood and risk filters keep exactly the poems that their buttons describe (wish.stet). For the proofs, "the rules" are written out a second time in `Bout.permits`, which shares no helper with the code that it checks.
 
 **What the notebook records** (notebook.stet, team.stet and bout.stet):
 
 7. **A poem can be marked exactly when the rules allow it and it isn't spent.** That adds it to the set list with the cast that it has then, and changes nothing else. Taking it back, marking a poet away and starting a new bout also change only what they're about.
 8. **Adding runs appends just those runs to just that poem.** Removing one takes out just that run, or nothing if a different time is now in its place. No other edit to the team changes a poem's runs, and only editing that poem changes its cast.
-9. **A poem is accepted exactly when it has a title of its own and performers from the team,** and is recorded with the performers and moods that were given. **A form never overwrites what the coach hasn't seen.** If another tab has changed that poem, name or set of rules since the form opened, it's refused. So is deleting a poem that has changed since she was asked.
+9. **A poem is accepted exactly when it has a title of its own and performers from the team,** and is recorded with the performers and moods that were given. **A form never overwrites what the coach hasn't seen.** If another tab has changed that poem, name or set of rules since the form opened, it's refused. So is deleting a poem that has changed since she was asked. That each form remembers what it opened with is only tested.
 10. **No edit to the team makes two titles, or two poets' names, the same,** if none were before. Case, extra spaces, invisible characters and the style of quotes, dashes and ellipses don't count. That the comparison ignores just those is only tested.
-11. **A backup is accepted exactly when it can be read, has no blank or repeated title or name, has every poem that's on its set list, in its earlier bouts or held, and leaves a clean record for the next poet to join.** In looking for repeats here, only case and spaces at either end are ignored, so that older backups still restore.
-12. **A restore never turns a poem that's on the set list or spent into one that's neither, or makes an absent poet present, under the same title or name, unless its warning had that title or name.** The warning has no others. Titles and names are compared as in 10. A restore replaces everything if its warning is up to date, and otherwise changes nothing.
+11. **A backup is accepted exactly when it can be read, has no blank or repeated title or name, has every poem that's on its set list, in its earlier bouts or held, and wouldn't make the next poet who's added start out as away or as having performed.** In looking for repeats here, only case and spaces at either end are ignored, so that older backups still restore.
+12. **A restore warns of exactly the performed or spent poems that the backup has as unused, and the absent poets that it has as here.** It goes by titles and names, compared as in 10. So **it doesn't warn of a poem or poet that was renamed, or that the backup lacks,** though their rounds are forgotten too. Nor does it warn of a spent poem that's on the backup's set list. A restore replaces everything if its warning is up to date, and otherwise changes nothing.
 13. **No edit to the team removes a poet who's on the set list or in an earlier bout.** Removing a poet is refused exactly when they performed in one of those rounds, or are still in a poem. A poem from one of those rounds isn't deleted either.
 
 **Tournaments** (notebook.stet and choices.stet):
 
-14. **A spent poem is in no lineup, and isn't among those that a choice leaves.** The bout that's found for its reason is the latest that has it and may not be repeated.
+14. **A spent poem is in no lineup, and isn't among those that a choice leaves.** The reason names the latest bout that has it and may not be repeated.
 15. **A choice needs a held poem exactly when the later rounds can be filled, and every way to fill them uses one.** Its lineup has a held poem then, and only then. 1 to 6 hold whatever is held.
 16. **No edit to the team or the bout's rules changes which poems are spent.** That depends only on the earlier bouts and their switches.
 17. **Next bout keeps the set list as it was, and spends its poems along with those that were spent already.** It's refused exactly when the set list is empty, or the bout's number, set list or open rounds aren't those that the coach was asked about. Reopening puts the latest set list back, and never over a performed poem. Neither changes the team, the rules, the absences or the holds. New bout is refused in a tournament.
-18. A switch changes no set list and no other switch. Holding or releasing a poem changes no other hold. Starting or ending a tournament leaves the team and the current bout as they are.
+18. Turning a bout's *May be repeated* switch changes no set list and no other switch. Holding or releasing a poem changes no other hold. Starting or ending a tournament leaves the team and the current bout as they are.
 
 **Rehearsal times** (timing.stet and poem.stet):
 
-19. A run is rounded to the nearest second for showing, and a half goes up. That each screen shows it so is only tested.
-20. A single time that would be accepted as a time limit means the same as a run. Reading fractions, and splitting an entry into times, are only tested.
-21. Putting a poem into its saved form and back changes nothing, and a run that's rounded up there is past just the same cutoffs. Writing that form as text is only tested.
+19. A run is rounded to the nearest second for showing, and a half goes up.
+20. A time in whole seconds, such as `3:05`, is read the same way for a run as for the time limit. **That any typed time is read correctly, with a fraction or without, is only tested.**
+21. The form in which a poem is saved keeps all of it, including each run's fraction. Rounding a run up to a whole second never changes whether it's over. Writing that form as text, and reading it back, are only tested.
 
-Five claims in app.stet cover every screen: `unread.discard` is called only after the coach has said yes, only a backup that passes 11 reaches `state.restore`, a single poem or poet is only removed by a function that's proved to keep those in 13, and `Bout.start_over` is only reached through New bout and Next bout. Undo, a restore and an empty team replace the whole notebook, and the last three claims leave them out. They rely on Stet's experimental model of a page.
+**On every screen** (app.stet). These rely on Stet's experimental model of a page:
+
+22. Only a backup that passes 11 is restored.
+23. No edit deletes a poem or removes a poet without the checks in 13. None but *New bout* and *Next bout* starts a bout over.
+24. *Discard the text* asks before it erases a saved notebook that can't be read. That nothing else erases the latest such text is only tested.
 
 ### Checked when data is read
 
