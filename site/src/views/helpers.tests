@@ -63,6 +63,12 @@ pub fn set_rule(tab: BrowserTab, field: Str, typed: Str) {
   tab.click("Save rules")
 }
 
+pub fn add_poet(tab: BrowserTab, name: Str) {
+  tab.click("Team")
+  tab.type("New poet's name", name)
+  tab.click("Add poet")
+}
+
 pub fn pick_performer(tab: BrowserTab, name: Str) {
   tab.type(css("#performers"), name)
   tab.click(css("[role=option]", text: name))

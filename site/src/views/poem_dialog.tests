@@ -1,7 +1,26 @@
-import test_tabs { css, open_tab }
-import ./helpers { add_poem, choose_backup, download_backup, offered, perform, pick_performer }
+import test_tabs { BrowserTab, css, open_tab }
+import ./helpers {
+  add_poem, add_poet, choose_backup, download_backup, offered, perform, pick_performer,
+}
 
 with test_tabs
+
+fn start_poem(tab: BrowserTab, title: Str) {
+  tab.click("Poems")
+  tab.click("Add a poem")
+  tab.type("Title", title)
+}
+
+fn enter_performer(tab: BrowserTab, typed: Str) {
+  tab.type(css("#performers"), typed)
+  tab.press("enter")
+}
+
+// The performers that the repertoire lists for a poem.
+fn cast_of(tab: BrowserTab, title: Str) -> Text {
+  at = tab.texts(css("td .title b")).find(title) else panic("{title} isn't in the repertoire")
+  tab.texts(css("td .cast"))[at]
+}
 
 test "a new poem is offered under its moods, with its overtime" {
   tab = open_tab("/")
@@ -126,4 +145,20 @@ test "a new poem's times can have fractions, and a backup brings them back" {
   tab.click("Rehearse Last Call")
   expect tab.texts(css(".runs span")) == ["2:51", "3:25", "3:06"]
   expect tab.texts(css("dialog .overtime")) == ["Over in 1 of 3 runs"]
+}
+
+test "Enter casts the poet whose whole name was typed, and otherwise the first who's listed" {
+  (entries, cast) =
+    each(("Ani", "Ani"), ("ani ", "Ani"), ("Ima", "Imani"), ("Ani/Ani", "Ani"), ("Ann", "Ann"))
+  tab = open_tab("/")
+  for name in ["Ani", "Joanna", "Ann"] { add_poet(tab, name) }
+  start_poem(tab, "Night Bus")
+  for typed in entries.split('/') { enter_performer(tab, typed) }
+  tab.click("Save poem")
+  expect cast_of(tab, "Night Bus") == cast
+
+  tab.click("Bout")
+  expect offered(tab).has("Night Bus")
+  tab.click("{cast} is here")
+  expect not offered(tab).has("Night Bus")
 }
