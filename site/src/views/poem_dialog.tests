@@ -1,7 +1,12 @@
+import json
+import random
 import test_tabs { BrowserTab, css, open_tab }
+import unicode
+import ../model/notebook { Notebook }
 import ./helpers {
   add_poem, add_poet, choose_backup, download_backup, offered, perform, pick_performer,
 }
+import ./wording { joined }
 
 with test_tabs
 
@@ -161,4 +166,39 @@ test "Enter casts the poet whose whole name was typed, and otherwise the first w
   expect offered(tab).has("Night Bus")
   tab.click("{cast} is here")
   expect not offered(tab).has("Night Bus")
+}
+
+// A search for any of these finds another too.
+const nested_names: List<Text> = ["Ann", "Anna", "Joanna", "Jo", "Jó", "Jo Ann", "D'Jo"]
+
+fn respell(edit rng: random.Rng, name: Str) -> Text {
+  match rng.below(4) {
+    0 => unicode.upper(name)
+    1 => " {name.replace(" ", "  ")} "
+    2 => "\u{200b}{name.replace("'", "’")}"
+    else => name
+  }
+}
+
+test "in any team, whole names and Enter cast just those poets, however they're typed" {
+  set_time_limit(120s)
+  var rng = random.new(each(0..12)), names = copy nested_names, notebook = Notebook.blank()
+  rng.shuffle(edit names)
+  for name in names { notebook.team.add_poet(name) }
+  tab = open_tab("/")
+  tab.store(:unsent, "notebook", json.encode(notebook))
+  start_poem(tab, "Salt")
+
+  meant = List.filled_by(4, _ => names[rng.below(names.size)])
+  for name in meant {
+    tab.type(css("#performers"), respell(edit rng, name))
+
+    // Coming back from another field leaves the list closed.
+    if rng.below(4) == 0 { tab.focus("Title") }
+    tab.press_in(css("#performers"), "enter")
+    expect tab.value(css("#performers")) == "" and tab.is_focused(css("#performers"))
+  }
+
+  tab.click("Save poem")
+  expect cast_of(tab, "Salt") == joined(names.filter(name => meant.has(name)))
 }
