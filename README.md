@@ -15,6 +15,10 @@ It's written in Stet, whose pages are experimental. It has only been tried in Ch
     stet prove          # proves the claims
     stet release        # writes the site to site/dist
 
+## Titles and names
+
+- Under *Performers*, a poet's whole name and Enter pick that poet, or nobody else if they're picked already. For anything else, Enter picks the first poet who's listed.
+
 ## Rehearsal times
 
 Under *Rehearse* and in a new poem's form, a time can be written in any of these ways:

@@ -139,6 +139,16 @@ fn Team.is_name_taken(self, id: PoetId, name: Str) -> Bool {
 
 pub fn Team.poem(self, id: PoemId) -> Poem? { @poems.first_where(poem => poem.id == id) }
 
+// An old team may have two names that read the same, so the closer spelling comes first.
+pub fn Team.poet_named(self, typed: Str) -> Poet? {
+  claim (result is none) == every poet in @poets { reading_key(poet.name) != reading_key(typed) }
+  claim if result is some(poet) { @poets.has(poet) and reading_key(poet.name) == reading_key(typed) }
+
+  named = @poets.filter(poet => is_same_name(poet.name, typed))
+  named.first_where(poet => unicode.name_key(poet.name) == unicode.name_key(typed))
+    else named.first()
+}
+
 // A round that has been performed can name a poet who has left since.
 pub fn Team.name_of(self, id: PoetId) -> Text {
   @poets.first_where(poet => poet.id == id)?.name else "A former poet"

@@ -202,3 +202,16 @@ test "in any team, whole names and Enter cast just those poets, however they're 
   tab.click("Save poem")
   expect cast_of(tab, "Salt") == joined(names.filter(name => meant.has(name)))
 }
+
+test "a poet whose name has another's in it can still be picked" {
+  tab = open_tab("/")
+  add_poet(tab, "Ani")
+  start_poem(tab, "Night Bus")
+  enter_performer(tab, "Ani")
+  tab.type(css("#performers"), "Ani")
+  expect tab.texts(css("[role=option]")) == ["Ani (already picked)", "Imani"]
+  tab.press("down")
+  tab.press("enter")
+  tab.click("Save poem")
+  expect cast_of(tab, "Night Bus") == "Imani and Ani"
+}
