@@ -4,7 +4,7 @@ import test_tabs { BrowserTab, css, open_tab }
 import unicode
 import ../model/notebook { Notebook }
 import ./helpers {
-  add_poem, add_poet, choose_backup, download_backup, offered, perform, pick_performer,
+  add_poem, add_poet, choose_backup, download_backup, next_bout, offered, perform, pick_performer,
 }
 import ./wording { joined }
 
@@ -214,4 +214,26 @@ test "a poet whose name has another's in it can still be picked" {
   tab.press("enter")
   tab.click("Save poem")
   expect cast_of(tab, "Night Bus") == "Imani and Ani"
+}
+
+test "a spent poem can't be entered again with other punctuation" {
+  tab = open_tab("/")
+  tab.click("New bout")
+  tab.click("Clear the set list")
+  tab.click("Start a tournament")
+  tab.click("Poems")
+  add_poem(tab, "Dear Mom—Again", ["Rosa"], [], "")
+  tab.click("Bout")
+  perform(tab, "Dear Mom—Again")
+  next_bout(tab)
+
+  tab.click("Poems")
+  for title in ["Dear Mom--Again", "Dear Mom - Again", "dear mom, again"] {
+    add_poem(tab, title, ["Rosa"], [], "")
+    expect tab.is_visible("There's already a poem with that title.")
+    tab.click("Cancel")
+  }
+
+  add_poem(tab, "Dear Mom Again 2", ["Rosa"], [], "")
+  expect tab.is_visible("16 poems")
 }
