@@ -142,7 +142,9 @@ pub fn Team.poem(self, id: PoemId) -> Poem? { @poems.first_where(poem => poem.id
 // An old team may have two names that read the same, so the closer spelling comes first.
 pub fn Team.poet_named(self, typed: Str) -> Poet? {
   claim (result is none) == every poet in @poets { reading_key(poet.name) != reading_key(typed) }
-  claim if result is some(poet) { @poets.has(poet) and reading_key(poet.name) == reading_key(typed) }
+  claim if result is some(poet) {
+    @poets.has(poet) and reading_key(poet.name) == reading_key(typed)
+  }
 
   named = @poets.filter(poet => is_same_name(poet.name, typed))
   named.first_where(poet => unicode.name_key(poet.name) == unicode.name_key(typed))
@@ -160,7 +162,16 @@ pub fn Team.safest_first(self, cutoff: Int) -> List<Poem> {
   @poems.sorted_by(poem => count_overtime(poem.rehearsals, cutoff).rank())
 }
 
+// A poet needs a name of their own, even in an old team that has another name twice.
+pub spec fn Team.accepts_name(self, typed: Str, renamed: PoetId?) -> Bool {
+  name = unicode.trim(typed)
+  not name.is_empty() and every poet in @poets {
+    poet.id == renamed or reading_key(poet.name) != reading_key(name)
+  }
+}
+
 pub fn Team.add_poet(edit self, name: Str) -> ignorable PoetId {
+  claim succeeds == (old self).accepts_name(name, none)
   claim if succeeds { not (old self).has_issued(result) }
   claim if succeeds {
     @poets == old @poets + [Poet { id: result, name: unicode.trim(name) }]
@@ -174,6 +185,7 @@ pub fn Team.add_poet(edit self, name: Str) -> ignorable PoetId {
 
 // `seen` is the poet as the form showed them, since another tab may have renamed them meanwhile.
 pub fn Team.rename_poet(edit self, seen: Poet, name: Str) {
+  claim succeeds == ((old @poets).has(seen) and (old self).accepts_name(name, seen.id))
   claim every was in old @poets { was == seen or @poets.has(was) }
   claim if succeeds { @poets.has(Poet { id: seen.id, name: unicode.trim(name) }) }
 

@@ -61,18 +61,17 @@ test "a stale list doesn't remove a run that's only shown as the same time" {
   expect team.poems[0].rehearsals == [185, 191, 185, 190.4]
 }
 
+const apostrophes = "´`ʼʻʽʹʾʿˈˊ\u{2cb}΄᾽᾿ꞌꞋ\u{ff40}❛❜"
+
 // Each row has the ways in which a keyboard, or a paste from a document, may write one thing.
 const spellings: List<List<Text>> = [
-  ["'", "’", "‘", "ʼ"],
-  ["\"", "“", "”"],
-  ["-", "‐", "‑", "–", "—"],
-  ["...", "…"],
-  [" ", "  ", "\t", "\u{a0}", " \u{200b} "],
+  [" ", "  ", "\t", "\u{a0}", " \u{200b} ", "'", "’", "´", "„", "--", " — ", "…", " . . . ", "?"],
   ["", "\u{ad}", "\u{200b}"],
   ["é", "É", "e\u{301}"],
   ["e", "E"],
-  ["?"],
-  ["!"],
+  ["2"],
+  ["+"],
+  ["🎤"],
 ]
 
 fn spell(edit rng: random.Rng, rows: [Int]) -> Text {
@@ -85,17 +84,73 @@ fn is_refused(team: Team, change: fn(edit Team) fails Refusal) -> Bool {
   false
 }
 
-test "a title or a name is taken exactly when it reads the same as another" (seed: u32) {
-  var rng = random.new(seed), team = small_team()
-  rows = List.filled_by(3, _ => rng.below(spellings.size))
-  other_rows = rows.map(row => if rng.below(4) == 0 { rng.below(spellings.size) } else { row })
-  (first, second) = (spell(edit rng, rows), spell(edit rng, other_rows))
+// Tries every edit that takes a title or a name.
+fn expect_clash(first: Str, second: Str, is_same: Bool) {
+  var team = small_team()
   team.add_poet(first)
   team.add_poem(Details { title: first, cast: [ana] }, [])
 
-  (details, is_same) = (Details { title: second, cast: [bo] }, rows == other_rows)
+  details = Details { title: second, cast: [bo] }
   expect is_refused(team, it => _ = it.add_poem(details, [])) == is_same
   expect is_refused(team, it => it.revise_poem(salt, Details.of(team.poems[0]), details)) == is_same
   expect is_refused(team, it => _ = it.add_poet(second)) == is_same
   expect is_refused(team, it => it.rename_poet(team.poets[1], second)) == is_same
+}
+
+test "a title or a name is taken exactly when it reads the same as another" (seed: u32) {
+  var rng = random.new(seed)
+  rows = List.filled_by(3, _ => rng.below(spellings.size))
+  other_rows = rows.map(row => if rng.below(4) == 0 { rng.below(spellings.size) } else { row })
+  expect_clash(spell(edit rng, rows), spell(edit rng, other_rows), rows == other_rows)
+}
+
+test "every punctuation mark in Unicode, and every apostrophe, counts as a space" {
+  set_time_limit(120s)
+  var marks = Text(apostrophes)
+  for range in (unicode.category_ranges("P") else panic("no such category")).chunks(2) {
+    for code in range[0]..=range[1] { marks.push_char(Char(code)) }
+  }
+
+  expect marks.char_count() > 800
+  for mark in marks.chars {
+    expect_clash("up down", "{mark}up{mark}down {mark}{mark}", true)
+    expect_clash("updown", "up{mark}down", false)
+  }
+}
+
+test "these pairs read the same" {
+  (first, second) = each(
+    ("\"Home\"", "„Home“"),
+    ("Home", "Home?"),
+    ("\"Casa\"", "«Casa»"),
+    ("Mama's", "Mama´s"),
+    ("A-B", "A\u{2015}B"),
+    ("Wait…", "Wait . . ."),
+    ("Mary-Jo", "Mary Jo"),
+    ("?", "?"),
+  )
+  expect_clash(first, second, true)
+}
+
+test "these pairs don't" {
+  (first, second) = each(("Re-sign", "Resign"), ("Papa", "Papá"), ("3 A.M.", "3 AM"), ("?", "!"))
+  expect_clash(first, second, false)
+}
+
+test "in a title that's all punctuation, the marks count, and their style doesn't" {
+  rows: List<List<Text>> = [
+    ["'", "’", "‘", "ʼ"],
+    ["\"", "“", "”"],
+    ["-", "‐", "‑", "–", "—"],
+    ["...", "…"],
+    ["? !", "?  !", "?\u{200b} !"],
+    ["?!"],
+    ["--"],
+    ["´"],
+  ]
+  for row in rows {
+    for other_row in rows {
+      for second in other_row { expect_clash(row[0], second, row == other_row) }
+    }
+  }
 }

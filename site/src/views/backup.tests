@@ -81,6 +81,21 @@ test "a backup whose titles differ only in an apostrophe still restores" {
   expect offered(tab).has("Ode to My Father’s Voicemail")
 }
 
+test "a backup whose titles or names differ only in punctuation restores, and opens again" {
+  tab = open_tab("/")
+  backup = json.encode(sample_notebook())
+    .replace("Fire Drill", "Home")
+    .replace("Random Screening", "Home?")
+    .replace("Rosa", "Mary-Jo")
+    .replace("Theo", "Mary Jo")
+  choose_backup(tab, backup)
+  tab.click("Restore it")
+  tab.reload()
+  tab.click("Poems")
+  expect tab.is_visible("14 poems") and tab.is_visible("Home") and tab.is_visible("Home?")
+  expect tab.count(css(".repeat")) == 2 and download_backup(tab) == backup
+}
+
 test "a team that was saved with a title twice still opens, and can be mended" {
   tab = open_tab("/")
   saved = json.encode(sample_notebook()).replace("Hot Comb Gospel", "FIRE DRILL")
