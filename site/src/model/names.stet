@@ -1,9 +1,20 @@
 // Compares titles and names as a coach reads them, whichever keyboard they came from.
 import unicode
 
-// Two names have the same key if they differ only in case, in the width of their spaces, in
-// invisible characters, or in the style of their punctuation.
-pub fn reading_key(name: Str) -> Text { plainly_typed(unicode.name_key(name)) }
+// People type these as apostrophes, though Unicode has them as accents, letters or ornaments.
+const apostrophes = "´`ʼʻʽʹʾʿˈˊ\u{02cb}\u{02ee}΄᾽᾿῾ꞌ\u{ff40}❛❜"
+
+// Two names have the same key if they have the same words, apart from case and invisible
+// characters. Punctuation counts as a space, unless there's nothing else to go by.
+pub fn reading_key(name: Str) -> Text {
+  plain = plainly_typed(unicode.name_key(name))
+  words = unicode.split_where(plain, counts_as_space).filter(word => not word.is_empty())
+  if words.is_empty() { plain } else { words.join(" ") }
+}
+
+fn counts_as_space(char: Char) -> Bool {
+  char == ' ' or unicode.category(char).label.starts_with("P") or apostrophes.contains("{char}")
+}
 
 pub fn is_same_name(one: Str, other: Str) -> Bool { reading_key(one) == reading_key(other) }
 
@@ -13,6 +24,7 @@ pub proof fn same_names_read_the_same(one: Str, other: Str) {
   claim reading_key(one) == reading_key(other)
 }
 
+// Drops invisible characters and extra spaces, and the styling of quotes, dashes and ellipses.
 fn plainly_typed(name: Str) -> Text {
   var plain = ""
   for char in name.chars {

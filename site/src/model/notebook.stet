@@ -61,7 +61,7 @@ pub fn Notebook.from_backup(text: Str) -> Notebook {
 }
 
 // This doesn't go by `reading_key`, as the forms do. A backup that the page wrote may have titles
-// that differ only in a curly quote, and it still has to restore.
+// that differ only in punctuation, and it still has to restore.
 pub spec fn Notebook.is_sound(self) -> Bool {
   @team.poems.all_distinct(poem => unicode.name_key(poem.title))
     and @team.poets.all_distinct(poet => unicode.name_key(poet.name))

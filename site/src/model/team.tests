@@ -61,7 +61,7 @@ test "a stale list doesn't remove a run that's only shown as the same time" {
   expect team.poems[0].rehearsals == [185, 191, 185, 190.4]
 }
 
-const apostrophes = "´`ʼʻʽʹʾʿˈˊ\u{2cb}΄᾽᾿ꞌꞋ\u{ff40}❛❜"
+const apostrophes = "´`ʼʻʽʹʾʿˈˊ\u{02cb}\u{02ee}΄᾽᾿῾ꞌꞋ\u{ff40}❛❜"
 
 // Each row has the ways in which a keyboard, or a paste from a document, may write one thing.
 const spellings: List<List<Text>> = [
@@ -153,4 +153,11 @@ test "in a title that's all punctuation, the marks count, and their style doesn'
       for second in other_row { expect_clash(row[0], second, row == other_row) }
     }
   }
+}
+
+test "of two poets whose names read the same, each is found by their own spelling" {
+  team =
+    json.decode<Team>(json.encode(small_team()).replace("Ana", "Mary-Jo").replace("Bo", "Mary Jo"))
+  expect team.poet_named("mary-jo")?.id == ana and team.poet_named("mary jo ")?.id == bo
+  expect team.poet_named("Mary, Jo")?.id == ana and team.poet_named("Mary") is none
 }

@@ -172,10 +172,11 @@ test "Enter casts the poet whose whole name was typed, and otherwise the first w
 const nested_names: List<Text> = ["Ann", "Anna", "Joanna", "Jo", "Jó", "Jo Ann", "D'Jo"]
 
 fn respell(edit rng: random.Rng, name: Str) -> Text {
-  match rng.below(4) {
+  match rng.below(5) {
     0 => unicode.upper(name)
     1 => " {name.replace(" ", "  ")} "
     2 => "\u{200b}{name.replace("'", "’")}"
+    3 => "{name.replace(" ", "-").replace("'", " ")}."
     else => name
   }
 }
