@@ -1,5 +1,7 @@
 import test_tabs { BrowserTab, css, open_tab, wait }
-import ./helpers { offered, open_touch_screen, rehearse }
+import ./helpers {
+  add_poem, choose_backup, download_backup, offered, open_touch_screen, recast, rehearse,
+}
 
 with test_tabs
 
@@ -152,4 +154,44 @@ test "a run that's a fraction past the cutoff is over, although it's shown as th
   expect tab.texts(css(".runs .pace-over span")) == ["3:10"]
   expect tab.attribute(css("dialog rect.pace-over"), "y") == "-2"
   expect not never_over(tab).has(moth)
+}
+
+test "a time doesn't go to the poem that a restore in another tab puts in this one's place" {
+  (tab, other) = (open_tab("/"), open_tab("/"))
+  tab.click("Poems")
+  add_poem(tab, "Last Call", ["Rosa"], [], "")
+  backup = download_backup(tab)
+  tab.click("Undo")
+  tab.click("Poems")
+  add_poem(tab, "Night Bus", ["Dev"], [], "")
+  tab.click("Rehearse Night Bus")
+  if each("typed", "stopwatch") == "typed" {
+    tab.type("Type a time", "3:24.7")
+  } else {
+    tab.click("Start")
+  }
+
+  choose_backup(other, backup)
+  other.click("Restore it")
+  expect tab.count(css("dialog")) == 0
+  other.click("Undo")
+  expect tab.count(css("dialog")) == 0
+  choose_backup(other, backup)
+  other.click("Restore it")
+  tab.click("Rehearse Last Call")
+  expect shown(tab) == ["Never timed"]
+    and tab.value("Type a time") == ""
+    and tab.is_visible("Start")
+}
+
+test "an absence, a run or a recasting in another tab doesn't interrupt a rehearsal" {
+  (tab, other) = (rehearse(moth), open_tab("/"))
+  tab.type("Type a time", "3:24.7")
+  tab.click("Start")
+  other.click("Dev is here")
+  recast(other, moth, "Rosa")
+  other.click("Rehearse {moth}")
+  add_runs(other, "2:58")
+  tab.click("Add run")
+  expect shown(tab) == ["2:58", "3:25", "Over in 1 of 2 runs"] and tab.is_visible("Stop")
 }
