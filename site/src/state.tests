@@ -1,5 +1,5 @@
 import json
-import test_tabs { open_tab }
+import test_tabs { css, open_tab, wait }
 import ./views/helpers { offered, perform, performed, pick_performer, set_rule }
 
 with test_tabs
@@ -97,4 +97,42 @@ test "a question that was left open doesn't delete a different poem" {
   tab.click("Delete it")
   expect tab.is_visible("Salt") and tab.is_visible("14 poems")
   expect tab.is_visible("“Fire Drill” was changed in another tab, so nothing was deleted.")
+}
+
+// Undo and a restore can each give an id to something else.
+test "no button acts on a poem or a poet that has taken the id of the one on screen" {
+  set_time_limit(120s)
+  (name, path, button) = each(
+    ("Fire Drill", "Poems/Rehearse Fire Drill", "Add run"),
+    ("Fire Drill", "Poems/Rehearse Fire Drill/Start/Stop", "Record 0:02"),
+    ("Fire Drill", "Poems/Rehearse Fire Drill", "Remove run 1, 3:06"),
+    ("Fire Drill", "Poems/Edit Fire Drill/Funny", "Save poem"),
+    ("Fire Drill", "Poems/Delete Fire Drill", "Delete it"),
+    ("Fire Drill", "Poems", "Hold Fire Drill"),
+    ("Hot Comb Gospel", "Bout/Hot Comb Gospel", "Mark performed"),
+    ("Hot Comb Gospel", "Bout/Hot Comb Gospel", "Hold for later"),
+    ("Group Chat, 3 A.M.", "Bout", "Take back Group Chat, 3 A.M."),
+    ("Kai", "Bout", "Kai is here"),
+    ("Kai", "Team/Rename Kai", "Save name"),
+    ("Kai", "Team", "Remove Kai"),
+  )
+  tab = open_tab("/")
+  tab.click("Start a tournament")
+  helpers.add_poet(tab, "Kai")
+  for step in path.split('/') {
+    tab.click(step)
+    wait(2s)
+  }
+
+  if button == "Add run" { tab.type("Type a time", "3:24.7") }
+  expect tab.is_enabled(button)
+
+  theirs = (tab.stored(:unsent, "notebook") else panic("nothing was saved")).replace(name, "Lee")
+  tab.store(:unsent, "notebook", theirs, is_heard: each(true, false))
+  if tab.is_visible(button) {
+    tab.click(button)
+    expect tab.count(css(".toast, .problem")) == 1
+  }
+
+  expect tab.stored(:unsent, "notebook") == theirs
 }
