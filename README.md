@@ -39,6 +39,7 @@ Under *Rehearse* and in a new poem's form, a time can be written in any of these
 - Several times can be typed at once, with spaces or commas between them. A time such as `3,05` can't have another comma beside it. If any is refused, the message names it, and none is added.
 - A run is shown to the nearest second, and a half goes up: 2:58.4 shows as 2:58, and 2:58.5 as 2:59.
 - **A run is kept and judged as it was typed.** So by default 3:10.4 shows as 3:10 and is over, as it would be on the page's own stopwatch. Otherwise *Never over* could show a poem that had run over.
+- If another tab deletes, replaces or retitles the poem that's being rehearsed, its dialog closes, and a time that wasn't recorded yet is dropped. Other changes to the poem or the bout leave it open.
 - The bout's time limit and grace are typed in whole seconds.
 - A tab that's been open since before the page took fractions still reads the notebook, and counts the same runs as over. If it saves, each run with a fraction is rounded up for good, so reload it.
 
@@ -88,7 +89,7 @@ Each reason why a poem can't go on is true, and marking a poem never takes a tea
 **What the notebook records** (notebook.stet, team.stet and bout.stet):
 
 7. **A poem can be marked exactly when the rules allow it and it isn't spent.** That adds it to the set list with the cast that it has then, and changes nothing else. Taking it back, marking a poet away and starting a new bout also change only what they're about.
-8. **Adding runs appends just those runs to just that poem.** Removing one takes out just that run, or nothing if a different time is now in its place. No other edit to the team changes a poem's runs, and only editing that poem changes its cast.
+8. **Adding runs appends just those runs to just the poem that the coach was timing.** That's the one with the same id and title, and if there's none, nothing is added. Removing one takes out just that run, or nothing if a different time is now in its place. No other edit to the team changes a poem's runs, and only editing that poem changes its cast.
 9. **A poem is accepted exactly when it has a title of its own and performers from the team,** and is recorded with the performers and moods that were given. **A form never overwrites what the coach hasn't seen.** If another tab has changed that poem, name or set of rules since the form opened, it's refused. So is deleting a poem that has changed since she was asked. That each form remembers what it opened with is only tested.
 10. **No edit to the team makes two titles, or two poets' names, the same,** if none were before. A poet is added or renamed exactly when the name isn't blank or another poet's, and the form is up to date. That the comparison follows the rule under *Titles and names* is only tested.
 11. **A backup is accepted exactly when it can be read, has no blank or repeated title or name, has every poem that's on its set list, in its earlier bouts or held, and wouldn't make the next poet who's added start out as away or as having performed.** In looking for repeats here, only case and spaces at either end are ignored, so that older backups still restore.

@@ -188,11 +188,12 @@ fn reason_to_keep(poem: Poem) -> Text? {
 }
 
 pub fn add_rehearsals(poem: Poem, runs: [RunTime]) {
-  change("timing “{poem.title}”", it => it.team.add_rehearsals(poem.id, runs))
+  change_unless_overtaken("timing “{poem.title}”", it => it.team.add_rehearsals(poem, runs))
 }
 
 pub fn remove_rehearsal(poem: Poem, place: Int, run: RunTime) {
-  change("removing a run of “{poem.title}”", it => it.team.remove_rehearsal(poem.id, place, run))
+  description = "removing a run of “{poem.title}”"
+  change_unless_overtaken(description, it => it.team.remove_rehearsal(poem, place, run))
 }
 
 pub fn restore(backup: Notebook, shown: Forgotten) {

@@ -235,7 +235,7 @@ fn Night.delete_poem(edit self, at: Int) {
 
 fn Night.add_runs(edit self, at: Int) {
   runs = @draw_runs()
-  @notebook.team.add_rehearsals(@paper.poems[at].id, runs)
+  @notebook.team.add_rehearsals(@paper.poems[at], runs)
   @paper.poems[at].rehearsals += runs
 }
 
@@ -243,7 +243,7 @@ fn Night.add_runs(edit self, at: Int) {
 fn Night.remove_run(edit self, at: Int) {
   (place, stale) = (@rng.below(3), @draw_run())
   run = if @rng.below(4) == 0 { @paper.poems[at].rehearsals.get(place) else stale } else { stale }
-  @notebook.team.remove_rehearsal(@paper.poems[at].id, place, run)
+  @notebook.team.remove_rehearsal(@paper.poems[at], place, run)
   edit runs = @paper.poems[at].rehearsals
   if place < runs.size and runs[place] == run { runs.remove_range(place, place + 1) }
 }

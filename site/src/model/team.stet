@@ -139,6 +139,19 @@ fn Team.is_name_taken(self, id: PoetId, name: Str) -> Bool {
 
 pub fn Team.poem(self, id: PoemId) -> Poem? { @poems.first_where(poem => poem.id == id) }
 
+// Returns the poem that the coach saw, as it is now. Undo or a restore in another tab can give its
+// id to a different poem, so its title has to match too.
+pub fn Team.recognize(self, seen: Poem) -> Poem? {
+  claim (result is none) == every poem in @poems { poem.id != seen.id or poem.title != seen.title }
+  claim if result is some(poem) { @poems.has(poem) and poem.id == seen.id and poem.title == seen.title }
+
+  @poems.first_where(poem => poem.id == seen.id and poem.title == seen.title)
+}
+
+pub fn Team.id_of_poem(self, seen: Poem) -> PoemId {
+  @recognize(seen)?.id else fail Refusal.poem_gone
+}
+
 // An old team may have two names that read the same, so the closer spelling comes first.
 pub fn Team.poet_named(self, typed: Str) -> Poet? {
   claim (result is none) == every poet in @poets { reading_key(poet.name) != reading_key(typed) }
@@ -257,28 +270,30 @@ pub fn Team.revise_poem(edit self, id: PoemId, seen: Details, details: Details) 
 
 pub fn Team.remove_poem(edit self, id: PoemId) { @poems.retain(poem => poem.id != id) }
 
-pub fn Team.add_rehearsals(edit self, id: PoemId, runs: [RunTime]) {
-  claim succeeds == (old @poems).any(poem => poem.id == id)
+// `seen` is the poem that the coach was timing.
+pub fn Team.add_rehearsals(edit self, seen: Poem, runs: [RunTime]) {
+  claim succeeds == (old @poems).any(poem => poem.id == seen.id and poem.title == seen.title)
   claim @poets == old @poets and @poems.size == old @poems.size
   claim every at, was in old @poems {
     is_same_but_for_runs(@poems[at], was)
-      and if was.id == id {
+      and if was.id == seen.id and was.title == seen.title {
         @poems[at].rehearsals == was.rehearsals + runs
       } else {
         @poems[at] == was
       }
   }
 
-  at = @position_of(id)
+  at = @position_of(@id_of_poem(seen))
   @poems[at].rehearsals.extend(runs)
 }
 
 // It takes the run's time as well as its place, since another tab may have changed the list.
-pub fn Team.remove_rehearsal(edit self, id: PoemId, place: Int, run: RunTime) {
-  claim succeeds == (old @poems).any(poem => poem.id == id)
+pub fn Team.remove_rehearsal(edit self, seen: Poem, place: Int, run: RunTime) {
+  claim succeeds == (old @poems).any(poem => poem.id == seen.id and poem.title == seen.title)
   claim @poets == old @poets and @poems.size == old @poems.size
   claim every at, was in old @poems {
-    is_meant = was.id == id and 0 <= place < was.rehearsals.size and was.rehearsals[place] == run
+    is_seen = was.id == seen.id and was.title == seen.title
+    is_meant = is_seen and 0 <= place < was.rehearsals.size and was.rehearsals[place] == run
     is_same_but_for_runs(@poems[at], was)
       and if is_meant {
         @poems[at].rehearsals == was.rehearsals.without(place)
@@ -292,7 +307,7 @@ pub fn Team.remove_rehearsal(edit self, id: PoemId, place: Int, run: RunTime) {
     @poems[at].rehearsals.count(other => other > run) == was.rehearsals.count(other => other > run)
   }
 
-  at = @position_of(id)
+  at = @position_of(@id_of_poem(seen))
   if @poems[at].rehearsals.get(place) == run { _ = @poems[at].rehearsals.remove(place) }
 }
 

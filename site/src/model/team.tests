@@ -2,7 +2,7 @@ import random
 
 const ana = PoetId(1)
 const bo = PoetId(2)
-const salt = PoemId(3)
+const salt = Poem { id: PoemId(3), title: "Salt", cast: [ana] }
 
 fn small_team() -> Team {
   var team = Team()
@@ -34,16 +34,16 @@ test "a poem needs a title of its own, and performers from the team" {
 test "a poet can leave only once their poems are recast" {
   var team = small_team()
   expect team.remove_poet(ana) fails Refusal.poet_needed
-  team.revise_poem(salt, Details.of(team.poems[0]), Details { title: "Salt", cast: [bo] })
+  team.revise_poem(salt.id, Details.of(team.poems[0]), Details { title: "Salt", cast: [bo] })
   team.remove_poet(ana)
   expect team.poets.map(poet => poet.name) == ["Bo"]
 }
 
 test "a deleted poem's id is never used again" {
   var team = small_team()
-  team.remove_poem(salt)
+  team.remove_poem(salt.id)
   expect team.add_rehearsals(salt, [100]) fails Refusal.poem_gone
-  expect team.add_poem(Details { title: "Tide", cast: [ana] }, []) != salt
+  expect team.add_poem(Details { title: "Tide", cast: [ana] }, []) != salt.id
 }
 
 test "removing a rehearsal leaves the others, even those with the same time" {
@@ -92,7 +92,7 @@ fn expect_clash(first: Str, second: Str, is_same: Bool) {
 
   details = Details { title: second, cast: [bo] }
   expect is_refused(team, it => _ = it.add_poem(details, [])) == is_same
-  expect is_refused(team, it => it.revise_poem(salt, Details.of(team.poems[0]), details)) == is_same
+  expect is_refused(team, it => it.revise_poem(salt.id, Details.of(team.poems[0]), details)) == is_same
   expect is_refused(team, it => _ = it.add_poet(second)) == is_same
   expect is_refused(team, it => it.rename_poet(team.poets[1], second)) == is_same
 }

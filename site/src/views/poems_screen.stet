@@ -2,7 +2,7 @@
 import fields
 import icons { Icon }
 import extra/data_table { DataTable }
-import ../model/poem { Poem, PoemId }
+import ../model/poem { Poem }
 import ../model/team { Team }
 import ../model/timing { Overtime, count_overtime }
 import ../state
@@ -43,7 +43,7 @@ fn poem_rows(team: Team, cutoff: Int) -> List<PoemRow> {
 }
 
 // What the open dialog is for.
-type Errand = add | revise(Poem) | rehearse(PoemId)
+type Errand = add | revise(Poem) | rehearse(Poem)
 
 pub view PoemsScreen() {
   var errand: Errand? = none
@@ -57,9 +57,9 @@ pub view PoemsScreen() {
   ]
   live table = data_table.table(@rows, row => "{Int(row.poem.id)}", @columns, default_sort: "title")
 
-  // If another tab deletes the poem that's open, it mustn't spring open again later.
-  task forget_deleted_poem {
-    run while @errand is some(:rehearse(id)) and state.team.poem(id) is none
+  // If another tab deletes or replaces the poem that's open, it mustn't spring open again later.
+  task forget_lost_poem {
+    run while @errand is some(:rehearse(seen)) and state.team.recognize(seen) is none
 
     @errand = none
   }
@@ -82,8 +82,8 @@ pub view PoemsScreen() {
     match @errand {
       some(:add) => <PoemDialog key="new" poem={none} on.close={@errand = none}/>
       some(:revise(poem)) => <PoemDialog key={poem.id} poem={poem} on.close={@errand = none}/>
-      some(:rehearse(id)) => if state.team.poem(id) is some(poem) {
-        <RehearsalDialog key={id} poem={poem} on.close={@errand = none}/>
+      some(:rehearse(seen)) => if state.team.recognize(seen) is some(poem) {
+        <RehearsalDialog key={poem.id} poem={poem} on.close={@errand = none}/>
       }
       none => {}
     }
@@ -113,7 +113,7 @@ view PoemCell(row: PoemRow, field: Str, on.start: Errand) {
         icon={icons.timer}
         verb="Rehearse"
         subject={row.title}
-        on.click={on.start(:rehearse(row.poem.id))}
+        on.click={on.start(:rehearse(row.poem))}
       />
       <IconButton
         icon={icons.pencil}
