@@ -56,6 +56,7 @@ Under *Rehearse* and in a new poem's form, a time can be written in any of these
 ## A coach's records
 
 - A restore replaces the bout and any tournament too, since the page can't know which set list is tonight's. Its question warns of each poem that's on the set list or spent, and that the backup has as neither, and each absent poet whom it has as here, and follows what another tab does meanwhile. **A poem or poet that was renamed since the backup isn't recognized.** If an old backup has two titles or names that read the same, it warns when either would come back.
+- A button acts only on the poem or poet that it showed. If another tab has put a different one in its place, or has changed its title or name, nothing is done, and the page says so. A poem's closer look closes then.
 - A poet who performed in any round on the set list can't be removed. Taking those rounds back, or starting a new bout outside a tournament, lifts that refusal.
 - A backup is refused if its earlier bouts or holds have a poem that it lacks. A notebook or a backup from before there were tournaments opens with none.
 - If the saved notebook can't be read, the page opens with the sample. Every screen has a warning, through changes, restores and reloads, until the coach discards that text. She can download it exactly as it was saved, which discards nothing. Discarding asks first, can't be undone, and leaves the team on screen as it is. Text that an earlier visit set aside is offered too. **If it happens twice, only the later text is kept.** If the browser has no room to set the text aside, it stays where it is, and the page says that changes aren't being saved.

@@ -63,12 +63,17 @@ pub fn undo_last_change() {
 
 pub fn mark_performed(poem: Poem) {
   // Another tab may have changed the bout since the poem was offered.
-  change("marking “{poem.title}”", it => it.perform(poem.id)) catch _ {
+  change("marking “{poem.title}”", it => it.perform(it.team.id_of_poem(poem))) catch _ {
     toasts.show("“{poem.title}” can no longer go on.", kind: :warning)
   }
 }
 
-pub fn take_back(id: PoemId) { change("taking a poem back", it => it.bout.take_back(id)) }
+pub fn take_back(id: PoemId) {
+  seen = @team.poem(id)  // An old set list may have a poem that has been deleted.
+  change_unless_overtaken("taking a poem back", it => {
+    it.bout.take_back(if seen is some(poem) { it.team.id_of_poem(poem) } else { id })
+  })
+}
 
 pub action start_new_bout() {
   skip if running
@@ -110,7 +115,7 @@ pub fn set_repeatable(number: Int, seen: EarlierBout, is_on: Bool) {
 
 pub fn set_held(poem: Poem, is_held: Bool) {
   description = "{if is_held { "holding" } else { "releasing" }} “{poem.title}”"
-  change_unless_overtaken(description, it => it.set_held(poem.id, is_held))
+  change_unless_overtaken(description, it => it.set_held(it.team.id_of_poem(poem), is_held))
 }
 
 pub action end_tournament() {
@@ -130,7 +135,10 @@ pub action end_tournament() {
 
 pub fn set_present(poet: Poet, is_present: Bool) {
   description = "marking {poet.name} as {if is_present { "here" } else { "away" }}"
-  change(description, it => it.bout.set_present(poet.id, is_present))
+  change_unless_overtaken(
+    description,
+    it => it.bout.set_present(it.team.id_of_poet(poet), is_present),
+  )
 }
 
 pub fn change_rules(seen: Rules, rules: Rules) {
@@ -146,7 +154,7 @@ pub fn rename_poet(seen: Poet, name: Str) {
 }
 
 pub fn remove_poet(poet: Poet) {
-  change("removing {poet.name}", it => it.remove_poet(poet.id))
+  change("removing {poet.name}", it => it.remove_poet(it.team.id_of_poet(poet)))
 }
 
 pub fn add_poem(details: Details, rehearsals: [RunTime]) {

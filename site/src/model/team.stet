@@ -152,6 +152,12 @@ pub fn Team.id_of_poem(self, seen: Poem) -> PoemId {
   @recognize(seen)?.id else fail Refusal.poem_gone
 }
 
+// In the same way, a poet is known by their name too.
+pub fn Team.id_of_poet(self, seen: Poet) -> PoetId {
+  if not @poets.has(seen) { fail Refusal.poet_gone }
+  seen.id
+}
+
 // An old team may have two names that read the same, so the closer spelling comes first.
 pub fn Team.poet_named(self, typed: Str) -> Poet? {
   claim (result is none) == every poet in @poets { reading_key(poet.name) != reading_key(typed) }

@@ -1,6 +1,6 @@
 // The poems that can go on next, narrowed to what the coach is asking for.
 import ../model/choices { Choice, can_finish }
-import ../model/poem { PoemId }
+import ../model/poem { Poem }
 import ../model/wish { Wish }
 import ../state
 import ./choice_card { ChoiceCard }
@@ -12,11 +12,12 @@ import ./wording { remaining_rounds }
 
 pub view Finder() {
   var wish = Wish {}
-  var opened: PoemId? = none
+  var opened: Poem? = none
   live shortlist = state.choices.filter(choice => @wish.is_met_by(choice))
-  live inspected = state.choices.first_where(choice => choice.poem.id == @opened)
+  live opened_id = if @opened is some(seen) { state.team.recognize(seen)?.id } else { none }
+  live inspected = state.choices.first_where(choice => choice.poem.id == @opened_id)
 
-  // If another tab rules out the poem that's open, it mustn't spring open again later.
+  // If another tab rules out or replaces the poem that's open, it mustn't spring open again later.
   task forget_withdrawn_poem {
     run while @opened is not none and @inspected is none
 
@@ -43,7 +44,7 @@ pub view Finder() {
     }
     <ul class="choices">
       for choice in @shortlist key choice.poem.id {
-        <ChoiceCard choice={choice} on.open={@opened = choice.poem.id}/>
+        <ChoiceCard choice={choice} on.open={@opened = choice.poem}/>
       }
     </ul>
     if not @shortlist.is_empty() { <Legend rules={state.bout.rules}/> }

@@ -35,7 +35,9 @@ view PoetRow(poet: Poet) {
 
   fn remove() {
     state.remove_poet(poet) catch refusal {
-      reason = if state.notebook.last_bout_with_poet(poet.id) is some(number) {
+      reason = if refusal == :poet_gone {
+        "{poet.name} was changed in another tab, so nobody was removed."
+      } else if state.notebook.last_bout_with_poet(poet.id) is some(number) {
         "{poet.name} performed in bout {number}, so can't be removed until the tournament ends."
       } else if refusal == :poet_performed {
         other_way = if state.is_in_tournament { "" } else { " or start a new bout" }
