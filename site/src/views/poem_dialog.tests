@@ -238,3 +238,19 @@ test "a spent poem can't be entered again with other punctuation" {
   add_poem(tab, "Dear Mom Again 2", ["Rosa"], [], "")
   expect tab.is_visible("16 poems")
 }
+
+test "a performer doesn't turn into the poet whom another tab adds in their place" {
+  (tab, other) = (open_tab("/"), open_tab("/"))
+  add_poet(other, "Kai")
+  start_poem(tab, "Night Bus")
+  pick_performer(tab, "Kai")
+  other.click("Undo")
+  add_poet(other, "Lee")
+  tab.click("Save poem")
+  expect tab.is_visible("14 poems") and tab.value("Title") == "Night Bus"
+  expect tab.is_visible("That poet has been removed from the team.")
+
+  pick_performer(tab, "Rosa")
+  tab.click("Save poem")
+  expect cast_of(tab, "Night Bus") == "Rosa"
+}
