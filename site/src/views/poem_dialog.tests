@@ -254,3 +254,57 @@ test "a performer doesn't turn into the poet whom another tab adds in their plac
   tab.click("Save poem")
   expect cast_of(tab, "Night Bus") == "Rosa"
 }
+
+// The poets are numbered in this order, and the first two have a duet.
+fn notebook_with(names: [Str]) -> Text {
+  var notebook = Notebook.blank()
+  for name in names { notebook.team.add_poet(name) }
+  if names.size >= 2 {
+    cast = notebook.team.poets[..2].map(poet => poet.id)
+    notebook.team.add_poem(Details { title: "Duet", cast }, [])
+  }
+
+  json.encode(notebook)
+}
+
+test "whatever another tab does to the team, a poem is saved only with those who were picked" {
+  set_time_limit(120s)
+  tab = open_tab("/")
+  tab.store(:unsent, "notebook", notebook_with(["Ana", "Kai", "Bo"]))
+  tab.click("Poems")
+  if each("new", "edited") == "new" {
+    tab.click("Add a poem")
+    for name in ["Ana", "Kai"] { enter_performer(tab, name) }
+  } else {
+    tab.click("Edit Duet")
+  }
+
+  tab.type("Title", "Night Bus")
+  tab.click("Funny")
+
+  names = each("Ana Lee Bo", "Ana Bo Kai", "Kai Bo Ana", "Bo Ana Cy", "").words().list()
+  tab.store(:unsent, "notebook", notebook_with(names), is_heard: each(true, false))
+  for _ in 0..2 {
+    tab.click("Save poem")
+    expect tab.count(css("dialog .problem")) == 1
+    expect tab.stored(:unsent, "notebook") == notebook_with(names)
+    expect tab.value("Title") == "Night Bus" and tab.is_checked("Funny")
+  }
+
+  if names.is_empty() { return }
+  for name in ["Ana", "Bo"] { enter_performer(tab, name) }
+  tab.click("Save poem")
+  expect cast_of(tab, "Night Bus")
+    == joined(names.filter(name => name is "Ana" | "Bo").map(name => Text(name)))
+}
+
+test "a change to a poet who wasn't picked doesn't stop a poem from being saved" {
+  tab = open_tab("/")
+  tab.store(:unsent, "notebook", notebook_with(["Ana", "Kai", "Bo"]))
+  tab.click("Poems")
+  tab.click("Edit Duet")
+  tab.type("Title", "Night Bus")
+  tab.store(:unsent, "notebook", notebook_with(["Ana", "Kai", "Lee"]), is_heard: each(true, false))
+  tab.click("Save poem")
+  expect cast_of(tab, "Night Bus") == "Ana and Kai"
+}
