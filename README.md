@@ -24,6 +24,7 @@ No two poems share a title, and no two poets a name. One rule compares both:
 - In a title or name that's all punctuation, the marks do count, so `?` isn't `!`. Curly and straight quotes are the same there, as are a hyphen and an en or em dash, and `…` and `...`.
 - A notebook or a backup that already has a pair such as `Home` and `Home?` still opens and restores. Every screen warns of it, and neither poem's form can be saved until one is retitled or deleted.
 - Under *Performers*, a poet's whole name and Enter pick that poet, or nobody else if they're picked already. For anything else, Enter picks the first poet who's listed.
+- If another tab removes, replaces or renames a poet who's picked in an open form, that poet leaves the field, and the form says so. It keeps the rest, and can't be saved until the coach changes the performers.
 
 ## Rehearsal times
 
@@ -91,7 +92,7 @@ Each reason why a poem can't go on is true, and marking a poem never takes a tea
 
 7. **A poem can be marked exactly when the rules allow it and it isn't spent.** That adds it to the set list with the cast that it has then, and changes nothing else. Taking it back, marking a poet away and starting a new bout also change only what they're about.
 8. **Adding runs appends just those runs to just the poem that the coach was timing.** That's the one with the same id and title, and if there's none, nothing is added. Removing one takes out just that run, or nothing if a different time is now in its place. No other edit to the team changes a poem's runs, and only editing that poem changes its cast.
-9. **A poem is accepted exactly when it has a title of its own and performers from the team,** and is recorded with the performers and moods that were given. **A form never overwrites what the coach hasn't seen.** If another tab has changed that poem, name or set of rules since the form opened, it's refused. So is deleting a poem that has changed since she was asked. That each form remembers what it opened with is only tested.
+9. **A poem is accepted exactly when it has a title of its own, and performers who are on the team under the ids and names that were picked,** and is recorded with the performers and moods that were given. **A form never overwrites what the coach hasn't seen.** If another tab has changed that poem, name or set of rules since the form opened, it's refused. So is deleting a poem that has changed since she was asked. That each form remembers what it opened with is only tested.
 10. **No edit to the team makes two titles, or two poets' names, the same,** if none were before. A poet is added or renamed exactly when the name isn't blank or another poet's, and the form is up to date. That the comparison follows the rule under *Titles and names* is only tested.
 11. **A backup is accepted exactly when it can be read, has no blank or repeated title or name, has every poem that's on its set list, in its earlier bouts or held, and wouldn't make the next poet who's added start out as away or as having performed.** In looking for repeats here, only case and spaces at either end are ignored, so that older backups still restore.
 12. **A restore warns of exactly the performed or spent poems that the backup has as unused, and the absent poets that it has as here.** It goes by titles and names, compared as in 10. So **it doesn't warn of a poem or poet that was renamed, or that the backup lacks,** though their rounds are forgotten too. Nor does it warn of a spent poem that's on the backup's set list. A restore replaces everything if its warning is up to date, and otherwise changes nothing.

@@ -56,7 +56,6 @@ view Page() {
       <tabs.Panel id="screens" class="screen">
         match navigation.screen {
           :bout if state.team.poems.is_empty() => <EmptyStage/>
-          :poems if state.team.poets.is_empty() => <EmptyStage/>
           :bout => <BoutScreen/>
           :poems => <PoemsScreen/>
           :team => <TeamScreen/>

@@ -162,7 +162,7 @@ pub fn add_poem(details: Details, rehearsals: [RunTime]) {
 }
 
 pub fn revise_poem(seen: Poem, details: Details) {
-  change("editing “{seen.title}”", it => it.team.revise_poem(seen.id, Details.of(seen), details))
+  change("editing “{seen.title}”", it => it.team.revise_poem(seen, details))
 }
 
 pub action delete_poem(poem: Poem) {

@@ -57,7 +57,7 @@ fn random_team(edit rng: random.Rng) -> Team {
   var team = Team()
   for number in 1..=poet_count { team.add_poet("Poet {number}") }
   for number in 0..rng.below(10) {
-    var poets = team.poets.map(poet => poet.id)
+    var poets = copy team.poets
     rng.shuffle(edit poets)
     size = if rng.below(2) == 0 { 1 } else { 1 + rng.below(poet_count) }
     moods = Mood.all.filter(_ => rng.below(4) == 0)

@@ -189,7 +189,7 @@ fn Night.change_rules(edit self) {
 
 fn Night.add_poet(edit self) {
   name = "After {@paper.poets.last().map(id => Int(id)) else 0}"
-  @paper.poets.push(@notebook.team.add_poet(name))
+  @paper.poets.push(@notebook.team.add_poet(name).id)
 }
 
 fn Night.remove_poet(edit self, poet: PoetId) {
@@ -218,9 +218,9 @@ fn Night.add_poem(edit self) {
 fn Night.revise_poem(edit self, at: Int) {
   (was, details) = (copy @paper.poems[at], @draw_details())
   if @paper.poems.any(other => other != was and is_titled(other, details.title)) {
-    expect @notebook.team.revise_poem(was.id, Details.of(was), details) fails Refusal.title_taken
+    expect @notebook.team.revise_poem(was, details) fails Refusal.title_taken
   } else {
-    @notebook.team.revise_poem(was.id, Details.of(was), details)
+    @notebook.team.revise_poem(was, details)
     @paper.poems[at] = written_down(was.id, details, was.rehearsals)
   }
 }
@@ -251,7 +251,7 @@ fn Night.remove_run(edit self, at: Int) {
 // There are few titles, each with two spellings, so that some clash.
 fn Night.draw_details(edit self) -> Details {
   title = "{if @rng.below(2) == 0 { "Poem" } else { " POEM" }} {@rng.below(30)}"
-  var poets = copy @paper.poets
+  var poets = copy @notebook.team.poets
   @rng.shuffle(edit poets)
   size = if @rng.below(3) == 0 { 1 } else { 1 + @rng.below(poets.size) }
   Details { title, cast: poets[..size], moods: Mood.all.filter(_ => @rng.below(4) == 0) }
@@ -268,7 +268,7 @@ fn Night.draw_runs(edit self) -> List<RunTime> { List.filled_by(@rng.below(5), _
 fn is_titled(listed: Poem, typed: Str) -> Bool { listed.title.equals_no_case_ascii(typed.trim()) }
 
 fn written_down(id: PoemId, details: Details, rehearsals: [RunTime]) -> Poem {
-  cast = details.cast.sorted_by(poet => Int(poet))
+  cast = details.cast.map(poet => poet.id).sorted_by(poet => Int(poet))
   Poem { id, title: details.title.trim(), cast, moods: details.moods, rehearsals }
 }
 

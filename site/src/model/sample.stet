@@ -1,8 +1,8 @@
 // A made-up team for the first visit. It's one round into a bout, with a poet away, and its most
 // tempting poem is already a dead end.
 import ./notebook { Notebook }
-import ./poem { Mood, PoemId, PoetId }
-import ./team { Details, Team }
+import ./poem { Mood, PoemId }
+import ./team { Details, Poet, Team }
 import ./timing { RunTime }
 
 pub fn sample_notebook() -> Notebook {
@@ -131,7 +131,7 @@ fn build() -> Notebook {
   )
 
   var notebook = Notebook { ..Notebook.blank(), team }
-  notebook.bout.set_present(june, false)
+  notebook.bout.set_present(june.id, false)
   notebook.perform(opener)
   notebook
 }
@@ -140,7 +140,7 @@ fn add(
   edit team: Team,
   title: Str,
   first_line: Str,
-  cast: [PoetId],
+  cast: [Poet],
   moods: [Mood],
   rehearsals: [RunTime],
 ) -> ignorable PoemId {

@@ -7,20 +7,13 @@ import ./timing { RunTime, count_overtime }
 
 pub data Poet { key id: PoetId, name: Text }
 
-// What a coach writes about a poem, apart from its rehearsals.
-pub data Details { title: Text, first_line: Text = "", cast: List<PoetId>, moods: List<Mood> = [] }
-
-pub fn Details.of(poem: Poem) -> Details {
-  // The claims on revising a poem rely on this, and a field with a default is easily left out.
-  claim result.title == poem.title and result.first_line == poem.first_line
-  claim result.cast == poem.cast and result.moods == poem.moods
-
-  Details { title: poem.title, first_line: poem.first_line, cast: poem.cast, moods: poem.moods }
-}
+// What a coach writes about a poem, apart from its rehearsals. The cast has names as well as ids,
+// since Undo or a restore in another tab can give a poet's id to someone else.
+pub data Details { title: Text, first_line: Text = "", cast: List<Poet>, moods: List<Mood> = [] }
 
 // If a performer were dropped, the poem could be offered while that poet was away.
 pub spec fn Details.describes(self, poem: Poem) -> Bool {
-  is_permutation(poem.cast, @cast)
+  is_permutation(poem.cast, @cast.map(poet => poet.id))
     and poem.moods == @moods
     and poem.title == unicode.trim(@title)
     and poem.first_line == unicode.trim(@first_line)
@@ -143,7 +136,9 @@ pub fn Team.poem(self, id: PoemId) -> Poem? { @poems.first_where(poem => poem.id
 // id to a different poem, so its title has to match too.
 pub fn Team.recognize(self, seen: Poem) -> Poem? {
   claim (result is none) == every poem in @poems { poem.id != seen.id or poem.title != seen.title }
-  claim if result is some(poem) { @poems.has(poem) and poem.id == seen.id and poem.title == seen.title }
+  claim if result is some(poem) {
+    @poems.has(poem) and poem.id == seen.id and poem.title == seen.title
+  }
 
   @poems.first_where(poem => poem.id == seen.id and poem.title == seen.title)
 }
@@ -177,6 +172,19 @@ pub fn Team.name_of(self, id: PoetId) -> Text {
 
 pub fn Team.poems_with(self, id: PoetId) -> List<Poem> { @poems.filter(poem => poem.cast.has(id)) }
 
+// What a poem's form opens with.
+pub fn Team.details_of(self, poem: Poem) -> Details {
+  // A field with a default is easily left out.
+  claim result.title == poem.title and result.first_line == poem.first_line
+  claim result.moods == poem.moods
+  claim every poet: Poet {
+    result.cast.has(poet) == (@poets.has(poet) and poem.cast.has(poet.id))
+  }
+
+  cast = @poets.filter(poet => poem.cast.has(poet.id))
+  Details { title: poem.title, first_line: poem.first_line, cast, moods: poem.moods }
+}
+
 pub fn Team.safest_first(self, cutoff: Int) -> List<Poem> {
   @poems.sorted_by(poem => count_overtime(poem.rehearsals, cutoff).rank())
 }
@@ -189,17 +197,18 @@ pub spec fn Team.accepts_name(self, typed: Str, renamed: PoetId?) -> Bool {
   }
 }
 
-pub fn Team.add_poet(edit self, name: Str) -> ignorable PoetId {
+pub fn Team.add_poet(edit self, name: Str) -> ignorable Poet {
   claim succeeds == (old self).accepts_name(name, none)
-  claim if succeeds { not (old self).has_issued(result) }
+  claim if succeeds { not (old self).has_issued(result.id) }
   claim if succeeds {
-    @poets == old @poets + [Poet { id: result, name: unicode.trim(name) }]
+    @poets == old @poets + [result] and result.name == unicode.trim(name)
   }
 
   id = PoetId(@next_id)
-  @poets.push(Poet { id, name: @checked_name(id, name) })
+  poet = Poet { id, name: @checked_name(id, name) }
+  @poets.push(poet)
   @next_id += 1
-  id
+  poet
 }
 
 // `seen` is the poet as the form showed them, since another tab may have renamed them meanwhile.
@@ -221,7 +230,8 @@ pub fn Team.remove_poet(edit self, id: PoetId) {
   @poets.retain(poet => poet.id != id)
 }
 
-// A poem needs a title of its own, and one or more different poets from the team.
+// A poem needs a title of its own, and one or more different poets who are on the team as they
+// were picked.
 pub spec fn Team.accepts(self, details: Details, revised: PoemId?) -> Bool {
   title = unicode.trim(details.title)
   not title.is_empty()
@@ -230,7 +240,7 @@ pub spec fn Team.accepts(self, details: Details, revised: PoemId?) -> Bool {
     })
     and not details.cast.is_empty()
     and every member in details.cast {
-      details.cast.count(other => other == member) == 1 and @poets.any(poet => poet.id == member)
+      details.cast.count(other => other.id == member.id) == 1 and @poets.has(member)
     }
 }
 
@@ -251,13 +261,13 @@ pub fn Team.add_poem(edit self, details: Details, rehearsals: [RunTime]) -> igno
   id
 }
 
-// `seen` is what the form showed when it opened. Another tab may have changed the poem since.
-pub fn Team.revise_poem(edit self, id: PoemId, seen: Details, details: Details) {
+// `seen` is the poem when its form opened. Another tab may have changed it since.
+pub fn Team.revise_poem(edit self, seen: Poem, details: Details) {
   // Nothing is overwritten that the coach hasn't seen.
-  claim every at, was in old @poems { Details.of(was) == seen or @poems[at] == was }
+  claim every at, was in old @poems { is_same_but_for_runs(was, seen) or @poems[at] == was }
 
-  spec is_as_seen = (old @poems).any(poem => poem.id == id and Details.of(poem) == seen)
-  claim succeeds == (is_as_seen and (old self).accepts(details, id))
+  spec is_as_seen = (old @poems).any(poem => is_same_but_for_runs(poem, seen))
+  claim succeeds == (is_as_seen and (old self).accepts(details, seen.id))
 
   // A revised poem is still the same poem to a bout, and keeps its rehearsals.
   claim @poems.size == old @poems.size
@@ -266,12 +276,12 @@ pub fn Team.revise_poem(edit self, id: PoemId, seen: Details, details: Details) 
   }
 
   claim every at, was in old @poems {
-    if succeeds and was.id == id { details.describes(@poems[at]) } else { @poems[at] == was }
+    if succeeds and was.id == seen.id { details.describes(@poems[at]) } else { @poems[at] == was }
   }
 
-  at = @position_of(id)
-  if Details.of(@poems[at]) != seen { fail Refusal.out_of_date }
-  @poems[at] = @checked_poem(id, details, @poems[at].rehearsals)
+  at = @position_of(seen.id)
+  if Poem { ..@poems[at], rehearsals: seen.rehearsals } != seen { fail Refusal.out_of_date }
+  @poems[at] = @checked_poem(seen.id, details, @poems[at].rehearsals)
 }
 
 pub fn Team.remove_poem(edit self, id: PoemId) { @poems.retain(poem => poem.id != id) }
@@ -339,8 +349,9 @@ fn Team.checked_poem(self, id: PoemId, details: Details, rehearsals: [RunTime]) 
   if @is_title_taken(id, title) { fail Refusal.title_taken }
 
   // The search for a lineup is quicker when equal casts are written in the same order.
-  cast = Cast.of(details.cast.sorted_by(poet => Int(poet))) else fail Refusal.no_cast
-  if not cast.all(member => @poets.any(poet => poet.id == member)) { fail Refusal.poet_gone }
+  ids = details.cast.map(poet => poet.id)
+  cast = Cast.of(ids.sorted_by(poet => Int(poet))) else fail Refusal.no_cast
+  if not details.cast.all(poet => @poets.has(poet)) { fail Refusal.poet_gone }
   Poem {
     id,
     title,

@@ -1,8 +1,8 @@
 import random
 
-const ana = PoetId(1)
-const bo = PoetId(2)
-const salt = Poem { id: PoemId(3), title: "Salt", cast: [ana] }
+const ana = Poet { id: PoetId(1), name: "Ana" }
+const bo = Poet { id: PoetId(2), name: "Bo" }
+const salt = Poem { id: PoemId(3), title: "Salt", cast: [ana.id] }
 
 fn small_team() -> Team {
   var team = Team()
@@ -16,10 +16,10 @@ test "a name can't be blank or taken, but a poet can respell their own" {
   var team = small_team()
   expect team.add_poet("  ") fails Refusal.no_name
   expect team.add_poet(" ANA ") fails Refusal.name_taken
-  expect team.rename_poet(Poet { id: bo, name: "Bo" }, "ana") fails Refusal.name_taken
+  expect team.rename_poet(bo, "ana") fails Refusal.name_taken
   expect team == small_team()
-  team.rename_poet(Poet { id: bo, name: "Bo" }, " bo ")
-  expect team.name_of(bo) == "bo"
+  team.rename_poet(bo, " bo ")
+  expect team.name_of(bo.id) == "bo"
 }
 
 test "a poem needs a title of its own, and performers from the team" {
@@ -27,15 +27,18 @@ test "a poem needs a title of its own, and performers from the team" {
   expect team.add_poem(Details { title: " ", cast: [ana] }, []) fails Refusal.no_title
   expect team.add_poem(Details { title: "salt ", cast: [bo] }, []) fails Refusal.title_taken
   expect team.add_poem(Details { title: "Tide", cast: [] }, []) fails Refusal.no_cast
-  expect team.add_poem(Details { title: "Tide", cast: [PoetId(9)] }, []) fails Refusal.poet_gone
+  for stranger in [Poet { ..ana, id: PoetId(9) }, Poet { ..ana, name: "Kai" }] {
+    expect team.add_poem(Details { title: "Tide", cast: [stranger] }, []) fails Refusal.poet_gone
+  }
+
   expect team == small_team()
 }
 
 test "a poet can leave only once their poems are recast" {
   var team = small_team()
-  expect team.remove_poet(ana) fails Refusal.poet_needed
-  team.revise_poem(salt.id, Details.of(team.poems[0]), Details { title: "Salt", cast: [bo] })
-  team.remove_poet(ana)
+  expect team.remove_poet(ana.id) fails Refusal.poet_needed
+  team.revise_poem(salt, Details { title: "Salt", cast: [bo] })
+  team.remove_poet(ana.id)
   expect team.poets.map(poet => poet.name) == ["Bo"]
 }
 
@@ -92,7 +95,7 @@ fn expect_clash(first: Str, second: Str, is_same: Bool) {
 
   details = Details { title: second, cast: [bo] }
   expect is_refused(team, it => _ = it.add_poem(details, [])) == is_same
-  expect is_refused(team, it => it.revise_poem(salt.id, Details.of(team.poems[0]), details)) == is_same
+  expect is_refused(team, it => it.revise_poem(salt, details)) == is_same
   expect is_refused(team, it => _ = it.add_poet(second)) == is_same
   expect is_refused(team, it => it.rename_poet(team.poets[1], second)) == is_same
 }
@@ -158,6 +161,6 @@ test "in a title that's all punctuation, the marks count, and their style doesn'
 test "of two poets whose names read the same, each is found by their own spelling" {
   team =
     json.decode<Team>(json.encode(small_team()).replace("Ana", "Mary-Jo").replace("Bo", "Mary Jo"))
-  expect team.poet_named("mary-jo")?.id == ana and team.poet_named("mary jo ")?.id == bo
-  expect team.poet_named("Mary, Jo")?.id == ana and team.poet_named("Mary") is none
+  expect team.poet_named("mary-jo")?.id == ana.id and team.poet_named("mary jo ")?.id == bo.id
+  expect team.poet_named("Mary, Jo")?.id == ana.id and team.poet_named("Mary") is none
 }

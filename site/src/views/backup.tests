@@ -184,7 +184,7 @@ test "a restore that forgets nothing has no warning" {
   // Its poets and its poem have the ids of June, and of the poem on the set list.
   var strangers = Notebook.blank()
   for name in ["Ana", "Bo", "Cy", "Di", "Ed"] { strangers.team.add_poet(name) }
-  strangers.team.add_poem(Details { title: "Salt", cast: [strangers.team.poets[0].id] }, [])
+  strangers.team.add_poem(Details { title: "Salt", cast: [strangers.team.poets[0]] }, [])
 
   choose_backup(tab, each(later, json.encode(strangers)))
   expect tab.count(css("dialog .alert")) == 0

@@ -1,16 +1,17 @@
 // The form for a new poem, or for changing one.
 import text_search
 import widgets/combobox
-import ../model/poem { Poem, PoetId }
+import ../model/poem { Poem }
 import ../model/team { Details, Poet }
 import ../model/timing { RunTime, read_clocks }
 import ../state
 import ./forms { FormButtons, FormDialog }
 import ./moods { MoodChecks }
-import ./wording { unreadable_time }
+import ./wording { joined, unreadable_time }
 
 pub view PoemDialog(poem: Poem?, on.close) {
-  live opened_with = poem.map(Details.of) else Details { title: "", cast: [] }
+  var opened_with = poem.map(known => state.team.details_of(known))
+    else Details { title: "", cast: [] }
   var details = @opened_with
   var search = ""
   var times = ""
@@ -66,14 +67,15 @@ pub view PoemDialog(poem: Poem?, on.close) {
   </FormDialog>
 }
 
-view CastField(edit cast: List<PoetId>, edit search: Text) {
+view CastField(edit cast: List<Poet>, edit search: Text) {
   var times_emptied = 0
-  live chosen = state.team.poets.filter(poet => @cast.has(poet.id))
+  live chosen = state.team.poets.filter(poet => @cast.has(poet))
+  live lost = @cast.filter(poet => not @chosen.has(poet)).map(poet => poet.name)
   live named = if @search.is_blank() { none } else { state.team.poet_named(@search) }
   live options = options_for(state.team.poets, @search, @named, @chosen)
 
   fn choose(picked: [combobox.Option]) {
-    @cast = state.team.poets.filter(poet => picked.has(option_for(poet))).map(poet => poet.id)
+    @cast = state.team.poets.filter(poet => picked.has(option_for(poet)))
   }
 
   // The list leaves Enter to the form while it's closed.
@@ -91,6 +93,11 @@ view CastField(edit cast: List<PoetId>, edit search: Text) {
 
   <div class="cast-field" on.keydown.enter={pick_named(event)}>
     <label for="performers">"Performers"</label>
+    if not @lost.is_empty() {
+      <p class="alert warning" role="alert">
+        "Another tab has changed {joined(@lost)}. Pick the performers again."
+      </p>
+    }
     <combobox.MultiSelect
       key={@times_emptied}
       id="performers"

@@ -246,6 +246,7 @@ test "a performer doesn't turn into the poet whom another tab adds in their plac
   pick_performer(tab, "Kai")
   other.click("Undo")
   add_poet(other, "Lee")
+  expect tab.is_visible("Another tab has changed Kai. Pick the performers again.")
   tab.click("Save poem")
   expect tab.is_visible("14 poems") and tab.value("Title") == "Night Bus"
   expect tab.is_visible("That poet has been removed from the team.")
@@ -260,7 +261,7 @@ fn notebook_with(names: [Str]) -> Text {
   var notebook = Notebook.blank()
   for name in names { notebook.team.add_poet(name) }
   if names.size >= 2 {
-    cast = notebook.team.poets[..2].map(poet => poet.id)
+    cast: List<Poet> = copy notebook.team.poets[..2]
     notebook.team.add_poem(Details { title: "Duet", cast }, [])
   }
 

@@ -11,6 +11,7 @@ import ./holds { HeldLabel }
 import ./moods { MoodTags }
 import ./poem_dialog { PoemDialog }
 import ./rehearsal_dialog { RehearsalDialog }
+import ./spotlight { EmptyStage }
 import ./timings { Timings }
 import ./wording { cast_names }
 
@@ -64,30 +65,36 @@ pub view PoemsScreen() {
     @errand = none
   }
 
-  <section class="stack">
-    <header>
-      <hgroup>
-        <p class="eyebrow">{state.team.poems.size.with_noun("poem", "poems")}</p>
-        <h2>"The repertoire"</h2>
-      </hgroup>
-      <button class="primary" on.click={@errand = :add}>
-        <Icon name={icons.plus}/>"Add a poem"
-      </button>
-    </header>
-    <DataTable table={@table} label="Repertoire" empty="No poems yet.">
-      view cell(row, field) {
-        <PoemCell row={row} field={field} on.start={@errand = value}/>
-      }
-    </DataTable>
-    match @errand {
-      some(:add) => <PoemDialog key="new" poem={none} on.close={@errand = none}/>
-      some(:revise(poem)) => <PoemDialog key={poem.id} poem={poem} on.close={@errand = none}/>
-      some(:rehearse(seen)) => if state.team.recognize(seen) is some(poem) {
-        <RehearsalDialog key={poem.id} poem={poem} on.close={@errand = none}/>
-      }
-      none => {}
+  if state.team.poets.is_empty() {
+    <EmptyStage/>
+  } else {
+    <section class="stack">
+      <header>
+        <hgroup>
+          <p class="eyebrow">{state.team.poems.size.with_noun("poem", "poems")}</p>
+          <h2>"The repertoire"</h2>
+        </hgroup>
+        <button class="primary" on.click={@errand = :add}>
+          <Icon name={icons.plus}/>"Add a poem"
+        </button>
+      </header>
+      <DataTable table={@table} label="Repertoire" empty="No poems yet.">
+        view cell(row, field) {
+          <PoemCell row={row} field={field} on.start={@errand = value}/>
+        }
+      </DataTable>
+    </section>
+  }
+
+  // A form keeps what was typed even if another tab takes away the last poet.
+  match @errand {
+    some(:add) => <PoemDialog key="new" poem={none} on.close={@errand = none}/>
+    some(:revise(poem)) => <PoemDialog key={poem.id} poem={poem} on.close={@errand = none}/>
+    some(:rehearse(seen)) => if state.team.recognize(seen) is some(poem) {
+      <RehearsalDialog key={poem.id} poem={poem} on.close={@errand = none}/>
     }
-  </section>
+    none => {}
+  }
 }
 
 view PoemCell(row: PoemRow, field: Str, on.start: Errand) {
