@@ -5,6 +5,7 @@ import ./views/helpers { offered, perform, performed, pick_performer, set_rule }
 with test_tabs
 
 const stale_form = "This was changed in another tab. Cancel, and open it again."
+const overtaken = "Another tab has changed this, so nothing was done."
 
 test "Undo goes back one change at a time, and says what it undid" {
   tab = open_tab("/")
@@ -28,6 +29,29 @@ test "a slip on New bout can be declined, or undone" {
   expect performed(tab).is_empty()
   tab.click("Undo")
   expect performed(tab) == ["Group Chat, 3 A.M."]
+}
+
+test "New bout doesn't clear a set list that another tab has started since it asked" {
+  (tab, other) = (open_tab("/"), open_tab("/"))
+  tab.click("New bout")
+  other.click("New bout")
+  other.click("Clear the set list")
+  perform(other, "Hot Comb Gospel")
+  tab.click("Clear the set list")
+  expect performed(tab) == ["Hot Comb Gospel"] and not offered(tab).has("Hot Comb Gospel")
+  expect tab.is_visible(overtaken)
+
+  tab.click("New bout")
+  tab.click("Clear the set list")
+  expect performed(tab).is_empty()
+}
+
+test "New bout still clears the set list after another tab has marked a poet as away" {
+  (tab, other) = (open_tab("/"), open_tab("/"))
+  tab.click("New bout")
+  other.click("Dev is here")
+  tab.click("Clear the set list")
+  expect performed(tab).is_empty() and not tab.is_checked("Dev is here")
 }
 
 test "Undo can't erase what another tab has marked" {
