@@ -1,6 +1,6 @@
 import json
 import test_tabs { css, open_tab, wait }
-import ./views/helpers { offered, perform, performed, pick_performer, set_rule }
+import ./views/helpers { next_bout, offered, perform, performed, pick_performer, set_rule }
 
 with test_tabs
 
@@ -159,4 +159,45 @@ test "no button acts on a poem or a poet that has taken the id of the one on scr
   }
 
   expect tab.stored(:unsent, "notebook") == theirs
+}
+
+test "a yes changes a set list exactly when it's still the one that was shown" {
+  set_time_limit(120s)
+  (opener, yes) = each(
+    ("New bout", "Clear the set list"),
+    ("Next bout", "Start bout 2"),
+    ("End the tournament", "End it"),
+    ("", "Bout 1 may be repeated"),
+  )
+  tab = open_tab("/")
+  perform(tab, "Hot Comb Gospel")
+  if opener != "New bout" { tab.click("Start a tournament") }
+  if opener is "End the tournament" | "" { next_bout(tab) }
+  ours = tab.stored(:unsent, "notebook") else panic("nothing was saved")
+  if opener != "" { tab.click(opener) }
+
+  (first, second) = (`{"poem":6,"cast":[1,2,4]}`, `{"poem":12,"cast":[1]}`)
+  changes: List<(Text, Text, Bool)> = [
+    (`"absent":[5]`, `"absent":[2]`, true),
+    (`"max_solos":1`, `"max_solos":2`, true),
+    ("[174,169,", "[200,174,169,", true),
+    ("Fire Drill", "Salt", true),
+    ("Rosa", "Lee", true),
+    (second, second + `,{"poem":14,"cast":[2]}`, false),
+    (",{second}", "", false),
+    ("{first},{second}", "{second},{first}", false),
+    (second, `{"poem":11,"cast":[1]}`, false),
+    (second, `{"poem":12,"cast":[3]}`, false),
+
+    // These leave the ids as they were, as a restore of another team may.
+    ("Hot Comb Gospel", "Salt", false),
+    ("Theo", "Lee", false),
+  ]
+  (from, to, is_same) = changes[each(0..changes.size)]
+  theirs = ours.replace(from, to)
+  expect theirs != ours
+  tab.store(:unsent, "notebook", theirs, is_heard: false)
+  tab.click(yes)
+  expect (tab.stored(:unsent, "notebook") != theirs) == is_same
+  expect tab.is_visible(overtaken) == not is_same
 }
