@@ -57,6 +57,7 @@ Under *Rehearse* and in a new poem's form, a time can be written in any of these
 ## A coach's records
 
 - A restore replaces the bout and any tournament too, since the page can't know which set list is tonight's. Its question warns of each poem that's on the set list or spent, and that the backup has as neither, and each absent poet whom it has as here, and follows what another tab does meanwhile. **A poem or poet that was renamed since the backup isn't recognized.** If an old backup has two titles or names that read the same, it warns when either would come back.
+- *New bout* clears only the set list that it asked about. If another tab changes its rounds meanwhile, or a title or a name in them, saying yes changes nothing, and the page says so.
 - A button acts only on the poem or poet that it showed. If another tab has put a different one in its place, or has changed its title or name, nothing is done, and the page says so. A poem's closer look closes then.
 - A poet who performed in any round on the set list can't be removed. Taking those rounds back, or starting a new bout outside a tournament, lifts that refusal.
 - A backup is refused if its earlier bouts or holds have a poem that it lacks. A notebook or a backup from before there were tournaments opens with none.
@@ -90,7 +91,7 @@ Each reason why a poem can't go on is true, and marking a poem never takes a tea
 
 **What the notebook records** (notebook.stet, team.stet and bout.stet):
 
-7. **A poem can be marked exactly when the rules allow it and it isn't spent.** That adds it to the set list with the cast that it has then, and changes nothing else. Taking it back, marking a poet away and starting a new bout also change only what they're about.
+7. **A poem can be marked exactly when the rules allow it and it isn't spent.** That adds it to the set list with the cast that it has then, and changes nothing else. Taking it back, marking a poet away and starting a new bout also change only what they're about. **New bout clears only the set list that the coach was asked about,** with the same rounds, titles and names. Outside a tournament, it's refused for no other reason.
 8. **Adding runs appends just those runs to just the poem that the coach was timing.** That's the one with the same id and title, and if there's none, nothing is added. Removing one takes out just that run, or nothing if a different time is now in its place. No other edit to the team changes a poem's runs, and only editing that poem changes its cast.
 9. **A poem is accepted exactly when it has a title of its own, and performers who are on the team under the ids and names that were picked,** and is recorded with the performers and moods that were given. **A form never overwrites what the coach hasn't seen.** If another tab has changed that poem, name or set of rules since the form opened, it's refused. So is deleting a poem that has changed since she was asked. That each form remembers what it opened with is only tested.
 10. **No edit to the team makes two titles, or two poets' names, the same,** if none were before. A poet is added or renamed exactly when the name isn't blank or another poet's, and the form is up to date. That the comparison follows the rule under *Titles and names* is only tested.

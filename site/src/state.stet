@@ -78,9 +78,10 @@ pub fn take_back(id: PoemId) {
 pub action start_new_bout() {
   skip if running
 
+  seen = @notebook
   detail = "This clears the set list. The rules stay, and so does who's away."
   if await dialog.confirm("Start a new bout?", detail: detail, accept: "Clear the set list") {
-    change_unless_overtaken("starting a new bout", it => it.start_new_bout())
+    change_unless_overtaken("starting a new bout", it => it.start_new_bout(seen))
   }
 }
 

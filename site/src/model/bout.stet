@@ -2,11 +2,17 @@
 import json { Json }
 import ./poem { Cast, Kind, Poem, PoemId, PoetId, kind_of }
 import ./rules { Rules }
-import ./team { Refusal }
+import ./team { Refusal, Team }
 import ./tournament { EarlierBout }
 
 // This keeps its own cast, so that recasting a poem later doesn't change who was on stage.
 pub data Performance { poem: PoemId, cast: Cast }
+
+// Undo or a restore in another tab can leave the same ids on a set list, for other poems or poets.
+pub fn Performance.reads_the_same(self, now: Team, seen: Team) -> Bool {
+  now.poem(@poem)?.title == seen.poem(@poem)?.title
+    and @cast.all(poet => now.name_of(poet) == seen.name_of(poet))
+}
 
 pub type Bout {
   pub readonly rules: Rules,

@@ -238,14 +238,32 @@ pub fn Notebook.remove_poet(edit self, id: PoetId) {
   @team.remove_poet(id)
 }
 
-// In a tournament this would forget a set list that later bouts depend on.
-pub fn Notebook.start_new_bout(edit self) {
-  claim succeeds == (old @tournament is none)
+// `seen` is the notebook when the coach was asked. Another tab may have changed it since.
+pub fn Notebook.start_new_bout(edit self, seen: Notebook) {
+  spec is_as_seen = old @bout.performed == seen.bout.performed
+    and every past in seen.bout.performed { past.reads_the_same(old @team, seen.team) }
+  claim succeeds == (old @tournament is none and is_as_seen)
   claim if succeeds { @has_set_list([], old self) } else { identical(self, old self) }
   claim identical(@tournament, old @tournament)
 
-  if @tournament is not none { fail Refusal.out_of_date }
+  // No poem comes back on offer unless its title was on the set list that she was asked about.
+  claim every poem in @team.poems {
+    if (old self).is_used_up(poem) and not @is_used_up(poem) {
+      any shown in seen.team.poems { shown.title == poem.title and seen.is_used_up(shown) }
+    }
+  }
+
+  // In a tournament this would forget a set list that later bouts depend on.
+  if @tournament is not none or not @has_set_list_of(seen) { fail Refusal.out_of_date }
   @bout.start_over()
+}
+
+fn Notebook.has_set_list_of(self, seen: Notebook) -> Bool {
+  @bout.performed == seen.bout.performed and @reads_as(seen.team, seen.bout.performed)
+}
+
+fn Notebook.reads_as(self, seen: Team, rounds: [Performance]) -> Bool {
+  rounds.all(past => past.reads_the_same(@team, seen))
 }
 
 // Says that this is the set list, and that the team, the rules and the absences are as they were.

@@ -159,9 +159,9 @@ fn Night.take_back(edit self, id: PoemId) {
 
 fn Night.start_over(edit self) {
   if @paper.is_in_tournament {
-    expect @notebook.start_new_bout() fails Refusal.out_of_date
+    expect @notebook.start_new_bout(copy @notebook) fails Refusal.out_of_date
   } else {
-    @notebook.start_new_bout()
+    @notebook.start_new_bout(copy @notebook)
     @paper.played = []
   }
 }

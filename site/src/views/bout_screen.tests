@@ -149,7 +149,7 @@ test "so does a dead end's flag" {
 test "so does a held poem's flag, under a long title and three rows of poets" {
   set_time_limit(120s)
   var notebook = sample_notebook()
-  notebook.start_new_bout()
+  notebook.start_new_bout(copy notebook)
   notebook.start_tournament()
   for poem in copy notebook.team.poems { notebook.set_held(poem.id, true) }
   for poet in copy notebook.team.poets { notebook.team.rename_poet(poet, "{poet.name} Washington") }
