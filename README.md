@@ -51,7 +51,7 @@ Under *Rehearse* and in a new poem's form, a time can be written in any of these
 - Any poem can be **held** for a later bout, from the repertoire or its closer look. It's still offered, and can be marked. A choice is flagged *Needs a held poem* when every way to fill the rounds after it uses one. Held and flagged choices come after the others, and dead ends last, where the held ones again come after the rest. A hold lasts until it's released, or its poem is deleted.
 - A poem or a poet in an earlier bout can't be deleted or removed, whatever its switch.
 - *End the tournament* asks first, and forgets the earlier bouts and the holds. The current bout stays. Starting an empty team ends it too.
-- If another tab changes what *Next bout* or *End the tournament* is asking about, saying yes changes nothing, and the page says so. That goes for *New bout* too, if a tournament has started meanwhile.
+- If another tab changes what *Next bout* or *End the tournament* is asking about, even a title or a name in those rounds, saying yes changes nothing, and the page says so. That goes for *New bout* too, if a tournament has started meanwhile.
 - **Reload any tab that has been open since before the page had tournaments.** The older page drops the tournament when it saves.
 
 ## A coach's records
@@ -104,7 +104,7 @@ Each reason why a poem can't go on is true, and marking a poem never takes a tea
 14. **A spent poem is in no lineup, and isn't among those that a choice leaves.** The reason names the latest bout that has it and may not be repeated.
 15. **A choice needs a held poem exactly when the later rounds can be filled, and every way to fill them uses one.** Its lineup has a held poem then, and only then. 1 to 6 hold whatever is held.
 16. **No edit to the team or the bout's rules changes which poems are spent.** That depends only on the earlier bouts and their switches.
-17. **Next bout keeps the set list as it was, and spends its poems along with those that were spent already.** It's refused exactly when the set list is empty, or the bout's number, set list or open rounds aren't those that the coach was asked about. Reopening puts the latest set list back, and never over a performed poem. Neither changes the team, the rules, the absences or the holds. New bout is refused in a tournament.
+17. **Next bout keeps the set list as it was, and spends its poems along with those that were spent already.** It's refused exactly when the set list is empty, or the bout's number, set list, titles, names or open rounds aren't those that the coach was asked about. Reopening puts the latest set list back, and never over a performed poem. Neither changes the team, the rules, the absences or the holds. New bout is refused in a tournament.
 18. Turning a bout's *May be repeated* switch changes no set list and no other switch. Holding or releasing a poem changes no other hold. Starting or ending a tournament leaves the team and the current bout as they are.
 
 **Rehearsal times** (timing.stet and poem.stet):

@@ -93,10 +93,10 @@ pub action start_next_bout() {
   skip if running
 
   number = @notebook.bout_number() else return
-  seen = @bout
+  (seen, open_rounds) = (@notebook, @bout.rounds_left())
   var detail = "This keeps the set list as bout {number}, and starts an empty one. The rules stay, and so does who's away."
-  if seen.rounds_left() > 0 {
-    detail = "{seen.rounds_left().with_noun("round is", "rounds are")} still open. {detail}"
+  if open_rounds > 0 {
+    detail = "{open_rounds.with_noun("round is", "rounds are")} still open. {detail}"
   }
 
   next = "bout {number + 1}"
@@ -111,7 +111,8 @@ pub fn reopen_last_bout() {
 
 pub fn set_repeatable(number: Int, seen: EarlierBout, is_on: Bool) {
   description = "{if is_on { "allowing" } else { "barring" }} repeats from bout {number}"
-  change_unless_overtaken(description, it => it.set_repeatable(number, seen, is_on))
+  seen_team = @team
+  change_unless_overtaken(description, it => it.set_repeatable(number, seen, seen_team, is_on))
 }
 
 pub fn set_held(poem: Poem, is_held: Bool) {
@@ -123,6 +124,7 @@ pub action end_tournament() {
   skip if running
 
   seen = @notebook.tournament else return
+  seen_team = @team
   is_sure = await dialog.confirm(
     "End the tournament?",
     detail: "This forgets the earlier bouts and the holds, so no poem will be spent or held. The current bout stays.",
@@ -130,7 +132,7 @@ pub action end_tournament() {
     is_destructive: true,
   )
   if is_sure {
-    change_unless_overtaken("ending the tournament", it => it.end_tournament(seen))
+    change_unless_overtaken("ending the tournament", it => it.end_tournament(seen, seen_team))
   }
 }
 

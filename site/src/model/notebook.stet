@@ -307,12 +307,13 @@ pub fn Notebook.start_tournament(edit self) {
   @tournament = Tournament()
 }
 
-// The coach was asked about ending bout `number`, as `seen`. Another tab may have moved on since.
-pub fn Notebook.start_next_bout(edit self, number: Int, seen: Bout) {
+// The coach was asked about ending bout `number` of `seen`. Another tab may have moved on since.
+pub fn Notebook.start_next_bout(edit self, number: Int, seen: Notebook) {
   spec is_as_seen = (old self).bout_number() == number
-    and old @bout.performed == seen.performed
-    and (old @bout).open_rounds() == seen.open_rounds()
-  claim succeeds == (is_as_seen and not seen.performed.is_empty())
+    and old @bout.performed == seen.bout.performed
+    and (old @bout).open_rounds() == seen.bout.open_rounds()
+    and every past in seen.bout.performed { past.reads_the_same(old @team, seen.team) }
+  claim succeeds == (is_as_seen and not seen.bout.performed.is_empty())
   claim if succeeds { @has_set_list([], old self) } else { identical(self, old self) }
   claim if succeeds {
     @earlier_bouts().last() is some(ended)
@@ -329,8 +330,8 @@ pub fn Notebook.start_next_bout(edit self, number: Int, seen: Bout) {
     if succeeds { @is_spent(id) == (was_performed or (old self).is_spent(id)) }
   }
 
-  is_same_bout = @bout_number() == number and @bout.performed == seen.performed
-  if not is_same_bout or @bout.rounds_left() != seen.rounds_left() { fail Refusal.out_of_date }
+  is_same_bout = @bout_number() == number and @has_set_list_of(seen)
+  if not is_same_bout or @bout.rounds_left() != seen.bout.rounds_left() { fail Refusal.out_of_date }
   if @bout.performed.is_empty() { fail NotAllowed {} }
   edit under_way = @tournament else fail Refusal.out_of_date
   under_way.record(@bout)
@@ -354,20 +355,30 @@ pub fn Notebook.reopen_last_bout(edit self) {
   @bout.resume(under_way.remove_latest() else fail NotAllowed {})
 }
 
-// `seen` is the tournament that the coach was asked about.
-pub fn Notebook.end_tournament(edit self, seen: Tournament) {
-  claim succeeds == (old @tournament == seen)
+// `seen` is the tournament that the coach was asked about, with the titles and names of `seen_team`.
+pub fn Notebook.end_tournament(edit self, seen: Tournament, seen_team: Team) {
+  spec reads_the_same = every earlier in seen.earlier {
+    every past in earlier.performed { past.reads_the_same(old @team, seen_team) }
+  }
+
+  claim succeeds == (old @tournament == seen and reads_the_same)
   claim if succeeds { @tournament is none } else { identical(self, old self) }
   claim identical(@team, old @team) and identical(@bout, old @bout)
 
-  if @tournament != seen { fail Refusal.out_of_date }
+  if @tournament != seen or not seen.earlier.all(it => @reads_as(seen_team, it.performed)) {
+    fail Refusal.out_of_date
+  }
+
   @tournament = none
 }
 
 // `seen` is the bout beside the switch. Another tab may have put a different one in its place.
-pub fn Notebook.set_repeatable(edit self, number: Int, seen: EarlierBout, is_on: Bool) {
+pub fn Notebook.set_repeatable(edit self, number: Int, seen: EarlierBout, seen_team: Team, is_on: Bool) {
   spec before = (old self).earlier_bouts()
-  claim succeeds == (1 <= number <= before.size and before[number - 1].performed == seen.performed)
+  spec is_as_seen = 1 <= number <= before.size
+    and before[number - 1].performed == seen.performed
+    and every past in seen.performed { past.reads_the_same(old @team, seen_team) }
+  claim succeeds == is_as_seen
   claim identical(@team, old @team) and identical(@bout, old @bout)
   claim @earlier_bouts().size == before.size and @held() == (old self).held()
   claim every at, was in before {
@@ -377,6 +388,7 @@ pub fn Notebook.set_repeatable(edit self, number: Int, seen: EarlierBout, is_on:
         == if succeeds and at + 1 == number { is_on } else { was.may_be_repeated }
   }
 
+  if not @reads_as(seen_team, seen.performed) { fail Refusal.out_of_date }
   edit under_way = @tournament else fail Refusal.out_of_date
   under_way.set_repeatable(number, seen, is_on)
 }

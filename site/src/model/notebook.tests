@@ -82,14 +82,14 @@ fn Night.change_tournament(edit self) {
       @set_held(listed.id, @rng.below(3) > 0)
     }
     else => {
-      @notebook.end_tournament(under_way)
+      @notebook.end_tournament(under_way, copy @notebook.team)
       @paper = Paper { ..@paper, is_in_tournament: false, earlier: [], held: [] }
     }
   }
 }
 
 fn Night.start_next_bout(edit self) {
-  (number, seen) = (@paper.earlier.size + 1, copy @notebook.bout)
+  (number, seen) = (@paper.earlier.size + 1, copy @notebook)
   if @paper.played.is_empty() {
     expect @notebook.start_next_bout(number, seen) fails NotAllowed {}
   } else {
@@ -109,7 +109,7 @@ fn Night.reopen_last_bout(edit self) {
 
 fn Night.flip_switch(edit self, at: Int) {
   is_on = not @paper.earlier[at].may_be_repeated
-  @notebook.set_repeatable(at + 1, copy @notebook.earlier_bouts()[at], is_on)
+  @notebook.set_repeatable(at + 1, copy @notebook.earlier_bouts()[at], copy @notebook.team, is_on)
   @paper.earlier[at].may_be_repeated = is_on
 }
 
