@@ -6,7 +6,7 @@ A backstage finder for a poetry slam coach, who has a minute between rounds to p
 - **Poems.** Add solos and group pieces. Type their rehearsal times as a phone gives them, or use the page's stopwatch. In a tournament, hold poems for a later bout.
 - **Team.** Add poets, and download a backup to keep or to move to your phone.
 
-The first visit has a sample team, one round into a bout. Tap *Fierce* to see why its most punctual poem is the wrong one. Undo takes back any change to the team, the bout or the tournament, until you reload or make one in another tab.
+The first visit has a sample team, one round into a bout. Tap *Fierce* to see why its most punctual poem is the wrong one. Undo takes back any change to the team, the bout or the tournament, until you reload or make one in another tab. It goes back 100 changes.
 
 It's written in Stet, whose pages are experimental. It has only been tried in Chromium.
 
@@ -63,6 +63,8 @@ Under *Rehearse* and in a new poem's form, a time can be written in any of these
 - A backup is refused if its earlier bouts or holds have a poem that it lacks. A notebook or a backup from before there were tournaments opens with none.
 - If the saved notebook can't be read, the page opens with the sample. Every screen has a warning, through changes, restores and reloads, until the coach discards that text. She can download it exactly as it was saved, which discards nothing. Discarding asks first, can't be undone, and leaves the team on screen as it is. Text that an earlier visit set aside is offered too. **If it happens twice, only the later text is kept.** If the browser has no room to set the text aside, it stays where it is, and the page says that changes aren't being saved.
 - A poem that breaks a rule can't be marked. **To record one that went on anyway,** loosen that rule under *Edit rules*, mark its absent poet as here, or let the bouts that spent it be repeated. Mark the poem, and then put the rule, the absence or the switches back. If a poem went on twice, add it again under another title, and mark that.
+- A backup that isn't UTF-8 gets only the general error notice, and changes nothing.
+- Two copies of the page on one site share one notebook, even from different folders.
 - Unknown fields in a backup are ignored, so misspelling `rehearsals` in a hand-edited file drops those runs. That list is in whole seconds, rounded up. If a poem has a run with a fraction, `exact_rehearsals` has all its runs as typed, and the two lists have to agree.
 - A limit that was tightened too late gets a warning above the poems, and a title that was saved twice gets one on every screen. Neither warning changes what's offered. Both are described below.
 

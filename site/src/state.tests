@@ -19,6 +19,14 @@ test "Undo goes back one change at a time, and says what it undid" {
   expect offered(tab) == before and tab.is_disabled("Undo")
 }
 
+test "Undo goes back 100 changes" {
+  set_time_limit(120s)
+  tab = open_tab("/")
+  for number in 0..=100 { helpers.add_poet(tab, "Poet {number}") }
+  for _ in 0..100 { tab.click("Undo") }
+  expect tab.is_disabled("Undo") and tab.texts(css(".poet b"))[5..] == ["Poet 0"]
+}
+
 test "a slip on New bout can be declined, or undone" {
   tab = open_tab("/")
   tab.click("New bout")

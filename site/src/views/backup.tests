@@ -46,6 +46,14 @@ test "a file that's damaged, or that breaks a rule, is refused" {
   expect tab.is_disabled("Undo")
 }
 
+test "a backup that isn't UTF-8 gets the general notice, and changes nothing" {
+  tab = open_tab("/")
+  latin_rene: [u8] = [0x52, 0x65, 0x6e, 0xe9]
+  choose_backup(tab, json.encode(sample_notebook()).bytes.replace("Rosa", latin_rene))
+  expect tab.has_text(css("body"), "Something went wrong.") and tab.count(css("dialog")) == 0
+  expect tab.stored(:unsent, "notebook") is none
+}
+
 test "a backup is refused if it has what the forms wouldn't allow" {
   (from, to, reason) = each(
     ("Hot Comb Gospel", "Fire Drill", "That backup has two poems with the same title."),
