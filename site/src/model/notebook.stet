@@ -355,7 +355,7 @@ pub fn Notebook.reopen_last_bout(edit self) {
   @bout.resume(under_way.remove_latest() else fail NotAllowed {})
 }
 
-// `seen` is the tournament that the coach was asked about, with the titles and names of `seen_team`.
+// `seen` is the tournament that the coach was asked about, and `seen_team` is the team then.
 pub fn Notebook.end_tournament(edit self, seen: Tournament, seen_team: Team) {
   spec reads_the_same = every earlier in seen.earlier {
     every past in earlier.performed { past.reads_the_same(old @team, seen_team) }
@@ -373,7 +373,13 @@ pub fn Notebook.end_tournament(edit self, seen: Tournament, seen_team: Team) {
 }
 
 // `seen` is the bout beside the switch. Another tab may have put a different one in its place.
-pub fn Notebook.set_repeatable(edit self, number: Int, seen: EarlierBout, seen_team: Team, is_on: Bool) {
+pub fn Notebook.set_repeatable(
+  edit self,
+  number: Int,
+  seen: EarlierBout,
+  seen_team: Team,
+  is_on: Bool,
+) {
   spec before = (old self).earlier_bouts()
   spec is_as_seen = 1 <= number <= before.size
     and before[number - 1].performed == seen.performed
