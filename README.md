@@ -40,7 +40,7 @@ Under *Rehearse* and in a new poem's form, a time can be written in any of these
 - Several times can be typed at once, with spaces or commas between them. A time such as `3,05` can't have another comma beside it. If any is refused, the message names it, and none is added.
 - A run is shown to the nearest second, and a half goes up: 2:58.4 shows as 2:58, and 2:58.5 as 2:59.
 - **A run is kept and judged as it was typed.** So by default 3:10.4 shows as 3:10 and is over, as it would be on the page's own stopwatch. Otherwise *Never over* could show a poem that had run over.
-- If another tab deletes, replaces or retitles the poem that's being rehearsed, its dialog closes, and a time that wasn't recorded yet is dropped. Other changes to the poem or the bout leave it open.
+- If another tab deletes, replaces or retitles the poem that's being rehearsed, its dialog closes, and a time that wasn't recorded yet is dropped. Other changes to the poem or the bout leave it open. After a restore, it counts as the same poem only if the backup has it under the same id and title.
 - The bout's time limit and grace are typed in whole seconds.
 - A tab that's been open since before the page took fractions still reads the notebook, and counts the same runs as over. If it saves, each run with a fraction is rounded up for good, so reload it.
 
@@ -93,7 +93,7 @@ Each reason why a poem can't go on is true, and marking a poem never takes a tea
 
 **What the notebook records** (notebook.stet, team.stet and bout.stet):
 
-7. **A poem can be marked exactly when the rules allow it and it isn't spent.** That adds it to the set list with the cast that it has then, and changes nothing else. Taking it back, marking a poet away and starting a new bout also change only what they're about. **New bout clears only the set list that the coach was asked about,** with the same rounds, titles and names. Outside a tournament, it's refused for no other reason.
+7. **A poem can be marked exactly when the rules allow it and it isn't spent.** That adds it to the set list with the cast that it has then, and changes nothing else. Taking it back, marking a poet away and starting a new bout also change only what they're about. **New bout clears only the rounds that the coach was asked about,** and frees no poem whose title wasn't among them. Outside a tournament, it's refused exactly when the rounds, or their titles or names, have changed. Comparing those titles and names is otherwise only tested, here and in 17.
 8. **Adding runs appends just those runs to just the poem that the coach was timing.** That's the one with the same id and title, and if there's none, nothing is added. Removing one takes out just that run, or nothing if a different time is now in its place. No other edit to the team changes a poem's runs, and only editing that poem changes its cast.
 9. **A poem is accepted exactly when it has a title of its own, and performers who are on the team under the ids and names that were picked,** and is recorded with the performers and moods that were given. **A form never overwrites what the coach hasn't seen.** If another tab has changed that poem, name or set of rules since the form opened, it's refused. So is deleting a poem that has changed since she was asked. That each form remembers what it opened with is only tested.
 10. **No edit to the team makes two titles, or two poets' names, the same,** if none were before. A poet is added or renamed exactly when the name isn't blank or another poet's, and the form is up to date. That the comparison follows the rule under *Titles and names* is only tested.
@@ -130,6 +130,8 @@ A backup or a saved notebook can't be read if it repeats an id or a performance,
 - That the latest text that couldn't be read can be downloaded, unchanged, until it's discarded. unread.tests plays random sessions in two tabs.
 - What the page draws, including both flags, the *Held* labels, the bouts' numbers, the warnings, the charts, the wording of the reasons, and the adding up of "Rules out N". Page tests read them back against answers that were worked out by hand.
 - That each button and form passes the right poem, poet and times to the proved functions, and that a restore is passed the warning that was drawn.
+- That Enter casts the poet whose whole name was typed. It's proved that such a poet is found whenever there is one.
+- That no button acts on a poem or a poet that has taken the id of the one on screen. state.tests tries each button, in a tab that has heard of the change and in one that hasn't.
 - The order of the poems, reading a typed time, the stopwatch, Undo, saving, asking before a dialog's input is lost, that a closed dialog stays closed, double presses, that a backup reads back as it was written, that one from before tournaments or fractions opens, and two tabs at once.
 - That an entry which could be typed before fractions means what it did, against a separate reader in timing.tests, and that an entry with a refused time adds none.
 - That at 390 by 800, with five poets and no warning, the first card's title, count and flag show without scrolling in each of four rounds. That's tried with a title of two lines and names that take three rows. Longer ones could still push the flag out of view.

@@ -1,5 +1,7 @@
 # Reviews
 
+Nothing below is still open. Each bug has been fixed, or is a limit that README.md gives. *New bout* now refuses a set list that has changed, and the owner's answer to every other question was to keep the behavior.
+
 ## 2027-01-08, of 8fa5002
 
 Three small bugs. None was found in the poems that are offered, the flags, the overtime counts or the reading of times.
