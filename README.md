@@ -22,6 +22,7 @@ No two poems share a title, and no two poets a name. One rule compares both:
 - **Punctuation counts as a space,** and so does any mark that's typed as an apostrophe, such as `´` or `ʼ`. Case, extra spaces and invisible characters don't count, and accents on letters do. So `Dear Mom—Again` is the same as `dear mom, again`, and `Papa` isn't `Papá`.
 - **`3 A.M.` and `3 AM` are still different,** as are `Re-sign` and `Resign`. Punctuation is what Unicode calls so, which takes in `&` and `#`, but not symbols such as `+`, `$`, `~` or an emoji.
 - In a title or name that's all punctuation, the marks do count, so `?` isn't `!`. Curly and straight quotes are the same there, as are a hyphen and an en or em dash, and `…` and `...`.
+- A title of only invisible characters is accepted.
 - A notebook or a backup that already has a pair such as `Home` and `Home?` still opens and restores. Every screen warns of it, and neither poem's form can be saved until one is retitled or deleted.
 - Under *Performers*, a poet's whole name and Enter pick that poet, or nobody else if they're picked already. For anything else, Enter picks the first poet who's listed.
 - If another tab removes, replaces or renames a poet who's picked in an open form, that poet leaves the field, and the form says so. It keeps the rest, and can't be saved until the coach changes the performers.
@@ -37,7 +38,7 @@ Under *Rehearse* and in a new poem's form, a time can be written in any of these
 | With a comma, on a number pad | `3,05` | `2,47.3` | `3,14.62` |
 
 - Minutes have one or two digits, and seconds have two, so `3.5` is refused. Only a full stop starts a fraction, which has one or two digits. A time has to be from 0:01 to 59:59 as typed, so `0:00.7` and `59:59.2` are refused.
-- Several times can be typed at once, with spaces or commas between them. A time such as `3,05` can't have another comma beside it. If any is refused, the message names it, and none is added.
+- Several times can be typed at once, with spaces or commas between them. A time such as `3,05` can't have another comma beside it. If any is refused, the message names it, and none is added. Pasted times with a no-break space between them, or a direction mark, are refused.
 - A run is shown to the nearest second, and a half goes up: 2:58.4 shows as 2:58, and 2:58.5 as 2:59.
 - **A run is kept and judged as it was typed.** So by default 3:10.4 shows as 3:10 and is over, as it would be on the page's own stopwatch. Otherwise *Never over* could show a poem that had run over.
 - If another tab deletes, replaces or retitles the poem that's being rehearsed, its dialog closes, and a time that wasn't recorded yet is dropped. Other changes to the poem or the bout leave it open. After a restore, it counts as the same poem only if the backup has it under the same id and title.
@@ -138,7 +139,7 @@ A backup or a saved notebook can't be read if it repeats an id or a performance,
 
 Two slow models check the rules a second way. choices.tests plays random bouts against one that tries every order of every poem. notebook.tests plays random nights against one that keeps its own records. Those start with one to seven poets, and have up to ten poems and one to six rounds. Between rounds, poets leave and return, the rules change, and poems are added, recast, timed, deleted and taken back. Other nights have tournaments too, with bouts ended and reopened, switches turned, and poems held and released.
 
-Speed was only measured by hand, in Chromium on a desktop-class machine. Weighing 60 poems took 0.05 s under the usual rules. It took as long with 200 earlier bouts, and 200 poems took 0.3 s. The slowest case that was tried was six rounds that could barely be filled from 60 group pieces by eight poets. That took 1.7 s, or 2.2 s when nearly every choice needed a held poem. Nothing proves a bound.
+Speed was only measured by hand, in Chromium on a desktop-class machine. Weighing 60 poems took 0.05 s under the usual rules. It took as long with 200 earlier bouts, and 200 poems took 0.3 s. Six rounds that could barely be filled from 60 group pieces by eight poets took 1.7 s, or 2.2 s when nearly every choice needed a held poem. The slowest team that was tried took 15 s: six rounds from 60 five-poet pieces by nine poets, with three appearances each. Nothing proves a bound.
 
 ## Where the brief was silent
 

@@ -34,6 +34,12 @@ test "a poem needs a title of its own, and performers from the team" {
   expect team == small_team()
 }
 
+test "a title of only invisible characters is accepted" {
+  var team = small_team()
+  team.add_poem(Details { title: "\u{200b}", cast: [ana] }, [])
+  expect team.poems.last()?.title == "\u{200b}"
+}
+
 test "a poet can leave only once their poems are recast" {
   var team = small_team()
   expect team.remove_poet(ana.id) fails Refusal.poet_needed

@@ -43,6 +43,11 @@ test "several times are read together, or not at all" {
   expect read_clocks("3:05 3,5") fails UnclearTime { word: "3,5" }
 }
 
+test "pasted times with a no-break space or a direction mark are refused" {
+  word = each("2:58\u{a0}3:04", "\u{200e}03:04.62")
+  expect read_clocks(word) fails UnclearTime { word }
+}
+
 test "tenths or hundredths can follow each way of writing a time" {
   whole = each("2:47", "02:47", "2.47", "2,47")
   expect read_clocks("{whole}.3 {whole}.30 {whole}.03 {whole}.0") == [167.3, 167.3, 167.03, 167]
