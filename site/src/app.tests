@@ -3,7 +3,7 @@ import test_tabs { BrowserTab, css, open_tab, wait }
 import ./model/sample { sample_notebook }
 import ./views/helpers {
   add_poem, choose_backup, dead_ends, hold, offered, open_touch_screen, perform, performed,
-  reach_bout_2, set_rule,
+  reach_bout_2, rehearse, set_rule,
 }
 
 with test_tabs
@@ -90,8 +90,7 @@ test "in every list, pressing a row's remove button twice removes just that row"
   match rows {
     ".tape" => perform(tab, "Hot Comb Gospel")
     ".runs li" => {
-      tab.click("Poems")
-      tab.click("Rehearse The Moth Explains Himself")
+      rehearse(tab, "The Moth Explains Himself")
       tab.type("Type a time", "3:11 3:11 3:11")
       tab.press("enter")
     }

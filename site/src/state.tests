@@ -1,11 +1,12 @@
 import json
 import test_tabs { css, open_tab, wait }
-import ./views/helpers { next_bout, offered, perform, performed, pick_performer, set_rule }
+import ./views/helpers {
+  edit_poem, new_bout, next_bout, offered, overtaken, perform, performed, pick_performer, set_rule,
+}
 
 with test_tabs
 
 const stale_form = "This was changed in another tab. Cancel, and open it again."
-const overtaken = "Another tab has changed this, so nothing was done."
 
 test "Undo goes back one change at a time, and says what it undid" {
   tab = open_tab("/")
@@ -32,8 +33,7 @@ test "a slip on New bout can be declined, or undone" {
   tab.click("New bout")
   tab.click("Cancel")
   expect performed(tab) == ["Group Chat, 3 A.M."]
-  tab.click("New bout")
-  tab.click("Clear the set list")
+  new_bout(tab)
   expect performed(tab).is_empty()
   tab.click("Undo")
   expect performed(tab) == ["Group Chat, 3 A.M."]
@@ -42,15 +42,13 @@ test "a slip on New bout can be declined, or undone" {
 test "New bout doesn't clear a set list that another tab has started since it asked" {
   (tab, other) = (open_tab("/"), open_tab("/"))
   tab.click("New bout")
-  other.click("New bout")
-  other.click("Clear the set list")
+  new_bout(other)
   perform(other, "Hot Comb Gospel")
   tab.click("Clear the set list")
   expect performed(tab) == ["Hot Comb Gospel"] and not offered(tab).has("Hot Comb Gospel")
   expect tab.is_visible(overtaken)
 
-  tab.click("New bout")
-  tab.click("Clear the set list")
+  new_bout(tab)
   expect performed(tab).is_empty()
 }
 
@@ -81,16 +79,13 @@ test "Undo can't erase another tab's change that this one hasn't heard of" {
 
 test "a poem's form that was left open doesn't drop a performer who was added in another tab" {
   (tab, other) = (open_tab("/"), open_tab("/"))
-  tab.click("Poems")
-  tab.click("Edit Hot Comb Gospel")
-  other.click("Poems")
-  other.click("Edit Hot Comb Gospel")
+  edit_poem(tab, "Hot Comb Gospel")
+  edit_poem(other, "Hot Comb Gospel")
   pick_performer(other, "June")
   other.click("Save poem")
 
   tab.click("Funny")
   tab.click("Save poem")
-  other.click("Bout")
   expect not offered(other).has("Hot Comb Gospel") and tab.is_visible(stale_form)
 }
 

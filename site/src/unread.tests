@@ -2,7 +2,7 @@ import json
 import random
 import test_tabs { BrowserTab, css, open_tab, wait }
 import ./model/sample { sample_notebook }
-import ./views/helpers { choose_backup, last_download }
+import ./views/helpers { last_download, restore }
 
 with test_tabs
 
@@ -36,8 +36,7 @@ test "a team that can't be read is on offer through a change, a reload and a res
     expect on_offer(tab) == "scribbles"
   }
 
-  choose_backup(tab, json.encode(sample_notebook()).replace("Theo", "Kai"))
-  tab.click("Restore it")
+  restore(tab, json.encode(sample_notebook()).replace("Theo", "Kai"))
   expect on_offer(tab) == "scribbles"
   discard_in(tab)
   tab.reload()
@@ -113,10 +112,7 @@ test "whatever two tabs do, the latest text is on offer until it's discarded" {
       }
       6 => if tab.is_enabled("Undo") { tab.click("Undo") }
       7 => tab.reload()
-      8 => {
-        choose_backup(tab, json.encode(sample_notebook()).replace("Theo", "Kai"))
-        tab.click("Restore it")
-      }
+      8 => restore(tab, json.encode(sample_notebook()).replace("Theo", "Kai"))
       9 => tab.set_storage_full(rng.below(3) == 0)
       else => if latest is not none {
         (on_screen, is_sure) = (tab.texts(css(".poet b")), rng.below(2) == 0)

@@ -2,8 +2,8 @@ import test_tabs { BrowserTab, css, open_tab, wait }
 import ../model/sample { sample_notebook }
 import ../model/team { Details }
 import ./helpers {
-  choose_backup, download_backup, held, hold, is_in_bout, offered, perform, performed, reach_bout_2,
-  set_rule,
+  choose_backup, download_backup, edit_poem, held, hold, is_in_bout, offered, perform, performed,
+  reach_bout_2, rehearse, restore, retitle, set_rule,
 }
 
 with test_tabs
@@ -83,9 +83,7 @@ test "a backup is refused if the next poet couldn't start with a clean record" {
 test "a backup whose titles differ only in an apostrophe still restores" {
   tab = open_tab("/")
   backup = json.encode(sample_notebook()).replace("Fire Drill", "Ode to My Father’s Voicemail")
-  choose_backup(tab, backup)
-  tab.click("Restore it")
-  tab.click("Bout")
+  restore(tab, backup)
   expect offered(tab).has("Ode to My Father’s Voicemail")
 }
 
@@ -96,8 +94,7 @@ test "a backup whose titles or names differ only in punctuation restores, and op
     .replace("Random Screening", "Home?")
     .replace("Rosa", "Mary-Jo")
     .replace("Theo", "Mary Jo")
-  choose_backup(tab, backup)
-  tab.click("Restore it")
+  restore(tab, backup)
   tab.reload()
   tab.click("Poems")
   expect tab.is_visible("14 poems") and tab.is_visible("Home") and tab.is_visible("Home?")
@@ -109,13 +106,11 @@ test "a team that was saved with a title twice still opens, and can be mended" {
   saved = json.encode(sample_notebook()).replace("Hot Comb Gospel", "FIRE DRILL")
   tab.store(:unsent, "notebook", saved)
   tab.reload()
-  tab.click("Poems")
-  tab.click("Edit FIRE DRILL")
+  edit_poem(tab, "FIRE DRILL")
   tab.click("Save poem")
   expect tab.is_visible("There's already a poem with that title.")
   tab.type("Title", "False Alarm")
   tab.click("Save poem")
-  tab.click("Bout")
   expect offered(tab).has("False Alarm") and offered(tab).has("Fire Drill")
 }
 
@@ -175,8 +170,7 @@ test "a restore names the poems that it would offer again, and the poets it woul
   if each("button", "key") == "button" { tab.click("Cancel") } else { tab.press("escape") }
   expect tab.count(css("dialog")) == 0 and tab.stored(:unsent, "notebook") == tonight
 
-  choose_backup(tab, backup)
-  tab.click("Restore it")
+  restore(tab, backup)
   tab.click("Bout")
   expect tab.is_visible("Round 2 of 4") and offered(tab).size == 11
   tab.click("Undo")
@@ -187,6 +181,7 @@ test "a restore that forgets nothing has no warning" {
   tab = open_tab("/")
   perform(tab, "Random Screening")
   later = download_backup(tab)
+  tab.click("Bout")
   tab.click("Take back Random Screening")
 
   // Its poets and its poem have the ids of June, and of the poem on the set list.
@@ -203,11 +198,7 @@ test "a restore that forgets nothing has no warning" {
 test "a restore knows a poem whose title has been respelled" {
   tab = open_tab("/")
   backup = download_backup(tab)
-  tab.click("Poems")
-  tab.click("Edit Ode to My Father's Voicemail")
-  tab.type("Title", "ode to my father’s voicemail")
-  tab.click("Save poem")
-  tab.click("Bout")
+  retitle(tab, "Ode to My Father's Voicemail", "ode to my father’s voicemail")
   perform(tab, "ode to my father’s voicemail")
   choose_backup(tab, backup)
   expect warned_of(tab) == ["ode to my father’s voicemail"]
@@ -267,8 +258,7 @@ test "a title or a name that a backup has twice is named if either would come ba
 test "a backup's unknown fields are ignored" {
   tab = open_tab("/")
   known = json.encode(sample_notebook()).replace("Theo", "Kai")
-  choose_backup(tab, known.replace(`"title":`, `"venue":"Oakland","title":`))
-  tab.click("Restore it")
+  restore(tab, known.replace(`"title":`, `"venue":"Oakland","title":`))
   expect download_backup(tab) == known
 }
 
@@ -295,7 +285,6 @@ test "a restore names the spent poems that it would bring back, and a backup has
   choose_backup(tab, backup)
   expect tab.count(css("dialog .alert")) == 0
   tab.click("Restore it")
-  tab.click("Bout")
   expect is_in_bout(tab, 2) and offered(tab).size == 8 and held(tab) == ["Fire Drill"]
 }
 
@@ -333,12 +322,10 @@ test "a backup keeps each run's fraction, which is counted but not shown" {
   tab = open_tab("/")
   runs = `[179,190,191],"exact_rehearsals":[178.50,190.00,190.01]`
   backup = old_sample.utf8_lossy().replace("[174,169,182,177,172]", runs)
-  choose_backup(tab, backup)
-  tab.click("Restore it")
+  restore(tab, backup)
   tab.reload()
   expect download_backup(tab) == backup
-  tab.click("Poems")
-  tab.click("Rehearse Hot Comb Gospel")
+  rehearse(tab, "Hot Comb Gospel")
   expect tab.texts(css(".runs span")) == ["2:59", "3:10", "3:10"]
   expect tab.texts(css("dialog .timings p > *")) == ["Over in 1 of 3 runs", "2:59 to 3:10"]
 }

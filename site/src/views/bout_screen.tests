@@ -1,7 +1,9 @@
 import json
 import test_tabs { BrowserTab, css, open_tab, wait }
 import ../model/sample { sample_notebook }
-import ./helpers { dead_ends, offered, open_touch_screen, perform, performed, reach_bout_2 }
+import ./helpers {
+  dead_ends, new_bout, offered, open_touch_screen, perform, performed, reach_bout_2,
+}
 
 with test_tabs
 
@@ -43,8 +45,7 @@ test "a closer look gives the reasons and a way to finish, and marks nothing" {
 
 test "a poem that would turn into a dead end counts as ruled out" {
   tab = open_tab("/")
-  tab.click("New bout")
-  tab.click("Clear the set list")
+  new_bout(tab)
   expect tab.texts(css(".choice:first-child :is(h3, .rules-out)"))
     == ["Fire Drill", "Rules out 1: Group Chat, 3 A.M."]
   tab.click("Fire Drill")

@@ -1,7 +1,7 @@
 import test_tabs { BrowserTab, css, open_tab }
 import ./helpers {
-  choose_backup, cost_of, dead_ends, download_backup, held, hold, next_bout, offered, perform,
-  performed,
+  cost_of, dead_ends, delete_poem, download_backup, held, hold, next_bout, offered, perform,
+  performed, restore,
 }
 
 with test_tabs
@@ -63,12 +63,8 @@ test "a backup still restores after a held poem has been deleted" {
   tab = open_tab("/")
   tab.click("Start a tournament")
   hold(tab, ["Fire Drill", "Hot Comb Gospel"])
-  tab.click("Poems")
-  tab.click("Delete Fire Drill")
-  tab.click("Delete it")
-  choose_backup(tab, download_backup(tab))
-  tab.click("Restore it")
-  tab.click("Bout")
+  delete_poem(tab, "Fire Drill")
+  restore(tab, download_backup(tab))
   expect held(tab) == ["Hot Comb Gospel"]
 }
 

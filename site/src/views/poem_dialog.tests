@@ -4,17 +4,12 @@ import test_tabs { BrowserTab, css, open_tab }
 import unicode
 import ../model/notebook { Notebook }
 import ./helpers {
-  add_poem, add_poet, choose_backup, download_backup, next_bout, offered, perform, pick_performer,
+  add_poem, add_poet, delete_poem, download_backup, edit_poem, new_bout, next_bout, offered,
+  perform, pick_performer, rehearse, restore, start_poem,
 }
 import ./wording { joined }
 
 with test_tabs
-
-fn start_poem(tab: BrowserTab, title: Str) {
-  tab.click("Poems")
-  tab.click("Add a poem")
-  tab.type("Title", title)
-}
 
 fn enter_performer(tab: BrowserTab, typed: Str) {
   tab.type(css("#performers"), typed)
@@ -29,7 +24,6 @@ fn cast_of(tab: BrowserTab, title: Str) -> Text {
 
 test "a new poem is offered under its moods, with its overtime" {
   tab = open_tab("/")
-  tab.click("Poems")
   add_poem(tab, "Salt", ["Theo", "Rosa"], ["Joyful", "Strange", "Joyful"], "3:11, 3:11 2:50")
   tab.click("Bout")
   tab.click("Strange")
@@ -39,7 +33,6 @@ test "a new poem is offered under its moods, with its overtime" {
 
 test "a form with a mistake saves nothing, and keeps what was typed" {
   tab = open_tab("/")
-  tab.click("Poems")
   add_poem(tab, "fire drill", [], [], "3:05 3:5")
   expect tab.is_visible("“3:5” isn't a time. Write minutes and seconds, such as 3:05.")
   tab.type("Rehearsal times (optional)", "")
@@ -56,18 +49,15 @@ test "a form with a mistake saves nothing, and keeps what was typed" {
 
 test "recasting a poem with an absent poet withdraws it" {
   tab = open_tab("/")
-  tab.click("Poems")
-  tab.click("Edit Hot Comb Gospel")
+  edit_poem(tab, "Hot Comb Gospel")
   pick_performer(tab, "June")
   tab.click("Save poem")
-  tab.click("Bout")
   expect offered(tab).size == 10 and not offered(tab).has("Hot Comb Gospel")
 }
 
 test "saving a poem as it was changes nothing" {
   tab = open_tab("/")
-  tab.click("Poems")
-  tab.click("Edit What the River Kept")
+  edit_poem(tab, "What the River Kept")
   tab.click("Save poem")
   expect tab.count(css("dialog")) == 0 and tab.is_disabled("Undo")
 }
@@ -75,8 +65,7 @@ test "saving a poem as it was changes nothing" {
 test "a performed poem can't be freed by renaming, recasting or deleting it" {
   tab = open_tab("/")
   before = offered(tab)
-  tab.click("Poems")
-  tab.click("Edit Group Chat, 3 A.M.")
+  edit_poem(tab, "Group Chat, 3 A.M.")
   tab.type("Title", "Read Receipts")
   pick_performer(tab, "Rosa")
   tab.click("Save poem")
@@ -89,10 +78,7 @@ test "a performed poem can't be freed by renaming, recasting or deleting it" {
 
 test "a deleted poem is no longer offered, until that's undone" {
   tab = open_tab("/")
-  tab.click("Poems")
-  tab.click("Delete Fire Drill")
-  tab.click("Delete it")
-  tab.click("Bout")
+  delete_poem(tab, "Fire Drill")
   expect not offered(tab).has("Fire Drill")
   tab.click("Undo")
   expect offered(tab).has("Fire Drill")
@@ -100,8 +86,7 @@ test "a deleted poem is no longer offered, until that's undone" {
 
 test "a performer whose name is half typed isn't silently left out" {
   tab = open_tab("/")
-  tab.click("Poems")
-  tab.click("Edit Hot Comb Gospel")
+  edit_poem(tab, "Hot Comb Gospel")
   tab.type(css("#performers"), "Jun")
   tab.click("Save poem")
   expect tab.is_visible("Pick “Jun” from the list of performers, or clear it.")
@@ -115,16 +100,13 @@ test "a performer whose name is half typed isn't silently left out" {
 test "a performed poem can't be entered again with a phone's curly apostrophe" {
   tab = open_tab("/")
   perform(tab, "Ode to My Father's Voicemail")
-  tab.click("Poems")
   add_poem(tab, "Ode to My Father’s Voicemail", ["Rosa"], [], "")
   expect tab.is_visible("There's already a poem with that title.")
 }
 
 test "Escape after picking a performer doesn't lose a new poem and its times" {
   tab = open_tab("/")
-  tab.click("Poems")
-  tab.click("Add a poem")
-  tab.type("Title", "Salt")
+  start_poem(tab, "Salt")
   tab.type("Rehearsal times (optional)", "3:00 3:11")
   pick_performer(tab, "Rosa")
   tab.press("escape")
@@ -135,19 +117,15 @@ test "Escape after picking a performer doesn't lose a new poem and its times" {
 
 test "a new poem's times can have fractions, and a backup brings them back" {
   tab = open_tab("/")
-  tab.click("Poems")
   add_poem(tab, "Last Call", ["Rosa"], [], "2:51.2,3:24.75, 3:06")
   if each("at once", "from a backup") == "from a backup" {
     backup = download_backup(tab)
-    tab.click("Team")
     tab.click("Start an empty team")
     tab.click("Clear it all")
-    choose_backup(tab, backup)
-    tab.click("Restore it")
-    tab.click("Poems")
+    restore(tab, backup)
   }
 
-  tab.click("Rehearse Last Call")
+  rehearse(tab, "Last Call")
   expect tab.texts(css(".runs span")) == ["2:51", "3:25", "3:06"]
   expect tab.texts(css("dialog .overtime")) == ["Over in 1 of 3 runs"]
 }
@@ -162,7 +140,6 @@ test "Enter casts the poet whose whole name was typed, and otherwise the first w
   tab.click("Save poem")
   expect cast_of(tab, "Night Bus") == cast
 
-  tab.click("Bout")
   expect offered(tab).has("Night Bus")
   tab.click("{cast} is here")
   expect not offered(tab).has("Night Bus")
@@ -219,16 +196,12 @@ test "a poet whose name has another's in it can still be picked" {
 
 test "a spent poem can't be entered again with other punctuation" {
   tab = open_tab("/")
-  tab.click("New bout")
-  tab.click("Clear the set list")
+  new_bout(tab)
   tab.click("Start a tournament")
-  tab.click("Poems")
   add_poem(tab, "Dear Mom—Again", ["Rosa"], [], "")
-  tab.click("Bout")
   perform(tab, "Dear Mom—Again")
   next_bout(tab)
 
-  tab.click("Poems")
   for title in ["Dear Mom--Again", "Dear Mom - Again", "dear mom, again"] {
     add_poem(tab, title, ["Rosa"], [], "")
     expect tab.is_visible("There's already a poem with that title.")
@@ -272,12 +245,11 @@ test "whatever another tab does to the team, a poem is saved only with those who
   set_time_limit(120s)
   tab = open_tab("/")
   tab.store(:unsent, "notebook", notebook_with(["Ana", "Kai", "Bo"]))
-  tab.click("Poems")
   if each("new", "edited") == "new" {
-    tab.click("Add a poem")
+    start_poem(tab, "")
     for name in ["Ana", "Kai"] { enter_performer(tab, name) }
   } else {
-    tab.click("Edit Duet")
+    edit_poem(tab, "Duet")
   }
 
   tab.type("Title", "Night Bus")
@@ -302,8 +274,7 @@ test "whatever another tab does to the team, a poem is saved only with those who
 test "a change to a poet who wasn't picked doesn't stop a poem from being saved" {
   tab = open_tab("/")
   tab.store(:unsent, "notebook", notebook_with(["Ana", "Kai", "Bo"]))
-  tab.click("Poems")
-  tab.click("Edit Duet")
+  edit_poem(tab, "Duet")
   tab.type("Title", "Night Bus")
   tab.store(:unsent, "notebook", notebook_with(["Ana", "Kai", "Lee"]), is_heard: each(true, false))
   tab.click("Save poem")

@@ -1,5 +1,7 @@
 import test_tabs { css, open_tab }
-import ./helpers { add_poem, end_tournament, next_bout, perform, recast }
+import ./helpers {
+  add_poem, add_poet, end_tournament, new_bout, next_bout, perform, recast, remove_poet,
+}
 
 with test_tabs
 
@@ -17,22 +19,18 @@ test "each poet's solos and group pieces are counted" {
 
 test "a poet is added once, however often the form is sent" {
   tab = open_tab("/")
-  tab.click("Team")
-  tab.type("New poet's name", "Kai")
-  tab.click("Add poet")
+  add_poet(tab, "Kai")
   tab.click("Add poet")
   expect tab.is_visible("Type the poet's name.")
-  tab.type("New poet's name", "kai ")
-  tab.click("Add poet")
+  add_poet(tab, "kai ")
   expect tab.is_visible("There's already a poet with that name.") and tab.is_visible("6 poets")
-  tab.click("Remove Kai")
+  remove_poet(tab, "Kai")
   expect tab.texts(css(".poet b")) == ["Imani", "Dev", "Rosa", "Theo", "June"]
 }
 
 test "a poet who is in a poem can't be removed" {
   tab = open_tab("/")
-  tab.click("Team")
-  tab.click("Remove June")
+  remove_poet(tab, "June")
   expect tab.has_text(css(".toast"), "“Call and Response” and “Self-Portrait as Vending Machine”")
   expect tab.is_visible("5 poets")
 }
@@ -52,17 +50,12 @@ test "a renamed poet is still away" {
 
 test "a poet who is on the set list can't be removed until that round is gone" {
   tab = open_tab("/")
-  tab.click("Team")
-  tab.type("New poet's name", "Kai")
-  tab.click("Add poet")
-  tab.click("Poems")
+  add_poet(tab, "Kai")
   add_poem(tab, "Late Entry", ["Kai"], [], "")
-  tab.click("Bout")
   perform(tab, "Late Entry")
   recast(tab, "Late Entry", "Rosa")
 
-  tab.click("Team")
-  tab.click("Remove Kai")
+  remove_poet(tab, "Kai")
   expect tab.is_visible("6 poets")
   expect tab.is_visible(
     "Kai is on this bout's set list, so can't be removed. Take back their rounds or start a new bout first."
@@ -70,28 +63,22 @@ test "a poet who is on the set list can't be removed until that round is gone" {
   tab.click("Bout")
   expect tab.texts(css(".tape small")) == ["Imani, Dev and Theo", "Kai"]
 
-  way_out = each("New bout", "Take back Late Entry")
-  tab.click(way_out)
-  if way_out == "New bout" { tab.click("Clear the set list") }
-  tab.click("Team")
-  tab.click("Remove Kai")
+  way_out = each("new bout", "take back")
+  if way_out == "new bout" { new_bout(tab) } else { tab.click("Take back Late Entry") }
+  remove_poet(tab, "Kai")
   expect tab.is_visible("5 poets")
 }
 
 test "the set list is the reason given for a poet who is also in a poem" {
   tab = open_tab("/")
-  tab.click("Team")
-  tab.click("Remove Theo")
+  remove_poet(tab, "Theo")
   expect tab.has_text(css(".toast"), "Theo is on this bout's set list")
     and tab.is_visible("5 poets")
 }
 
 test "a poet who performed in an earlier bout can't be removed until the tournament ends" {
   tab = open_tab("/")
-  tab.click("Team")
-  tab.type("New poet's name", "Kai")
-  tab.click("Add poet")
-  tab.click("Poems")
+  add_poet(tab, "Kai")
   add_poem(tab, "Late Entry", ["Kai"], [], "")
   tab.click("Bout")
   tab.click("Start a tournament")
@@ -100,22 +87,18 @@ test "a poet who performed in an earlier bout can't be removed until the tournam
   if each("off", "on") == "on" { tab.click("Bout 1 may be repeated") }
   recast(tab, "Late Entry", "Rosa")
 
-  tab.click("Team")
-  tab.click("Remove Kai")
+  remove_poet(tab, "Kai")
   expect tab.is_visible("Kai performed in bout 1, so can't be removed until the tournament ends.")
   expect tab.is_visible("6 poets")
-  tab.click("Bout")
   end_tournament(tab)
-  tab.click("Team")
-  tab.click("Remove Kai")
+  remove_poet(tab, "Kai")
   expect tab.is_visible("5 poets")
 }
 
 test "in a tournament, a new bout isn't suggested as a way to remove a poet" {
   tab = open_tab("/")
   tab.click("Start a tournament")
-  tab.click("Team")
-  tab.click("Remove Theo")
+  remove_poet(tab, "Theo")
   expect tab.is_visible(
     "Theo is on this bout's set list, so can't be removed. Take back their rounds first."
   )

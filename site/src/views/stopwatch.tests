@@ -1,10 +1,10 @@
 import test_tabs { css, role, wait }
-import ./helpers { rehearse }
+import ./helpers { open_rehearsal }
 
 with test_tabs
 
 test "a run that's a fraction of a second too long is recorded as over" {
-  tab = rehearse("The Moth Explains Himself")
+  tab = open_rehearsal("The Moth Explains Himself")
   tab.click("Start")
   wait(65s)
   expect tab.texts(css("[role=timer]")) == ["1:05.0"]
@@ -20,7 +20,7 @@ test "a run that's a fraction of a second too long is recorded as over" {
 }
 
 test "a false start, or a watch that's left running for an hour, records nothing" {
-  tab = rehearse("The Moth Explains Himself")
+  tab = open_rehearsal("The Moth Explains Himself")
   tab.click("Start")
   tab.hide()
   wait(each(2s, 61m))
@@ -31,7 +31,7 @@ test "a false start, or a watch that's left running for an hour, records nothing
 }
 
 test "Escape doesn't lose a run that's being timed" {
-  tab = rehearse("The Moth Explains Himself")
+  tab = open_rehearsal("The Moth Explains Himself")
   tab.click("Start")
   wait(10s)
   tab.press("escape")
@@ -42,7 +42,7 @@ test "Escape doesn't lose a run that's being timed" {
 }
 
 test "double clicks start the watch once, and record one run" {
-  tab = rehearse("The Moth Explains Himself")
+  tab = open_rehearsal("The Moth Explains Himself")
   tab.double_click("Start")
   wait(1.5s)
   tab.click("Stop")
@@ -52,7 +52,7 @@ test "double clicks start the watch once, and record one run" {
 }
 
 test "the browser asks before a reload loses a run that's being timed" {
-  tab = rehearse("The Moth Explains Himself")
+  tab = open_rehearsal("The Moth Explains Himself")
   tab.click("Start")
   wait(100s)
   tab.reload()

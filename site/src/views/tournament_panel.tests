@@ -1,12 +1,10 @@
 import test_tabs { css, open_tab }
 import ./helpers {
-  download_backup, end_tournament, held, hold, is_in_bout, next_bout, offered, perform, performed,
-  reach_bout_2, recast, set_rule, sidelined,
+  delete_poem, download_backup, end_tournament, held, hold, is_in_bout, next_bout, offered,
+  overtaken, perform, performed, reach_bout_2, recast, retitle, set_rule, sidelined,
 }
 
 with test_tabs
-
-const overtaken = "Another tab has changed this, so nothing was done."
 
 test "a tournament starts from the bout as it stands, and Next bout replaces New bout" {
   tab = open_tab("/")
@@ -133,10 +131,7 @@ test "a poem stays spent when it's retitled and recast, and can't be deleted unt
   tab = open_tab("/")
   reach_bout_2(tab)
   recast(tab, "Random Screening", "Rosa")
-  tab.click("Edit Random Screening")
-  tab.type("Title", "Gate 12")
-  tab.click("Save poem")
-  tab.click("Bout")
+  retitle(tab, "Random Screening", "Gate 12")
   expect sidelined(tab).has("Gate 12: Performed in bout 1") and offered(tab).size == 8
   expect tab.texts(css(".earlier-bout li:nth-child(2) > *")) == ["Gate 12", "Dev"]
 
@@ -152,9 +147,7 @@ test "a poem stays spent when it's retitled and recast, and can't be deleted unt
   expect held(tab) == ["Fire Drill"]
   end_tournament(tab)
   expect offered(tab).size == 12 and held(tab).is_empty()
-  tab.click("Poems")
-  tab.click("Delete Gate 12")
-  tab.click("Delete it")
+  delete_poem(tab, "Gate 12")
   expect tab.is_visible("13 poems")
 }
 
