@@ -1,10 +1,7 @@
 import json
 import test_tabs { BrowserTab, css, open_tab, wait }
 import ./model/sample { sample_notebook }
-import ./views/helpers {
-  add_poem, choose_backup, dead_ends, hold, offered, open_touch_screen, perform, performed,
-  reach_bout_2, rehearse, set_rule,
-}
+import ./views/helpers { add_poem, choose_backup, dead_ends, hold, offered, open_touch_screen, perform, performed, reach_bout_2, rehearse, set_rule }
 
 with test_tabs
 
@@ -36,14 +33,6 @@ test "a coach goes from the sample to a bout with her own team" {
   perform(tab, "Tide")
   perform(tab, "Salt")
   expect performed(tab) == ["Tide", "Salt"] and tab.is_visible("That's the bout.")
-}
-
-test "the page says so if what was saved can't be read" {
-  tab = open_tab("/")
-  expect tab.count(css(".unreadable")) == 0
-  tab.store(:unsent, "notebook", "scribbles")
-  tab.reload()
-  expect tab.count(css(".unreadable")) == 1
 }
 
 fn open_in_or_out_of_tournament() -> BrowserTab {

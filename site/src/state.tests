@@ -1,7 +1,8 @@
 import json
 import test_tabs { css, open_tab, wait }
 import ./views/helpers {
-  edit_poem, new_bout, next_bout, offered, overtaken, perform, performed, pick_performer, set_rule,
+  edit_poem, new_bout, offered, overtaken, perform, performed, pick_performer, recast, retitle,
+  set_rule,
 }
 
 with test_tabs
@@ -164,43 +165,110 @@ test "no button acts on a poem or a poet that has taken the id of the one on scr
   expect tab.stored(:unsent, "notebook") == theirs
 }
 
+// A control that acts on a whole set list.
+type Control = new_bout | next_bout | end_tournament | repeat_switch
+
+// What another tab does to a set list of "Group Chat, 3 A.M." and "Hot Comb Gospel", or around it.
+table Meddling      | keeps_set_list: Bool {
+  other_absence     | true
+  other_rules       | true
+  extra_run         | true
+  unplayed_retitled | true
+  unplayed_renamed  | true
+  extra_round       | false
+  one_round_fewer   | false
+  rounds_swapped    | false
+  other_poem        | false
+  other_cast        | false
+
+  // These leave the ids as they were, as a restore of another team may.
+  played_retitled   | false
+  played_renamed    | false
+}
+
+fn Notebook.titled(self, title: Str) -> Poem {
+  @team.poems.first_where(poem => poem.title == title) else panic("there's no {title}")
+}
+
+fn Notebook.named(self, name: Str) -> Poet {
+  @team.poet_named(name) else panic("there's no {name}")
+}
+
+fn Notebook.mark(edit self, title: Str) { @perform(@titled(title).id) }
+
+fn Notebook.unmark(edit self, title: Str) { @bout.take_back(@titled(title).id) }
+
+fn Notebook.retitle(edit self, title: Str, new_title: Str) {
+  poem = @titled(title)
+  @team.revise_poem(poem, Details { ..@team.details_of(poem), title: new_title })
+}
+
+fn Notebook.recast(edit self, title: Str, name: Str) {
+  poem = @titled(title)
+  @team.revise_poem(poem, Details { ..@team.details_of(poem), cast: [@named(name)] })
+}
+
+fn Notebook.meddle(edit self, meddling: Meddling) {
+  (opener, hot_comb) = ("Group Chat, 3 A.M.", "Hot Comb Gospel")
+  match meddling {
+    :other_absence => {
+      @bout.set_present(@named("June").id, true)
+      @bout.set_present(@named("Dev").id, false)
+    }
+    :other_rules => @bout.change_rules(copy @bout.rules, Rules { ..@bout.rules, max_solos: 2 })
+    :extra_run => @team.add_rehearsals(@titled(hot_comb), [200])
+    :unplayed_retitled => @retitle("Fire Drill", "Salt")
+    :unplayed_renamed => @team.rename_poet(@named("Rosa"), "Lee")
+    :extra_round => @mark("Random Screening")
+    :one_round_fewer => @unmark(hot_comb)
+    :rounds_swapped => {
+      @unmark(opener)
+      @mark(opener)
+    }
+    :other_poem => {
+      @unmark(hot_comb)
+      @mark("Say My Whole Name")  // This is Imani's solo too.
+    }
+    :other_cast => {
+      @unmark(hot_comb)
+      @recast(hot_comb, "Rosa")
+      @mark(hot_comb)
+      @recast(hot_comb, "Imani")
+    }
+    :played_retitled => @retitle(hot_comb, "Salt")
+    :played_renamed => @team.rename_poet(@named("Theo"), "Lee")
+  }
+}
+
+// The saved text of a notebook in which `control` is for that set list.
+fn saved_for(control: Control, meddling: Meddling?) -> Text {
+  var night = sample_notebook()
+  night.mark("Hot Comb Gospel")
+  if meddling is some(change) { night.meddle(change) }
+  if control != :new_bout { night.start_tournament() }
+  if control is :end_tournament | :repeat_switch { night.start_next_bout(1, copy night) }
+  json.encode(night)
+}
+
 test "a yes changes a set list exactly when it's still the one that was shown" {
   set_time_limit(120s)
-  (opener, yes) = each(
-    ("New bout", "Clear the set list"),
-    ("Next bout", "Start bout 2"),
-    ("End the tournament", "End it"),
-    ("", "Bout 1 may be repeated"),
-  )
-  tab = open_tab("/")
-  perform(tab, "Hot Comb Gospel")
-  if opener != "New bout" { tab.click("Start a tournament") }
-  if opener is "End the tournament" | "" { next_bout(tab) }
-  ours = tab.stored(:unsent, "notebook") else panic("nothing was saved")
-  if opener != "" { tab.click(opener) }
-
-  (first, second) = (`{"poem":6,"cast":[1,2,4]}`, `{"poem":12,"cast":[1]}`)
-  changes: List<(Text, Text, Bool)> = [
-    (`"absent":[5]`, `"absent":[2]`, true),
-    (`"max_solos":1`, `"max_solos":2`, true),
-    ("[174,169,", "[200,174,169,", true),
-    ("Fire Drill", "Salt", true),
-    ("Rosa", "Lee", true),
-    (second, second + `,{"poem":14,"cast":[2]}`, false),
-    (",{second}", "", false),
-    ("{first},{second}", "{second},{first}", false),
-    (second, `{"poem":11,"cast":[1]}`, false),
-    (second, `{"poem":12,"cast":[3]}`, false),
-
-    // These leave the ids as they were, as a restore of another team may.
-    ("Hot Comb Gospel", "Salt", false),
-    ("Theo", "Lee", false),
-  ]
-  (from, to, is_same) = changes[each(0..changes.size)]
-  theirs = ours.replace(from, to)
+  control = Control.all[each(0..Control.all.size)]
+  meddling = Meddling.all[each(0..Meddling.all.size)]
+  (ours, theirs) = (saved_for(control, none), saved_for(control, meddling))
   expect theirs != ours
+
+  tab = open_tab("/")
+  tab.store(:unsent, "notebook", ours)
+  (opener, yes) = match control {
+    :new_bout => (some("New bout"), "Clear the set list")
+    :next_bout => (some("Next bout"), "Start bout 2")
+    :end_tournament => (some("End the tournament"), "End it")
+    :repeat_switch => (none, "Bout 1 may be repeated")
+  }
+
+  if opener is some(button) { tab.click(button) }
   tab.store(:unsent, "notebook", theirs, is_heard: false)
   tab.click(yes)
-  expect (tab.stored(:unsent, "notebook") != theirs) == is_same
-  expect tab.is_visible(overtaken) == not is_same
+  expect (tab.stored(:unsent, "notebook") != theirs) == meddling.keeps_set_list
+  expect tab.is_visible(overtaken) == not meddling.keeps_set_list
 }

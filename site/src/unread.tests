@@ -8,6 +8,7 @@ with test_tabs
 
 fn open_with(key: Str, saved: Str) -> BrowserTab {
   tab = open_tab("/")
+  expect on_offer(tab) is none
   tab.store(:unsent, key, saved)
   tab.reload()
   tab

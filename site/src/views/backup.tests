@@ -1,10 +1,7 @@
 import test_tabs { BrowserTab, css, open_tab, wait }
 import ../model/sample { sample_notebook }
 import ../model/team { Details }
-import ./helpers {
-  choose_backup, download_backup, edit_poem, held, hold, is_in_bout, offered, perform, performed,
-  reach_bout_2, rehearse, restore, retitle, set_rule,
-}
+import ./helpers { choose_backup, download_backup, edit_poem, held, hold, is_in_bout, offered, perform, performed, reach_bout_2, rehearse, restore, retitle, set_rule }
 
 with test_tabs
 

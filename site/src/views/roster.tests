@@ -1,7 +1,5 @@
 import test_tabs { css, open_tab }
-import ./helpers {
-  add_poem, add_poet, end_tournament, new_bout, next_bout, perform, recast, remove_poet,
-}
+import ./helpers { add_poem, add_poet, end_tournament, new_bout, next_bout, perform, recast, remove_poet }
 
 with test_tabs
 
