@@ -1,7 +1,10 @@
 import json
 import test_tabs { BrowserTab, css, open_tab, wait }
 import ./model/sample { sample_notebook }
-import ./views/helpers { add_poem, choose_backup, dead_ends, hold, offered, open_touch_screen, perform, performed, reach_bout_2, rehearse, set_rule }
+import ./views/helpers {
+  add_poem, choose_backup, dead_ends, hold, offered, open_touch_screen, perform, performed,
+  reach_bout_2, rehearse, set_rule,
+}
 
 with test_tabs
 

@@ -1,8 +1,8 @@
 import json
-import test_tabs { css, open_tab, wait }
+import test_tabs { BrowserTab, css, open_tab, wait }
 import ./views/helpers {
-  edit_poem, new_bout, offered, overtaken, perform, performed, pick_performer, recast, retitle,
-  set_rule,
+  add_runs, edit_poem, is_in_bout, new_bout, offered, overtaken, perform, performed, pick_performer,
+  recast, rehearse, retitle, set_rule,
 }
 
 with test_tabs
@@ -59,6 +59,25 @@ test "New bout still clears the set list after another tab has marked a poet as 
   other.click("Dev is here")
   tab.click("Clear the set list")
   expect performed(tab).is_empty() and not tab.is_checked("Dev is here")
+}
+
+test "New bout still clears the set list after another tab has added a round" {
+  (tab, other) = (open_tab("/"), open_tab("/"))
+  tab.click("New bout")
+  set_rule(other, "Rounds", "5")
+  tab.click("Clear the set list")
+  expect performed(tab).is_empty() and tab.is_visible("Round 1 of 5")
+}
+
+test "Next bout does nothing then, since its question said how many rounds were open" {
+  (tab, other) = (open_tab("/"), open_tab("/"))
+  tab.click("Start a tournament")
+  tab.click("Next bout")
+  set_rule(other, "Rounds", "5")
+  tab.click("Start bout 2")
+  expect tab.is_visible(overtaken) and is_in_bout(tab, 1)
+  tab.click("Next bout")
+  expect tab.has_text(css("dialog"), "4 rounds are still open.")
 }
 
 test "Undo can't erase what another tab has marked" {
@@ -125,6 +144,38 @@ test "a question that was left open doesn't delete a different poem" {
   tab.click("Delete it")
   expect tab.is_visible("Salt") and tab.is_visible("14 poems")
   expect tab.is_visible("“Fire Drill” was changed in another tab, so nothing was deleted.")
+}
+
+fn add_run_to_hot_comb(tab: BrowserTab) {
+  rehearse(tab, "Hot Comb Gospel")
+  add_runs(tab, "3:20")
+}
+
+test "a poem's form still saves after another tab has added a run, and keeps that run" {
+  (tab, other) = (open_tab("/"), open_tab("/"))
+  edit_poem(tab, "Hot Comb Gospel")
+  tab.type("Title", "Hot Comb")
+  add_run_to_hot_comb(other)
+  tab.click("Save poem")
+  expect tab.count(css("dialog")) == 0 and tab.is_visible("Hot Comb")
+  expect tab.has_text(css("tr", showing: "Hot Comb"), "Over in 1 of 6 runs")
+}
+
+test "a question that was left open doesn't delete a poem that another tab has timed or marked" {
+  (tab, other) = (open_tab("/"), open_tab("/"))
+  tab.click("Poems")
+  tab.click("Delete Hot Comb Gospel")
+  is_timed = each(true, false)
+  if is_timed { add_run_to_hot_comb(other) } else { perform(other, "Hot Comb Gospel") }
+  tab.click("Delete it")
+  reason = if is_timed {
+    "was changed in another tab, so nothing was deleted"
+  } else {
+    "is on this bout's set list, so it can't be deleted yet"
+  }
+
+  expect tab.is_visible("“Hot Comb Gospel” {reason}.") and tab.is_visible("14 poems")
+  expect tab.count(css(".toast")) == 1 and tab.is_disabled("Undo")
 }
 
 // Undo and a restore can each give an id to something else.

@@ -1,7 +1,10 @@
 import test_tabs { BrowserTab, css, open_tab, wait }
 import ../model/sample { sample_notebook }
 import ../model/team { Details }
-import ./helpers { choose_backup, download_backup, edit_poem, held, hold, is_in_bout, offered, perform, performed, reach_bout_2, rehearse, restore, retitle, set_rule }
+import ./helpers {
+  choose_backup, download_backup, edit_poem, held, hold, is_in_bout, offered, perform, performed,
+  reach_bout_2, rehearse, restore, retitle, set_rule,
+}
 
 with test_tabs
 
@@ -77,6 +80,23 @@ test "a backup is refused if the next poet couldn't start with a clean record" {
   expect tab.is_visible("That backup's poets are numbered wrongly. Nothing was changed.")
 }
 
+test "a backup with several faults is refused for each in turn, as they're mended" {
+  faults: List<(Text, Text, Text)> = [
+    ("Hot Comb Gospel", "Fire Drill", "That backup has two poems with the same title."),
+    ("Theo", "Rosa", "That backup has two poets with the same name."),
+    (`"poem":6`, `"poem":20`, "That backup's set list has a poem that isn't in its repertoire."),
+    ("Random Screening", " ", "That backup has a blank title or name."),
+    (`"absent":[5]`, `"absent":[20]`, "That backup's poets are numbered wrongly."),
+  ]
+  tab = open_tab("/")
+  for mended, (_, _, reason) in faults {
+    var backup = json.encode(sample_notebook())
+    for (from, to, _) in faults[mended..] { backup = backup.replace(from, to) }
+    choose_backup(tab, backup)
+    expect tab.is_visible("{reason} Nothing was changed.")
+  }
+}
+
 test "a backup whose titles differ only in an apostrophe still restores" {
   tab = open_tab("/")
   backup = json.encode(sample_notebook()).replace("Fire Drill", "Ode to My Father’s Voicemail")
@@ -96,6 +116,25 @@ test "a backup whose titles or names differ only in punctuation restores, and op
   tab.click("Poems")
   expect tab.is_visible("14 poems") and tab.is_visible("Home") and tab.is_visible("Home?")
   expect tab.count(css(".repeat")) == 2 and download_backup(tab) == backup
+}
+
+test "a restored pair of titles blocks both poems' forms, until one is retitled" {
+  tab = open_tab("/")
+  sample = json.encode(sample_notebook())
+  restore(tab, sample.replace("Fire Drill", "Home").replace("Random Screening", "Home?"))
+  expect tab.texts(css(".repeat"))[0].starts_with("Two poems are titled “Home?”.")
+  for title in ["Home", "Home?"] {
+    edit_poem(tab, title)
+    tab.click("Save poem")
+    expect tab.is_visible("There's already a poem with that title.")
+    tab.click("Cancel")
+  }
+
+  retitle(tab, "Home?", "Home Again")
+  expect tab.count(css(".repeat")) == 0
+  edit_poem(tab, "Home")
+  tab.click("Save poem")
+  expect tab.count(css("dialog")) == 0
 }
 
 test "a team that was saved with a title twice still opens, and can be mended" {

@@ -1,7 +1,9 @@
 import json
 import test_tabs { BrowserTab, css, open_tab, wait }
 import ../model/sample { sample_notebook }
-import ./helpers { dead_ends, new_bout, offered, open_touch_screen, perform, performed, reach_bout_2 }
+import ./helpers {
+  dead_ends, new_bout, offered, open_touch_screen, perform, performed, reach_bout_2,
+}
 
 with test_tabs
 

@@ -1,5 +1,8 @@
 import test_tabs { BrowserTab, css, open_tab }
-import ./helpers { cost_of, dead_ends, delete_poem, download_backup, held, hold, next_bout, offered, perform, performed, restore }
+import ./helpers {
+  cost_of, dead_ends, delete_poem, download_backup, held, hold, next_bout, offered, perform,
+  performed, restore,
+}
 
 with test_tabs
 

@@ -3,7 +3,10 @@ import random
 import test_tabs { BrowserTab, css, open_tab }
 import unicode
 import ../model/notebook { Notebook }
-import ./helpers { add_poem, add_poet, delete_poem, download_backup, edit_poem, new_bout, next_bout, offered, perform, pick_performer, rehearse, restore, start_poem }
+import ./helpers {
+  add_poem, add_poet, delete_poem, download_backup, edit_poem, new_bout, next_bout, offered,
+  perform, pick_performer, rehearse, restore, start_poem,
+}
 import ./wording { joined }
 
 with test_tabs
@@ -224,6 +227,23 @@ test "a performer doesn't turn into the poet whom another tab adds in their plac
   pick_performer(tab, "Rosa")
   tab.click("Save poem")
   expect cast_of(tab, "Night Bus") == "Rosa"
+}
+
+test "the form names each performer who has been lost, and keeps the others" {
+  (tab, other) = (open_tab("/"), open_tab("/"))
+  for name in ["Kai", "Lee"] { add_poet(other, name) }
+  start_poem(tab, "Night Bus")
+  for name in ["Kai", "Lee", "Rosa"] { pick_performer(tab, name) }
+  for _ in 0..2 { other.click("Undo") }
+  expect tab.texts(css("dialog .warning"))
+    == ["Another tab has changed Kai and Lee. Pick the performers again."]
+  tab.click("Save poem")
+  expect tab.is_visible("That poet has been removed from the team.")
+
+  pick_performer(tab, "Dev")
+  expect tab.count(css("dialog .warning")) == 0
+  tab.click("Save poem")
+  expect cast_of(tab, "Night Bus") == "Dev and Rosa"
 }
 
 // The poets are numbered in this order, and the first two have a duet.

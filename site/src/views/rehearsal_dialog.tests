@@ -1,5 +1,8 @@
 import test_tabs { BrowserTab, css, open_tab, wait }
-import ./helpers { add_poem, add_runs, delete_poem, download_backup, offered, open_rehearsal, open_touch_screen, recast, rehearse, restore }
+import ./helpers {
+  add_poem, add_runs, delete_poem, download_backup, offered, open_rehearsal, open_touch_screen,
+  recast, rehearse, restore,
+}
 
 with test_tabs
 

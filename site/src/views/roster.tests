@@ -1,5 +1,7 @@
 import test_tabs { css, open_tab }
-import ./helpers { add_poem, add_poet, end_tournament, new_bout, next_bout, perform, recast, remove_poet }
+import ./helpers {
+  add_poem, add_poet, end_tournament, new_bout, next_bout, perform, recast, remove_poet,
+}
 
 with test_tabs
 
@@ -29,7 +31,9 @@ test "a poet is added once, however often the form is sent" {
 test "a poet who is in a poem can't be removed" {
   tab = open_tab("/")
   remove_poet(tab, "June")
-  expect tab.has_text(css(".toast"), "“Call and Response” and “Self-Portrait as Vending Machine”")
+  expect tab.is_visible(
+    "June is still in “Call and Response” and “Self-Portrait as Vending Machine”. Recast or delete each one first."
+  )
   expect tab.is_visible("5 poets")
 }
 
@@ -100,4 +104,15 @@ test "in a tournament, a new bout isn't suggested as a way to remove a poet" {
   expect tab.is_visible(
     "Theo is on this bout's set list, so can't be removed. Take back their rounds first."
   )
+}
+
+test "a poet whom another tab has renamed isn't removed, whatever else would keep them" {
+  tab = open_tab("/")
+  add_poet(tab, "Kai")
+  name = each("Kai", "June", "Theo")
+  ours = tab.stored(:unsent, "notebook") else panic("nothing was saved")
+  tab.store(:unsent, "notebook", ours.replace(name, "Lee"), is_heard: false)
+  remove_poet(tab, name)
+  expect tab.is_visible("{name} was changed in another tab, so nobody was removed.")
+  expect tab.is_visible("6 poets")
 }

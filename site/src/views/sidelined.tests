@@ -1,6 +1,9 @@
 // Poems that an earlier bout has spent.
 import test_tabs { css, open_tab }
-import ./helpers { cost_of, dead_ends, is_in_bout, next_bout, offered, perform, performed, reach_bout_2, set_rule, sidelined }
+import ./helpers {
+  cost_of, dead_ends, is_in_bout, next_bout, offered, perform, performed, reach_bout_2, set_rule,
+  sidelined,
+}
 
 with test_tabs
 

@@ -58,3 +58,17 @@ test "the browser asks before a reload loses a run that's being timed" {
   tab.reload()
   expect tab.browser_messages() == ["Leave site?"]
 }
+
+test "Done asks before it loses a run that's being timed" {
+  tab = open_rehearsal("Fire Drill")
+  tab.click("Start")
+  tab.click("Done")
+  expect tab.is_visible("Leave without recording that run?")
+  tab.click("Stay")
+  wait(5s)
+  expect tab.texts(css("[role=timer]")) == ["0:05.0"] and tab.is_visible("Stop")
+  tab.click("Done")
+  tab.click("Leave")
+  expect tab.count(css("dialog")) == 0
+  expect tab.has_text(css("tr", showing: "Fire Drill"), "Over in 0 of 6 runs")
+}

@@ -1,5 +1,8 @@
 import test_tabs { css, open_tab }
-import ./helpers { delete_poem, download_backup, end_tournament, held, hold, is_in_bout, next_bout, offered, overtaken, perform, performed, reach_bout_2, recast, retitle, set_rule, sidelined }
+import ./helpers {
+  delete_poem, download_backup, end_tournament, held, hold, is_in_bout, next_bout, offered,
+  overtaken, perform, performed, reach_bout_2, recast, retitle, set_rule, sidelined,
+}
 
 with test_tabs
 
