@@ -12,7 +12,7 @@ pub table BadBackup | message: Str {
   misnumbered       | "That backup's poets are numbered wrongly."
 }
 
-// A backup can be edited by hand, so its names and numbers are checked.
+// A backup can be edited by hand, so it's checked. The coach is told of the first fault.
 pub fn Notebook.from_backup(text: Str) -> Notebook {
   claim succeeds == (json.try_decode<Notebook>(text) is some(found) and found.is_sound())
   claim if succeeds {
@@ -20,36 +20,52 @@ pub fn Notebook.from_backup(text: Str) -> Notebook {
   }
 
   notebook = json.try_decode<Notebook>(text) else fail BadBackup.unreadable
-  (team, bout) = (notebook.team, notebook.bout)
-  if find_repeat(team.poems.map(poem => unicode.name_key(poem.title))) is not none {
-    fail BadBackup.shared_title
-  }
-
-  if find_repeat(team.poets.map(poet => unicode.name_key(poet.name))) is not none {
-    fail BadBackup.shared_name
-  }
-
-  if bout.performed.any(past => team.poem(past.poem) is none) { fail BadBackup.missing_poem }
-  if notebook.earlier_bouts()
-      .any(earlier => earlier.performed.any(past => team.poem(past.poem) is none)) {
-    fail BadBackup.missing_earlier
-  }
-
-  if notebook.held().any(id => team.poem(id) is none) { fail BadBackup.missing_held }
-  if team.poems.any(poem => unicode.trim(poem.title).is_empty()) { fail BadBackup.blank_name }
-  if team.poets.any(poet => unicode.trim(poet.name).is_empty()) { fail BadBackup.blank_name }
-
-  is_well_numbered = team.has_ids_to_spare()
-    and bout.absent.all(poet => team.has_issued(poet))
-    and bout.performed.all(past => past.cast.all(poet => team.has_issued(poet)))
-    and notebook.earlier_bouts()
-      .all(earlier => earlier.performed.all(past => past.cast.all(poet => team.has_issued(poet))))
-  if not is_well_numbered { fail BadBackup.misnumbered }
+  if notebook.repeats_a_title() { fail BadBackup.shared_title }
+  if notebook.repeats_a_name() { fail BadBackup.shared_name }
+  if notebook.lacks_a_performed_poem() { fail BadBackup.missing_poem }
+  if notebook.lacks_an_earlier_poem() { fail BadBackup.missing_earlier }
+  if notebook.lacks_a_held_poem() { fail BadBackup.missing_held }
+  if notebook.has_a_blank_title_or_name() { fail BadBackup.blank_name }
+  if not notebook.is_well_numbered() { fail BadBackup.misnumbered }
   notebook
 }
 
 // This doesn't go by `reading_key`, as the forms do. A backup that the page wrote may have titles
 // that differ only in punctuation, and it still has to restore.
+fn Notebook.repeats_a_title(self) -> Bool {
+  find_repeat(@team.poems.map(poem => unicode.name_key(poem.title))) is not none
+}
+
+fn Notebook.repeats_a_name(self) -> Bool {
+  find_repeat(@team.poets.map(poet => unicode.name_key(poet.name))) is not none
+}
+
+fn Notebook.lacks_a_performed_poem(self) -> Bool {
+  @bout.performed.any(past => @team.poem(past.poem) is none)
+}
+
+fn Notebook.lacks_an_earlier_poem(self) -> Bool {
+  @earlier_bouts().any(earlier => earlier.performed.any(past => @team.poem(past.poem) is none))
+}
+
+fn Notebook.lacks_a_held_poem(self) -> Bool { @held().any(id => @team.poem(id) is none) }
+
+fn Notebook.has_a_blank_title_or_name(self) -> Bool {
+  @team.poems.any(poem => unicode.trim(poem.title).is_empty())
+    or @team.poets.any(poet => unicode.trim(poet.name).is_empty())
+}
+
+// If a poet's id hadn't been issued yet, a later poet would get their absence or their rounds.
+fn Notebook.is_well_numbered(self) -> Bool {
+  @team.has_ids_to_spare()
+    and @bout.absent.all(poet => @team.has_issued(poet))
+    and @bout.performed.all(past => past.cast.all(poet => @team.has_issued(poet)))
+    and @earlier_bouts()
+      .all(earlier => earlier.performed.all(past => past.cast.all(poet => @team.has_issued(poet))))
+}
+
+// What a backup has to be, for the claims. It's written apart from the checks above on purpose, so
+// that a slip in one of them doesn't change it too.
 pub spec fn Notebook.is_sound(self) -> Bool {
   @team.poems.all_distinct(poem => unicode.name_key(poem.title))
     and @team.poets.all_distinct(poet => unicode.name_key(poet.name))
