@@ -1,8 +1,9 @@
 // One bout: what has been performed, who is away, and which poems the rules allow next.
 import json { Json }
 import ./poem { Cast, Kind, Poem, PoemId, PoetId, kind_of }
+import ./refusal { Refusal }
 import ./rules { Rules }
-import ./team { Refusal, Team }
+import ./team { Team }
 import ./tournament { EarlierBout }
 
 // This keeps its own cast, so that recasting a poem later doesn't change who was on stage.

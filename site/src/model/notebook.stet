@@ -5,8 +5,9 @@ import unicode
 import ./bout { Bout, Performance }
 import ./names { find_repeat, is_same_name, reading_key }
 import ./poem { Poem, PoemId, PoetId }
+import ./refusal { NotAllowed, Refusal }
 import ./rules { Rules }
-import ./team { Refusal, Team }
+import ./team { Team }
 import ./tournament { EarlierBout, Tournament }
 
 part notebook/backups, notebook/tournaments
@@ -15,8 +16,6 @@ pub data Notebook { team: Team, bout: Bout, tournament: Tournament? = none }
 pub Notebook is Json
 
 pub fn Notebook.blank() -> Notebook { Notebook { team: Team(), bout: Bout(Rules {}) } }
-
-pub data NotAllowed {}
 
 // Marks a poem as performed in the next round.
 pub fn Notebook.perform(edit self, id: PoemId) {

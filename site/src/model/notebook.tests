@@ -4,7 +4,7 @@ import random
 import ./choices { Choice, list_choices }
 import ./paper { Paper, PaperBout }
 import ./poem { Mood, PoetId }
-import ./team { Details, Refusal }
+import ./team { Details }
 import ./timing { Elapsed, RunTime }
 
 // The model takes up to twice as long for each poem.

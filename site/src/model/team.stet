@@ -3,6 +3,7 @@ import json { Json }
 import unicode
 import ./names { find_repeat, is_same_name, reading_key }
 import ./poem { Cast, Mood, Poem, PoemId, PoetId }
+import ./refusal { Refusal }
 import ./timing { RunTime, count_overtime }
 
 pub data Poet { key id: PoetId, name: Text }
@@ -17,20 +18,6 @@ pub spec fn Details.describes(self, poem: Poem) -> Bool {
     and poem.moods == @moods
     and poem.title == unicode.trim(@title)
     and poem.first_line == unicode.trim(@first_line)
-}
-
-pub table Refusal | message: Str {
-  no_name         | "Type the poet's name."
-  name_taken      | "There's already a poet with that name."
-  no_title        | "Give the poem a title."
-  title_taken     | "There's already a poem with that title."
-  no_cast         | "Choose who performs it."
-  poet_needed     | "That poet is still in a poem."
-  poet_performed  | "That poet is on this bout's set list."
-  poet_competed   | "That poet performed in an earlier bout."
-  poet_gone       | "That poet has been removed from the team."
-  poem_gone       | "That poem has been deleted."
-  out_of_date     | "This was changed in another tab. Cancel, and open it again."
 }
 
 pub type Team {

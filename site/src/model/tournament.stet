@@ -2,7 +2,7 @@
 import json { Json }
 import ./bout { Bout, Performance }
 import ./poem { PoemId, PoetId }
-import ./team { Refusal }
+import ./refusal { Refusal }
 
 pub type EarlierBout {
   pub readonly performed: List<Performance>,

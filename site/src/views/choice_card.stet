@@ -2,10 +2,10 @@
 import icons { Icon }
 import ../model/choices { Choice }
 import ../state
+import ../wording { cast_names, joined, remaining_rounds }
 import ./holds { HeldLabel }
 import ./moods { MoodTags }
 import ./timings { Timings }
-import ./wording { cast_names, joined, remaining_rounds }
 
 // A card names this many of the poems that it rules out, and the closer look has them all.
 const titles_shown = 6

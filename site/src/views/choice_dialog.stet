@@ -3,11 +3,11 @@ import widgets/dialog
 import ../model/choices { Choice }
 import ../navigation
 import ../state
+import ../wording { cast_names, explain, remaining_rounds }
 import ./choice_card { Flag }
 import ./holds { HeldLabel }
 import ./moods { MoodTags }
 import ./timings { Timings }
-import ./wording { cast_names, explain, remaining_rounds }
 
 pub view ChoiceDialog(choice: Choice, on.close) {
   live is_held = state.notebook.held().has(choice.poem.id)

@@ -3,12 +3,12 @@ import ../model/choices { Choice, can_finish }
 import ../model/poem { Poem }
 import ../model/wish { Wish }
 import ../state
+import ../wording { remaining_rounds }
 import ./choice_card { ChoiceCard }
 import ./choice_dialog { ChoiceDialog }
 import ./sidelined { Sidelined }
 import ./timings { Legend }
 import ./wish_bar { CautionPicker, MoodPicker }
-import ./wording { remaining_rounds }
 
 pub view Finder() {
   var wish = Wish {}

@@ -5,9 +5,9 @@ import ../model/poem { Poem }
 import ../model/team { Details, Poet }
 import ../model/timing { RunTime, read_clocks }
 import ../state
+import ../wording { joined, unreadable_time }
 import ./forms { FormButtons, FormDialog }
 import ./moods { MoodChecks }
-import ./wording { joined, unreadable_time }
 
 pub view PoemDialog(poem: Poem?, on.close) {
   var opened_with = poem.map(known => state.team.details_of(known))

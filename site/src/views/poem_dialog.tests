@@ -3,11 +3,11 @@ import random
 import test_tabs { BrowserTab, css, open_tab }
 import unicode
 import ../model/notebook { Notebook }
+import ../wording { joined }
 import ./helpers {
   add_poem, add_poet, delete_poem, download_backup, edit_poem, new_bout, next_bout, offered,
   perform, pick_performer, rehearse, restore, start_poem,
 }
-import ./wording { joined }
 
 with test_tabs
 

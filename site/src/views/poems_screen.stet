@@ -6,6 +6,7 @@ import ../model/poem { Poem }
 import ../model/team { Team }
 import ../model/timing { Overtime, count_overtime }
 import ../state
+import ../wording { cast_names }
 import ./forms { IconButton }
 import ./holds { HeldLabel }
 import ./moods { MoodTags }
@@ -13,7 +14,6 @@ import ./poem_dialog { PoemDialog }
 import ./rehearsal_dialog { RehearsalDialog }
 import ./spotlight { EmptyStage }
 import ./timings { Timings }
-import ./wording { cast_names }
 
 // The table searches and sorts by these fields, whatever its cells draw.
 data PoemRow {

@@ -3,10 +3,10 @@ import icons { Icon }
 import ../model/poem { Poem }
 import ../model/timing { RunTime, count_overtime, read_clocks, run_clock }
 import ../state
+import ../wording { unreadable_time }
 import ./forms { FormDialog, Problem, confirm_leaving }
 import ./stopwatch { Stopwatch, Watch }
 import ./timings { Legend, Timings }
-import ./wording { unreadable_time }
 
 const question = "Leave without recording that run?"
 

@@ -5,8 +5,8 @@ import widgets/toasts
 import ../model/team { Poet }
 import ../navigation
 import ../state
+import ../wording { joined }
 import ./forms { FormButtons, FormDialog, IconButton, Problem }
-import ./wording { joined }
 
 pub view Roster() {
   <section class="stack">

@@ -2,7 +2,7 @@
 import icons { Icon }
 import ../model/bout { Performance }
 import ../state
-import ./wording { cast_names, title_of }
+import ../wording { cast_names, title_of }
 
 pub view SetList() {
   live played = state.bout.performed.size

@@ -3,7 +3,7 @@
 import ../model/notebook { Notebook }
 import ../model/poem { Poem }
 import ../state
-import ./wording { explain }
+import ../wording { explain }
 
 pub view Sidelined() {
   live poems = state.team.poems.filter(poem => reason_for(poem, state.notebook) is not none)

@@ -1,7 +1,7 @@
 // How a poem's rehearsals went, in words and as a small chart.
 import ../model/rules { Rules }
 import ../model/timing { Overtime, RunTime, clock, nearest_second, run_clock }
-import ./wording { overtime_summary }
+import ../wording { overtime_summary }
 
 // A bar is one unit long for each second from the cutoff, up to this many.
 const longest_bar = 25

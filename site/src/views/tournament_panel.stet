@@ -1,7 +1,7 @@
 // The tournament's earlier bouts, with a way to end it.
 import ../model/tournament { EarlierBout }
 import ../state
-import ./wording { cast_names, title_of }
+import ../wording { cast_names, title_of }
 
 pub view TournamentPanel() {
   <section class="tournament">

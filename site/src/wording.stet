@@ -1,8 +1,8 @@
-// The sentences that several views share.
-import ../model/bout { Bout, Obstacle }
-import ../model/poem { PoemId, PoetId }
-import ../model/team { Team }
-import ../model/timing { Overtime }
+// The sentences that the views and state.stet share.
+import ./model/bout { Bout, Obstacle }
+import ./model/poem { PoemId, PoetId }
+import ./model/team { Team }
+import ./model/timing { Overtime }
 
 // Joins words as in "Ana, Bo and Cy".
 pub fn joined(words: [Text], conjunction: Str = "and") -> Text {
