@@ -24,7 +24,7 @@ const config = site.Config { base: "./", offline: site.Offline { files: ["icon.s
 claim before state.restore(backup, _) { backup.is_sound() }
 
 // Nor does one delete a single poem or poet without looking at the set list.
-claim never uses Team.remove_poem except [Notebook.delete_unless_performed]
+claim never uses Team.remove_poem except [Notebook.delete_poem]
 claim never uses Team.remove_poet except [Notebook.remove_poet]
 
 // Or clear a set list without looking for a tournament that needs it.

@@ -136,7 +136,7 @@ test "no dialog that another tab's change has closed opens again when that's und
     "another team" => _ = changed.team.add_poet("Ana")
     "one poem fewer" => {
       changed = copy sample
-      changed.delete_unless_performed(sample.team.poems[1])
+      changed.delete_poem(sample.team.poems[1])
     }
     else => {}
   }

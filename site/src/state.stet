@@ -7,6 +7,7 @@ import widgets/toasts
 import ./model/choices { list_choices }
 import ./model/notebook { Forgotten, Notebook }
 import ./model/poem { Poem, PoemId }
+import ./model/refusal { PoemInUse, PoetInUse, Refusal }
 import ./model/rules { Rules }
 import ./model/sample { sample_notebook }
 import ./model/team { Details, Poet }
@@ -14,6 +15,7 @@ import ./model/timing { RunTime }
 import ./model/tournament { EarlierBout }
 import ./navigation
 import ./unread
+import ./wording { why_poem_stays, why_poet_stays }
 
 // The notebook as it was before a change, and words for that change which can follow "Undid".
 data Step { notebook: Notebook, description: Text }
@@ -157,7 +159,14 @@ pub fn rename_poet(seen: Poet, name: Str) {
 }
 
 pub fn remove_poet(poet: Poet) {
-  change("removing {poet.name}", it => it.remove_poet(it.team.id_of_poet(poet)))
+  change("removing {poet.name}", it => it.remove_poet(it.team.id_of_poet(poet))) catch refusal {
+    message = match refusal {
+      PoetInUse(reason) => why_poet_stays(poet.name, reason, @is_in_tournament)
+      Refusal(_) => "{poet.name} was changed in another tab, so nobody was removed."
+    }
+
+    toasts.show(message, duration: 10s)
+  }
 }
 
 pub fn add_poem(details: Details, rehearsals: [RunTime]) {
@@ -171,31 +180,22 @@ pub fn revise_poem(seen: Poem, details: Details) {
 pub action delete_poem(poem: Poem) {
   skip if running
 
-  if reason_to_keep(poem) is some(reason) {
-    toasts.show(reason)
+  // There's no point in asking if it would be refused.
+  if @notebook.reason_to_keep_poem(poem.id) is some(reason) {
+    toasts.show(why_poem_stays(poem.title, reason))
     return
   }
 
   question = "Delete “{poem.title}” and its rehearsals?"
-  if await dialog.confirm(question, accept: "Delete it", is_destructive: true) {
-    change("deleting “{poem.title}”", it => it.delete_unless_performed(poem)) catch _ {
-      toasts.show("“{poem.title}” was changed in another tab, so nothing was deleted.")
-      return
+  if not await dialog.confirm(question, accept: "Delete it", is_destructive: true) { return }
+  change("deleting “{poem.title}”", it => it.delete_poem(poem)) catch refusal {
+    message = match refusal {
+      PoemInUse(reason) => why_poem_stays(poem.title, reason)
+      Refusal(_) => "“{poem.title}” was changed in another tab, so nothing was deleted."
     }
 
-    // Another tab may have marked it while the question was open.
-    if reason_to_keep(poem) is some(reason) { toasts.show(reason) }
+    toasts.show(message)
   }
-}
-
-// If a performed poem were deleted and then entered again, it could be offered twice.
-fn reason_to_keep(poem: Poem) -> Text? {
-  if @notebook.last_bout_with_poem(poem.id) is some(number) {
-    return "“{poem.title}” was performed in bout {number}, so it can't be deleted until the tournament ends."
-  }
-
-  if not @bout.has_performed(poem.id) { return none }
-  "“{poem.title}” is on this bout's set list, so it can't be deleted yet."
 }
 
 pub fn add_rehearsals(poem: Poem, runs: [RunTime]) {

@@ -1,6 +1,7 @@
 // The sentences that the views and state.stet share.
 import ./model/bout { Bout, Obstacle }
 import ./model/poem { PoemId, PoetId }
+import ./model/refusal { PoemInUse, PoetInUse }
 import ./model/team { Team }
 import ./model/timing { Overtime }
 
@@ -42,6 +43,29 @@ pub fn explain(obstacle: Obstacle, team: Team, is_foreseen: Bool = false) -> Tex
     :out_of_solos(poet) => "{team.name_of(poet)} {has} no solos left"
     :no_round_for(:group) => "No more group pieces {are} allowed"
     :no_round_for(:solo) => "The remaining rounds {are} owed to group pieces"
+  }
+}
+
+pub fn why_poem_stays(title: Str, reason: PoemInUse) -> Text {
+  match reason {
+    :in_earlier_bout(number) =>
+      "“{title}” was performed in bout {number}, so it can't be deleted until the tournament ends."
+    :on_set_list => "“{title}” is on this bout's set list, so it can't be deleted yet."
+  }
+}
+
+pub fn why_poet_stays(name: Str, reason: PoetInUse, is_in_tournament: Bool) -> Text {
+  match reason {
+    :in_earlier_bout(number) =>
+      "{name} performed in bout {number}, so can't be removed until the tournament ends."
+    :on_set_list => {
+      other_way = if is_in_tournament { "" } else { " or start a new bout" }
+      "{name} is on this bout's set list, so can't be removed. Take back their rounds{other_way} first."
+    }
+    :in_poems(titles) => {
+      poems = joined(titles.map(title => "“{title}”"))
+      "{name} is still in {poems}. Recast or delete each one first."
+    }
   }
 }
 

@@ -5,7 +5,7 @@ import unicode
 import ./bout { Bout, Performance }
 import ./names { find_repeat, is_same_name, reading_key }
 import ./poem { Poem, PoemId, PoetId }
-import ./refusal { NotAllowed, Refusal }
+import ./refusal { NotAllowed, PoemInUse, PoetInUse, Refusal }
 import ./rules { Rules }
 import ./team { Team }
 import ./tournament { EarlierBout, Tournament }
@@ -42,8 +42,7 @@ pub fn Notebook.perform(edit self, id: PoemId) {
 }
 
 // `seen` is the poem that the coach was asked about. Another tab may have changed it since.
-pub fn Notebook.delete_unless_performed(edit self, seen: Poem) {
-  claim succeeds == (old @team.poems).has(seen)
+pub fn Notebook.delete_poem(edit self, seen: Poem) {
   claim every was in old @team.poems { was == seen or @team.poems.has(was) }
 
   spec is_performed = any past in old @bout.performed { past.poem == seen.id }
@@ -51,7 +50,8 @@ pub fn Notebook.delete_unless_performed(edit self, seen: Poem) {
     any past in earlier.performed { past.poem == seen.id }
   }
 
-  claim if fails or is_performed or has_competed {
+  claim succeeds == ((old @team.poems).has(seen) and not is_performed and not has_competed)
+  claim if fails {
     identical(@team, old @team)
   } else {
     @team.poems == (old @team.poems).filter(poem => poem.id != seen.id)
@@ -62,14 +62,18 @@ pub fn Notebook.delete_unless_performed(edit self, seen: Poem) {
   claim if (old self).is_sound() { @is_sound() }
 
   if not @team.poems.has(seen) { fail Refusal.out_of_date }
-  if @bout.has_performed(seen.id) or @last_bout_with_poem(seen.id) is not none { return }
+  if @reason_to_keep_poem(seen.id) is some(reason) { fail reason }
   @team.remove_poem(seen.id)
 
   // A hold on a deleted poem would get every later backup refused.
   if edit @tournament is some(under_way) { under_way.set_held(seen.id, false) }
 }
 
-// If a poet who had performed were removed and added again, they would get fresh appearances.
+pub fn Notebook.reason_to_keep_poem(self, id: PoemId) -> PoemInUse? {
+  if @last_bout_with_poem(id) is some(number) { return :in_earlier_bout(number) }
+  if @bout.has_performed(id) { :on_set_list } else { none }
+}
+
 pub fn Notebook.remove_poet(edit self, id: PoetId) {
   claim every was in old @team.poets {
     @team.poets.has(was) or every past in @bout.performed { not past.cast.has(was.id) }
@@ -89,8 +93,8 @@ pub fn Notebook.remove_poet(edit self, id: PoetId) {
 
   claim identical(@bout, old @bout) and identical(@tournament, old @tournament)
 
-  if @last_bout_with_poet(id) is not none { fail Refusal.poet_competed }
-  if @bout.appearances(id) > 0 { fail Refusal.poet_performed }
+  if @last_bout_with_poet(id) is some(number) { fail PoetInUse.in_earlier_bout(number) }
+  if @bout.appearances(id) > 0 { fail PoetInUse.on_set_list }
   @team.remove_poet(id)
 }
 

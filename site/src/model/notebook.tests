@@ -193,12 +193,13 @@ fn Night.add_poet(edit self) {
 }
 
 fn Night.remove_poet(edit self, poet: PoetId) {
-  if @paper.played_earlier().any(past => past.cast.has(poet)) {
-    expect @notebook.remove_poet(poet) fails Refusal.poet_competed
+  titles = @paper.poems.filter(listed => listed.cast.has(poet)).map(listed => listed.title)
+  if @paper.latest_bout_where(past => past.cast.has(poet)) is some(number) {
+    expect @notebook.remove_poet(poet) fails PoetInUse.in_earlier_bout(number)
   } else if @paper.played.any(past => past.cast.has(poet)) {
-    expect @notebook.remove_poet(poet) fails Refusal.poet_performed
-  } else if @paper.poems.any(listed => listed.cast.has(poet)) {
-    expect @notebook.remove_poet(poet) fails Refusal.poet_needed
+    expect @notebook.remove_poet(poet) fails PoetInUse.on_set_list
+  } else if not titles.is_empty() {
+    expect @notebook.remove_poet(poet) fails PoetInUse.in_poems(titles)
   } else {
     @notebook.remove_poet(poet)
     @paper.poets.retain(other => other != poet)
@@ -226,9 +227,13 @@ fn Night.revise_poem(edit self, at: Int) {
 }
 
 fn Night.delete_poem(edit self, at: Int) {
-  id = @paper.poems[at].id
-  @notebook.delete_unless_performed(@paper.poems[at])
-  if (@paper.played + @paper.played_earlier()).all(past => past.id != id) {
+  listed = copy @paper.poems[at]
+  if @paper.latest_bout_where(past => past.id == listed.id) is some(number) {
+    expect @notebook.delete_poem(listed) fails PoemInUse.in_earlier_bout(number)
+  } else if @paper.played.any(past => past.id == listed.id) {
+    expect @notebook.delete_poem(listed) fails PoemInUse.on_set_list
+  } else {
+    @notebook.delete_poem(listed)
     _ = @paper.poems.remove(at)
   }
 }

@@ -28,7 +28,14 @@ pub fn Paper.barring(self, id: PoemId) -> List<Int> {
   numbers
 }
 
-pub fn Paper.played_earlier(self) -> List<Poem> { @earlier.flat_map(bout => bout.played) }
+// The number of the latest earlier bout that had such a poem.
+pub fn Paper.latest_bout_where(self, is_wanted: fn(Poem) -> Bool) -> Int? {
+  for number in reverse 1..=@earlier.size {
+    if @earlier[number - 1].played.any(is_wanted) { return number }
+  }
+
+  none
+}
 
 // A limit that was tightened too late may be broken already, but this poem mustn't make that worse.
 pub fn Paper.can_follow(self, before: [Poem], poem: Poem) -> Bool {

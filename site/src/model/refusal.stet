@@ -7,9 +7,6 @@ pub table Refusal | message: Str {
   no_title        | "Give the poem a title."
   title_taken     | "There's already a poem with that title."
   no_cast         | "Choose who performs it."
-  poet_needed     | "That poet is still in a poem."
-  poet_performed  | "That poet is on this bout's set list."
-  poet_competed   | "That poet performed in an earlier bout."
   poet_gone       | "That poet has been removed from the team."
   poem_gone       | "That poem has been deleted."
   out_of_date     | "This was changed in another tab. Cancel, and open it again."
@@ -17,3 +14,9 @@ pub table Refusal | message: Str {
 
 // The rules don't allow it. The page doesn't offer such a change, so only another tab leads here.
 pub data NotAllowed {}
+
+// Why a poem can't be deleted. If a performed one were entered again, it could be offered twice.
+pub type PoemInUse = in_earlier_bout(number: Int) | on_set_list
+
+// Why a poet can't be removed. One who had performed could be added again, with fresh appearances.
+pub type PoetInUse = in_earlier_bout(number: Int) | on_set_list | in_poems(titles: List<Text>)

@@ -3,7 +3,7 @@ import json { Json }
 import unicode
 import ./names { find_repeat, is_same_name, reading_key }
 import ./poem { Cast, Mood, Poem, PoemId, PoetId }
-import ./refusal { Refusal }
+import ./refusal { PoetInUse, Refusal }
 import ./timing { RunTime, count_overtime }
 
 pub data Poet { key id: PoetId, name: Text }
@@ -213,7 +213,8 @@ pub fn Team.remove_poet(edit self, id: PoetId) {
   claim fails == (old @poems).any(poem => poem.cast.has(id))
   claim if succeeds { @poets == (old @poets).filter(poet => poet.id != id) }
 
-  if @poems.any(poem => poem.cast.has(id)) { fail Refusal.poet_needed }
+  theirs = @poems_with(id)
+  if not theirs.is_empty() { fail PoetInUse.in_poems(theirs.map(poem => poem.title)) }
   @poets.retain(poet => poet.id != id)
 }
 

@@ -42,7 +42,7 @@ test "a title of only invisible characters is accepted" {
 
 test "a poet can leave only once their poems are recast" {
   var team = small_team()
-  expect team.remove_poet(ana.id) fails Refusal.poet_needed
+  expect team.remove_poet(ana.id) fails PoetInUse.in_poems(["Salt"])
   team.revise_poem(salt, Details { title: "Salt", cast: [bo] })
   team.remove_poet(ana.id)
   expect team.poets.map(poet => poet.name) == ["Bo"]

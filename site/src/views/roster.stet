@@ -1,11 +1,9 @@
 // Adds, renames and removes poets.
 import avatar { Avatar }
 import icons
-import widgets/toasts
 import ../model/team { Poet }
 import ../navigation
 import ../state
-import ../wording { joined }
 import ./forms { FormButtons, FormDialog, IconButton, Problem }
 
 pub view Roster() {
@@ -33,24 +31,6 @@ view PoetRow(poet: Poet) {
   live solos = @poems.count(poem => poem.cast.size == 1)
   live groups = @poems.size - @solos
 
-  fn remove() {
-    state.remove_poet(poet) catch refusal {
-      reason = if refusal == :poet_gone {
-        "{poet.name} was changed in another tab, so nobody was removed."
-      } else if state.notebook.last_bout_with_poet(poet.id) is some(number) {
-        "{poet.name} performed in bout {number}, so can't be removed until the tournament ends."
-      } else if refusal == :poet_performed {
-        other_way = if state.is_in_tournament { "" } else { " or start a new bout" }
-        "{poet.name} is on this bout's set list, so can't be removed. Take back their rounds{other_way} first."
-      } else {
-        titles = joined(@poems.map(poem => "“{poem.title}”"))
-        "{poet.name} is still in {titles}. Recast or delete each one first."
-      }
-
-      toasts.show(reason, duration: 10s)
-    }
-  }
-
   <li>
     <Avatar name={poet.name}/>
     <div class="poet">
@@ -65,7 +45,12 @@ view PoetRow(poet: Poet) {
       subject={poet.name}
       on.click={@is_renaming = true}
     />
-    <IconButton icon={icons.trash_2} verb="Remove" subject={poet.name} on.click={remove()}/>
+    <IconButton
+      icon={icons.trash_2}
+      verb="Remove"
+      subject={poet.name}
+      on.click={state.remove_poet(poet)}
+    />
     if @is_renaming {
       <RenameDialog poet={poet} on.close={@is_renaming = false}/>
     }

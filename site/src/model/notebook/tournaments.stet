@@ -12,11 +12,11 @@ pub fn Notebook.bout_number(self) -> Int? {
   @tournament.map(under_way => under_way.earlier.size + 1)
 }
 
-pub fn Notebook.last_bout_with_poem(self, id: PoemId) -> Int? {
+fn Notebook.last_bout_with_poem(self, id: PoemId) -> Int? {
   @earlier_bouts().find_last_where(earlier => earlier.has_poem(id)).map(at => at + 1)
 }
 
-pub fn Notebook.last_bout_with_poet(self, id: PoetId) -> Int? {
+fn Notebook.last_bout_with_poet(self, id: PoetId) -> Int? {
   @earlier_bouts().find_last_where(earlier => earlier.has_poet(id)).map(at => at + 1)
 }
 
