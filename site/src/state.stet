@@ -10,6 +10,7 @@ import ./model/poem { Poem, PoemId }
 import ./model/refusal { PoemInUse, PoetInUse, Refusal }
 import ./model/rules { Rules }
 import ./model/sample { sample_notebook }
+import ./model/seen { check_poem }
 import ./model/team { Details, Poet }
 import ./model/timing { RunTime }
 import ./model/tournament { EarlierBout }
@@ -65,7 +66,7 @@ pub fn undo_last_change() {
 
 pub fn mark_performed(poem: Poem) {
   // Another tab may have changed the bout since the poem was offered.
-  change("marking “{poem.title}”", it => it.perform(it.team.id_of_poem(poem))) catch _ {
+  change("marking “{poem.title}”", it => it.perform(poem)) catch _ {
     toasts.show("“{poem.title}” can no longer go on.", kind: :warning)
   }
 }
@@ -73,7 +74,7 @@ pub fn mark_performed(poem: Poem) {
 pub fn take_back(id: PoemId) {
   seen = @team.poem(id)  // An old set list may have a poem that has been deleted.
   change_unless_overtaken("taking a poem back", it => {
-    it.bout.take_back(if seen is some(poem) { it.team.id_of_poem(poem) } else { id })
+    it.bout.take_back(if seen is some(poem) { check_poem(it.team, poem).id } else { id })
   })
 }
 
@@ -119,7 +120,7 @@ pub fn set_repeatable(number: Int, seen: EarlierBout, is_on: Bool) {
 
 pub fn set_held(poem: Poem, is_held: Bool) {
   description = "{if is_held { "holding" } else { "releasing" }} “{poem.title}”"
-  change_unless_overtaken(description, it => it.set_held(it.team.id_of_poem(poem), is_held))
+  change_unless_overtaken(description, it => it.set_held(poem, is_held))
 }
 
 pub action end_tournament() {
@@ -140,10 +141,7 @@ pub action end_tournament() {
 
 pub fn set_present(poet: Poet, is_present: Bool) {
   description = "marking {poet.name} as {if is_present { "here" } else { "away" }}"
-  change_unless_overtaken(
-    description,
-    it => it.bout.set_present(it.team.id_of_poet(poet), is_present),
-  )
+  change_unless_overtaken(description, it => it.set_present(poet, is_present))
 }
 
 pub fn change_rules(seen: Rules, rules: Rules) {
@@ -159,7 +157,7 @@ pub fn rename_poet(seen: Poet, name: Str) {
 }
 
 pub fn remove_poet(poet: Poet) {
-  change("removing {poet.name}", it => it.remove_poet(it.team.id_of_poet(poet))) catch refusal {
+  change("removing {poet.name}", it => it.remove_poet(poet)) catch refusal {
     message = match refusal {
       PoetInUse(reason) => why_poet_stays(poet.name, reason, @is_in_tournament)
       Refusal(_) => "{poet.name} was changed in another tab, so nobody was removed."

@@ -245,7 +245,7 @@ fn Notebook.named(self, name: Str) -> Poet {
   @team.poet_named(name) else panic("there's no {name}")
 }
 
-fn Notebook.mark(edit self, title: Str) { @perform(@titled(title).id) }
+fn Notebook.mark(edit self, title: Str) { @perform(@titled(title)) }
 
 fn Notebook.unmark(edit self, title: Str) { @bout.take_back(@titled(title).id) }
 
@@ -263,8 +263,8 @@ fn Notebook.meddle(edit self, meddling: Meddling) {
   (opener, hot_comb) = ("Group Chat, 3 A.M.", "Hot Comb Gospel")
   match meddling {
     :other_absence => {
-      @bout.set_present(@named("June").id, true)
-      @bout.set_present(@named("Dev").id, false)
+      @set_present(@named("June"), true)
+      @set_present(@named("Dev"), false)
     }
     :other_rules => @bout.change_rules(copy @bout.rules, Rules { ..@bout.rules, max_solos: 2 })
     :extra_run => @team.add_rehearsals(@titled(hot_comb), [200])

@@ -7,7 +7,8 @@ import ./names { find_repeat, is_same_name, reading_key }
 import ./poem { Poem, PoemId, PoetId }
 import ./refusal { NotAllowed, PoemInUse, PoetInUse, Refusal }
 import ./rules { Rules }
-import ./team { Team }
+import ./seen { check_poem, check_poet }
+import ./team { Poet, Team }
 import ./tournament { EarlierBout, Tournament }
 
 part notebook/backups, notebook/tournaments
@@ -18,14 +19,14 @@ pub Notebook is Json
 pub fn Notebook.blank() -> Notebook { Notebook { team: Team(), bout: Bout(Rules {}) } }
 
 // Marks a poem as performed in the next round.
-pub fn Notebook.perform(edit self, id: PoemId) {
+pub fn Notebook.perform(edit self, seen: Poem) {
   spec is_permitted = any listed in old @team.poems {
-    listed.id == id and (old @bout).permits([listed])
+    listed.id == seen.id and listed.title == seen.title and (old @bout).permits([listed])
   }
 
-  claim succeeds == (is_permitted and not (old self).is_spent(id))
+  claim succeeds == (is_permitted and not (old self).is_spent(seen.id))
   claim if succeeds {
-    any listed in @team.poems { listed.id == id and @bout.follows(old @bout, listed) }
+    any listed in @team.poems { listed.id == seen.id and @bout.follows(old @bout, listed) }
   }
 
   claim if fails { identical(@bout, old @bout) }
@@ -33,12 +34,27 @@ pub fn Notebook.perform(edit self, id: PoemId) {
 
   // However it's retitled or recast afterwards, a poem that has been marked isn't allowed again.
   claim if succeeds {
-    every again: Poem { again.id != id or not @bout.permits([again]) }
+    every again: Poem { again.id != seen.id or not @bout.permits([again]) }
   }
 
-  poem = @team.poem(id) else fail NotAllowed {}
-  if @spent_in(id) is not none { fail NotAllowed {} }
+  // It goes on with the cast that it has now, which may not be the one that was seen.
+  poem = check_poem(@team, seen)
+  if @spent_in(poem.id) is not none { fail NotAllowed {} }
   @bout = @bout.after(poem) else fail NotAllowed {}
+}
+
+pub fn Notebook.set_present(edit self, seen: Poet, is_present: Bool) {
+  claim succeeds == (old @team.poets).has(seen)
+  claim every id: PoetId {
+    @bout.absent.has(id)
+      == if succeeds and id == seen.id { not is_present } else { (old @bout.absent).has(id) }
+  }
+
+  claim @bout.rules == old @bout.rules and @bout.performed == old @bout.performed
+  claim identical(@team, old @team) and identical(@tournament, old @tournament)
+
+  check_poet(@team, seen)
+  @bout.set_present(seen.id, is_present)
 }
 
 // `seen` is the poem that the coach was asked about. Another tab may have changed it since.
@@ -74,28 +90,30 @@ pub fn Notebook.reason_to_keep_poem(self, id: PoemId) -> PoemInUse? {
   if @bout.has_performed(id) { :on_set_list } else { none }
 }
 
-pub fn Notebook.remove_poet(edit self, id: PoetId) {
+pub fn Notebook.remove_poet(edit self, seen: Poet) {
   claim every was in old @team.poets {
     @team.poets.has(was) or every past in @bout.performed { not past.cast.has(was.id) }
   }
 
-  spec has_performed = any past in old @bout.performed { past.cast.has(id) }
+  spec has_performed = any past in old @bout.performed { past.cast.has(seen.id) }
   spec has_competed = any earlier in (old self).earlier_bouts() {
-    any past in earlier.performed { past.cast.has(id) }
+    any past in earlier.performed { past.cast.has(seen.id) }
   }
 
-  claim fails == (has_performed or has_competed or (old @team.poems).any(poem => poem.cast.has(id)))
+  spec is_cast = (old @team.poems).any(poem => poem.cast.has(seen.id))
+  claim fails == (not (old @team.poets).has(seen) or has_performed or has_competed or is_cast)
   claim if fails {
     identical(@team, old @team)
   } else {
-    @team.poets == (old @team.poets).filter(poet => poet.id != id)
+    @team.poets == (old @team.poets).filter(poet => poet.id != seen.id)
   }
 
   claim identical(@bout, old @bout) and identical(@tournament, old @tournament)
 
-  if @last_bout_with_poet(id) is some(number) { fail PoetInUse.in_earlier_bout(number) }
-  if @bout.appearances(id) > 0 { fail PoetInUse.on_set_list }
-  @team.remove_poet(id)
+  check_poet(@team, seen)
+  if @last_bout_with_poet(seen.id) is some(number) { fail PoetInUse.in_earlier_bout(number) }
+  if @bout.appearances(seen.id) > 0 { fail PoetInUse.on_set_list }
+  @team.remove_poet(seen.id)
 }
 
 // `seen` is the notebook when the coach was asked. Another tab may have changed it since.

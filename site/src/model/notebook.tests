@@ -61,7 +61,7 @@ fn Night.compare_tournament(self, choices: [Choice]) {
   for listed in @paper.poems {
     expect @notebook.spent_in(listed.id) == @paper.barring(listed.id).last()
     expect @notebook.held().has(listed.id) == @paper.held.has(listed.id)
-    released.set_held(listed.id, false)
+    released.set_held(listed, false)
   }
 
   @paper.check_order(choices, list_choices(released))
@@ -79,7 +79,7 @@ fn Night.change_tournament(edit self) {
     4 => @reopen_last_bout()
     5..=9 => if not @paper.earlier.is_empty() { @flip_switch(@rng.below(@paper.earlier.size)) }
     10..=18 => if pick(edit @rng, @paper.poems) is some(listed) {
-      @set_held(listed.id, @rng.below(3) > 0)
+      @set_held(listed, @rng.below(3) > 0)
     }
     else => {
       @notebook.end_tournament(under_way, copy @notebook.team)
@@ -113,9 +113,9 @@ fn Night.flip_switch(edit self, at: Int) {
   @paper.earlier[at].may_be_repeated = is_on
 }
 
-fn Night.set_held(edit self, id: PoemId, is_held: Bool) {
-  @notebook.set_held(id, is_held)
-  if is_held { @paper.held.push(id) } else { @paper.held.retain(other => other != id) }
+fn Night.set_held(edit self, listed: Poem, is_held: Bool) {
+  @notebook.set_held(listed, is_held)
+  if is_held { @paper.held.push(listed.id) } else { @paper.held.retain(id => id != listed.id) }
 }
 
 fn Night.change_something(edit self) {
@@ -145,10 +145,10 @@ fn Night.change_something(edit self) {
 
 fn Night.perform(edit self, chosen: Poem) {
   if @paper.allowed().has(chosen) {
-    @notebook.perform(chosen.id)
+    @notebook.perform(chosen)
     @paper.played.push(chosen)
   } else {
-    expect @notebook.perform(chosen.id) fails NotAllowed {}
+    expect @notebook.perform(chosen) fails NotAllowed {}
   }
 }
 
@@ -167,7 +167,7 @@ fn Night.start_over(edit self) {
 }
 
 fn Night.set_present(edit self, poet: PoetId, is_present: Bool) {
-  @notebook.bout.set_present(poet, is_present)
+  @notebook.set_present(@poet(poet), is_present)
   if is_present { @paper.away.retain(other => other != poet) } else { @paper.away.push(poet) }
 }
 
@@ -187,21 +187,25 @@ fn Night.change_rules(edit self) {
   @notebook.bout.change_rules(copy @notebook.bout.rules, @paper.rules)
 }
 
+// The paper has only the poets' ids.
+fn Night.poet(self, id: PoetId) -> Poet { Poet { id, name: @notebook.team.name_of(id) } }
+
 fn Night.add_poet(edit self) {
   name = "After {@paper.poets.last().map(id => Int(id)) else 0}"
   @paper.poets.push(@notebook.team.add_poet(name).id)
 }
 
 fn Night.remove_poet(edit self, poet: PoetId) {
+  seen = @poet(poet)
   titles = @paper.poems.filter(listed => listed.cast.has(poet)).map(listed => listed.title)
   if @paper.latest_bout_where(past => past.cast.has(poet)) is some(number) {
-    expect @notebook.remove_poet(poet) fails PoetInUse.in_earlier_bout(number)
+    expect @notebook.remove_poet(seen) fails PoetInUse.in_earlier_bout(number)
   } else if @paper.played.any(past => past.cast.has(poet)) {
-    expect @notebook.remove_poet(poet) fails PoetInUse.on_set_list
+    expect @notebook.remove_poet(seen) fails PoetInUse.on_set_list
   } else if not titles.is_empty() {
-    expect @notebook.remove_poet(poet) fails PoetInUse.in_poems(titles)
+    expect @notebook.remove_poet(seen) fails PoetInUse.in_poems(titles)
   } else {
-    @notebook.remove_poet(poet)
+    @notebook.remove_poet(seen)
     @paper.poets.retain(other => other != poet)
   }
 }

@@ -1,7 +1,7 @@
 // A made-up team for the first visit. It's one round into a bout, with a poet away, and its most
 // tempting poem is already a dead end.
 import ./notebook { Notebook }
-import ./poem { Mood, PoemId }
+import ./poem { Mood }
 import ./team { Details, Poet, Team }
 import ./timing { RunTime }
 
@@ -17,7 +17,7 @@ fn build() -> Notebook {
   theo = team.add_poet("Theo")
   june = team.add_poet("June")
 
-  opener = add(
+  add(
     edit team,
     "Group Chat, 3 A.M.",
     "Is anyone up, or is it just the moon typing",
@@ -131,8 +131,8 @@ fn build() -> Notebook {
   )
 
   var notebook = Notebook { ..Notebook.blank(), team }
-  notebook.bout.set_present(june.id, false)
-  notebook.perform(opener)
+  notebook.set_present(june, false)
+  notebook.perform(team.poems[0])
   notebook
 }
 
@@ -143,6 +143,6 @@ fn add(
   cast: [Poet],
   moods: [Mood],
   rehearsals: [RunTime],
-) -> ignorable PoemId {
+) {
   team.add_poem(Details { title, first_line, cast, moods }, rehearsals)
 }

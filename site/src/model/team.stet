@@ -4,6 +4,7 @@ import unicode
 import ./names { find_repeat, is_same_name, reading_key }
 import ./poem { Cast, Mood, Poem, PoemId, PoetId }
 import ./refusal { PoetInUse, Refusal }
+import ./seen { check_poem }
 import ./timing { RunTime, count_overtime }
 
 pub data Poet { key id: PoetId, name: Text }
@@ -128,16 +129,6 @@ pub fn Team.recognize(self, seen: Poem) -> Poem? {
   }
 
   @poems.first_where(poem => poem.id == seen.id and poem.title == seen.title)
-}
-
-pub fn Team.id_of_poem(self, seen: Poem) -> PoemId {
-  @recognize(seen)?.id else fail Refusal.poem_gone
-}
-
-// In the same way, a poet is known by their name too.
-pub fn Team.id_of_poet(self, seen: Poet) -> PoetId {
-  if not @poets.has(seen) { fail Refusal.poet_gone }
-  seen.id
 }
 
 // An old team may have two names that read the same, so the closer spelling comes first.
@@ -287,7 +278,8 @@ pub fn Team.add_rehearsals(edit self, seen: Poem, runs: [RunTime]) {
       }
   }
 
-  at = @position_of(@id_of_poem(seen))
+  check_poem(self, seen)
+  at = @position_of(seen.id)
   @poems[at].rehearsals.extend(runs)
 }
 
@@ -311,7 +303,8 @@ pub fn Team.remove_rehearsal(edit self, seen: Poem, place: Int, run: RunTime) {
     @poems[at].rehearsals.count(other => other > run) == was.rehearsals.count(other => other > run)
   }
 
-  at = @position_of(@id_of_poem(seen))
+  check_poem(self, seen)
+  at = @position_of(seen.id)
   if @poems[at].rehearsals.get(place) == run { _ = @poems[at].rehearsals.remove(place) }
 }
 

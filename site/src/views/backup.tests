@@ -258,9 +258,9 @@ test "nothing is restored on a warning that a change in another tab has overtake
   var tonight = sample_notebook()
   name = each("Hot Comb Gospel", "Theo")
   if name == "Theo" {
-    tonight.bout.set_present(tonight.team.poets[3].id, false)
+    tonight.set_present(tonight.team.poets[3], false)
   } else {
-    tonight.perform(tonight.team.poems[6].id)
+    tonight.perform(tonight.team.poems[6])
   }
 
   tab.store(:unsent, "notebook", json.encode(tonight), is_heard: false)

@@ -152,7 +152,7 @@ test "so does a held poem's flag, under a long title and three rows of poets" {
   var notebook = sample_notebook()
   notebook.start_new_bout(copy notebook)
   notebook.start_tournament()
-  for poem in copy notebook.team.poems { notebook.set_held(poem.id, true) }
+  for poem in copy notebook.team.poems { notebook.set_held(poem, true) }
   for poet in copy notebook.team.poets { notebook.team.rename_poet(poet, "{poet.name} Washington") }
   saved =
     json.encode(notebook).replace("Fire Drill", "Fire Drill in a School That Has Only One Door")

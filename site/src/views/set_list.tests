@@ -28,7 +28,7 @@ test "such a round has no title to go by, so it's taken back by its id alone" {
   tab = open_with_a_deleted_poem()
   var theirs = sample_notebook()
   theirs.team.add_poem(Details { title: "Salt", cast: [theirs.team.poets[2]] }, [])
-  theirs.perform(theirs.team.poems[14].id)
+  theirs.perform(theirs.team.poems[14])
   tab.store(:unsent, "notebook", json.encode(theirs), is_heard: false)
   tab.click("Take back A deleted poem")
   expect performed(tab) == ["Group Chat, 3 A.M."] and tab.count(css(".toast")) == 0

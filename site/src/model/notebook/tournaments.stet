@@ -154,17 +154,18 @@ pub fn Notebook.held(self) -> [PoemId] {
   if @tournament is some(under_way) { under_way.held } else { [] }
 }
 
-pub fn Notebook.set_held(edit self, id: PoemId, is_held: Bool) {
-  claim succeeds == (old @tournament is not none and (old @team.poems).any(poem => poem.id == id))
+pub fn Notebook.set_held(edit self, seen: Poem, is_held: Bool) {
+  spec is_as_seen = (old @team.poems).any(poem => poem.id == seen.id and poem.title == seen.title)
+  claim succeeds == (old @tournament is not none and is_as_seen)
   claim every other: PoemId {
     @held().has(other)
-      == if succeeds and other == id { is_held } else { (old self).held().has(other) }
+      == if succeeds and other == seen.id { is_held } else { (old self).held().has(other) }
   }
 
   claim identical(@team, old @team) and identical(@bout, old @bout)
   claim @earlier_bouts() == (old self).earlier_bouts()
 
-  if @team.poem(id) is none { fail Refusal.poem_gone }
+  check_poem(@team, seen)
   edit under_way = @tournament else fail Refusal.out_of_date
-  under_way.set_held(id, is_held)
+  under_way.set_held(seen.id, is_held)
 }
