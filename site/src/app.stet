@@ -21,7 +21,7 @@ import ./views/team_screen { TeamScreen }
 const config = site.Config { base: "./", offline: site.Offline { files: ["icon.svg"] } }
 
 // No screen restores a backup that hasn't been checked.
-claim before state.restore(backup, _) { backup.is_sound() }
+claim before state.restore(_, backup) { backup.is_sound() }
 
 // Nor does one delete a single poem or poet without looking at the set list.
 claim never uses Team.remove_poem except [Notebook.delete_poem]
@@ -29,6 +29,10 @@ claim never uses Team.remove_poet except [Notebook.remove_poet]
 
 // Or clear a set list without looking for a tournament that needs it.
 claim never uses Bout.start_over except [Notebook.start_new_bout, Notebook.start_next_bout]
+
+// Or take back a poem or mark a poet by an id alone, which may now be another's.
+claim never uses Bout.take_back except [Notebook.take_back]
+claim never uses Bout.set_present except [Notebook.set_present]
 
 // Or discard a text that couldn't be read, unless the coach has said yes.
 claim before unread.discard(_) { dialog.confirm returned true }

@@ -1,5 +1,6 @@
 // The coach's notebook, which is saved in the browser. Views read it here, and can change it only
-// through the functions here, each of which is one step for Undo.
+// through the functions here, each of which is one step for Undo. model/seen.stet says how a change
+// is kept from acting on something that another tab has put in its place.
 import storage
 import extra/undo { History }
 import widgets/dialog
@@ -10,10 +11,8 @@ import ./model/poem { Poem, PoemId }
 import ./model/refusal { PoemInUse, PoetInUse, Refusal }
 import ./model/rules { Rules }
 import ./model/sample { sample_notebook }
-import ./model/seen { check_poem }
 import ./model/team { Details, Poet }
 import ./model/timing { RunTime }
-import ./model/tournament { EarlierBout }
 import ./navigation
 import ./unread
 import ./wording { why_poem_stays, why_poet_stays }
@@ -64,18 +63,16 @@ pub fn undo_last_change() {
   toasts.show("Undid {step.description}.")
 }
 
-pub fn mark_performed(poem: Poem) {
+pub fn mark_performed(seen: Poem) {
   // Another tab may have changed the bout since the poem was offered.
-  change("marking “{poem.title}”", it => it.perform(poem)) catch _ {
-    toasts.show("“{poem.title}” can no longer go on.", kind: :warning)
+  change("marking “{seen.title}”", it => it.perform(seen)) catch _ {
+    toasts.show("“{seen.title}” can no longer go on.", kind: :warning)
   }
 }
 
 pub fn take_back(id: PoemId) {
-  seen = @team.poem(id)  // An old set list may have a poem that has been deleted.
-  change_unless_overtaken("taking a poem back", it => {
-    it.bout.take_back(if seen is some(poem) { check_poem(it.team, poem).id } else { id })
-  })
+  seen = @notebook
+  change_unless_overtaken("taking a poem back", it => it.take_back(seen, id))
 }
 
 pub action start_new_bout() {
@@ -95,8 +92,9 @@ pub fn start_tournament() {
 pub action start_next_bout() {
   skip if running
 
-  number = @notebook.bout_number() else return
-  (seen, open_rounds) = (@notebook, @bout.rounds_left())
+  seen = @notebook
+  number = seen.bout_number() else return
+  open_rounds = seen.bout.rounds_left()
   var detail = "This keeps the set list as bout {number}, and starts an empty one. The rules stay, and so does who's away."
   if open_rounds > 0 {
     detail = "{open_rounds.with_noun("round is", "rounds are")} still open. {detail}"
@@ -104,7 +102,7 @@ pub action start_next_bout() {
 
   next = "bout {number + 1}"
   if await dialog.confirm("Go on to {next}?", detail: detail, accept: "Start {next}") {
-    change_unless_overtaken("starting {next}", it => it.start_next_bout(number, seen))
+    change_unless_overtaken("starting {next}", it => it.start_next_bout(seen))
   }
 }
 
@@ -112,22 +110,21 @@ pub fn reopen_last_bout() {
   change_unless_overtaken("reopening the last bout", it => it.reopen_last_bout())
 }
 
-pub fn set_repeatable(number: Int, seen: EarlierBout, is_on: Bool) {
+pub fn set_repeatable(number: Int, is_on: Bool) {
+  seen = @notebook
   description = "{if is_on { "allowing" } else { "barring" }} repeats from bout {number}"
-  seen_team = @team
-  change_unless_overtaken(description, it => it.set_repeatable(number, seen, seen_team, is_on))
+  change_unless_overtaken(description, it => it.set_repeatable(seen, number, is_on))
 }
 
-pub fn set_held(poem: Poem, is_held: Bool) {
-  description = "{if is_held { "holding" } else { "releasing" }} “{poem.title}”"
-  change_unless_overtaken(description, it => it.set_held(poem, is_held))
+pub fn set_held(seen: Poem, is_held: Bool) {
+  description = "{if is_held { "holding" } else { "releasing" }} “{seen.title}”"
+  change_unless_overtaken(description, it => it.set_held(seen, is_held))
 }
 
 pub action end_tournament() {
   skip if running
 
-  seen = @notebook.tournament else return
-  seen_team = @team
+  seen = @notebook
   is_sure = await dialog.confirm(
     "End the tournament?",
     detail: "This forgets the earlier bouts and the holds, so no poem will be spent or held. The current bout stays.",
@@ -135,13 +132,13 @@ pub action end_tournament() {
     is_destructive: true,
   )
   if is_sure {
-    change_unless_overtaken("ending the tournament", it => it.end_tournament(seen, seen_team))
+    change_unless_overtaken("ending the tournament", it => it.end_tournament(seen))
   }
 }
 
-pub fn set_present(poet: Poet, is_present: Bool) {
-  description = "marking {poet.name} as {if is_present { "here" } else { "away" }}"
-  change_unless_overtaken(description, it => it.set_present(poet, is_present))
+pub fn set_present(seen: Poet, is_present: Bool) {
+  description = "marking {seen.name} as {if is_present { "here" } else { "away" }}"
+  change_unless_overtaken(description, it => it.set_present(seen, is_present))
 }
 
 pub fn change_rules(seen: Rules, rules: Rules) {
@@ -156,11 +153,11 @@ pub fn rename_poet(seen: Poet, name: Str) {
   change("renaming {seen.name}", it => it.team.rename_poet(seen, name))
 }
 
-pub fn remove_poet(poet: Poet) {
-  change("removing {poet.name}", it => it.remove_poet(poet)) catch refusal {
+pub fn remove_poet(seen: Poet) {
+  change("removing {seen.name}", it => it.remove_poet(seen)) catch refusal {
     message = match refusal {
-      PoetInUse(reason) => why_poet_stays(poet.name, reason, @is_in_tournament)
-      Refusal(_) => "{poet.name} was changed in another tab, so nobody was removed."
+      PoetInUse(reason) => why_poet_stays(seen.name, reason, @is_in_tournament)
+      Refusal(_) => "{seen.name} was changed in another tab, so nobody was removed."
     }
 
     toasts.show(message, duration: 10s)
@@ -175,38 +172,38 @@ pub fn revise_poem(seen: Poem, details: Details) {
   change("editing “{seen.title}”", it => it.team.revise_poem(seen, details))
 }
 
-pub action delete_poem(poem: Poem) {
+pub action delete_poem(seen: Poem) {
   skip if running
 
   // There's no point in asking if it would be refused.
-  if @notebook.reason_to_keep_poem(poem.id) is some(reason) {
-    toasts.show(why_poem_stays(poem.title, reason))
+  if @notebook.reason_to_keep_poem(seen.id) is some(reason) {
+    toasts.show(why_poem_stays(seen.title, reason))
     return
   }
 
-  question = "Delete “{poem.title}” and its rehearsals?"
+  question = "Delete “{seen.title}” and its rehearsals?"
   if not await dialog.confirm(question, accept: "Delete it", is_destructive: true) { return }
-  change("deleting “{poem.title}”", it => it.delete_poem(poem)) catch refusal {
+  change("deleting “{seen.title}”", it => it.delete_poem(seen)) catch refusal {
     message = match refusal {
-      PoemInUse(reason) => why_poem_stays(poem.title, reason)
-      Refusal(_) => "“{poem.title}” was changed in another tab, so nothing was deleted."
+      PoemInUse(reason) => why_poem_stays(seen.title, reason)
+      Refusal(_) => "“{seen.title}” was changed in another tab, so nothing was deleted."
     }
 
     toasts.show(message)
   }
 }
 
-pub fn add_rehearsals(poem: Poem, runs: [RunTime]) {
-  change_unless_overtaken("timing “{poem.title}”", it => it.team.add_rehearsals(poem, runs))
+pub fn add_rehearsals(seen: Poem, runs: [RunTime]) {
+  change_unless_overtaken("timing “{seen.title}”", it => it.team.add_rehearsals(seen, runs))
 }
 
-pub fn remove_rehearsal(poem: Poem, place: Int, run: RunTime) {
-  description = "removing a run of “{poem.title}”"
-  change_unless_overtaken(description, it => it.team.remove_rehearsal(poem, place, run))
+pub fn remove_rehearsal(seen: Poem, place: Int, run: RunTime) {
+  description = "removing a run of “{seen.title}”"
+  change_unless_overtaken(description, it => it.team.remove_rehearsal(seen, place, run))
 }
 
-pub fn restore(backup: Notebook, shown: Forgotten) {
-  change("restoring a backup", it => it.restore(backup, shown))
+pub fn restore(seen: Forgotten, backup: Notebook) {
+  change("restoring a backup", it => it.restore(seen, backup))
 }
 
 pub action start_empty_team() {

@@ -247,7 +247,7 @@ fn Notebook.named(self, name: Str) -> Poet {
 
 fn Notebook.mark(edit self, title: Str) { @perform(@titled(title)) }
 
-fn Notebook.unmark(edit self, title: Str) { @bout.take_back(@titled(title).id) }
+fn Notebook.unmark(edit self, title: Str) { @take_back(copy self, @titled(title).id) }
 
 fn Notebook.retitle(edit self, title: Str, new_title: Str) {
   poem = @titled(title)
@@ -297,7 +297,7 @@ fn saved_for(control: Control, meddling: Meddling?) -> Text {
   night.mark("Hot Comb Gospel")
   if meddling is some(change) { night.meddle(change) }
   if control != :new_bout { night.start_tournament() }
-  if control is :end_tournament | :repeat_switch { night.start_next_bout(1, copy night) }
+  if control is :end_tournament | :repeat_switch { night.start_next_bout(copy night) }
   json.encode(night)
 }
 

@@ -9,8 +9,8 @@ import ./tournament { EarlierBout }
 // This keeps its own cast, so that recasting a poem later doesn't change who was on stage.
 pub data Performance { poem: PoemId, cast: Cast }
 
-// Undo or a restore in another tab can leave the same ids on a set list, for other poems or poets.
-pub fn Performance.reads_the_same(self, now: Team, seen: Team) -> Bool {
+// Says whether two teams have exactly the same title and names under this round's ids.
+pub fn Performance.has_same_title_and_names(self, now: Team, seen: Team) -> Bool {
   now.poem(@poem)?.title == seen.poem(@poem)?.title
     and @cast.all(poet => now.name_of(poet) == seen.name_of(poet))
 }
@@ -230,7 +230,6 @@ pub fn Bout.set_present(edit self, poet: PoetId, is_present: Bool) {
   if not is_present { @absent.push(poet) }
 }
 
-// `seen` is what the form showed when it opened. Another tab may have changed the rules since.
 pub fn Bout.change_rules(edit self, seen: Rules, rules: Rules) {
   claim succeeds == (old @rules == seen)
   claim @rules == if old @rules == seen { rules } else { old @rules }

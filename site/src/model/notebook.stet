@@ -2,12 +2,14 @@
 // This file changes the team and the bout, and its parts look after backups and tournaments.
 import json { Json }
 import unicode
-import ./bout { Bout, Performance }
+import ./bout { Bout }
 import ./names { find_repeat, is_same_name, reading_key }
 import ./poem { Poem, PoemId, PoetId }
 import ./refusal { NotAllowed, PoemInUse, PoetInUse, Refusal }
 import ./rules { Rules }
-import ./seen { check_poem, check_poet }
+import ./seen {
+  check_earlier_bout, check_poem, check_poet, check_round, check_set_list, check_tournament,
+}
 import ./team { Poet, Team }
 import ./tournament { EarlierBout, Tournament }
 
@@ -43,6 +45,24 @@ pub fn Notebook.perform(edit self, seen: Poem) {
   @bout = @bout.after(poem) else fail NotAllowed {}
 }
 
+// Unmarks a poem.
+pub fn Notebook.take_back(edit self, seen: Notebook, id: PoemId) {
+  claim succeeds == every shown in seen.team.poems {
+    shown.id != id or (old @team.poems).any(poem => poem.id == id and poem.title == shown.title)
+  }
+
+  claim if succeeds {
+    @bout.performed == (old @bout.performed).filter(past => past.poem != id)
+  } else {
+    identical(self, old self)
+  }
+
+  claim @keeps_team_rules_and_absences(old self) and identical(@tournament, old @tournament)
+
+  check_round(self, seen, id)
+  @bout.take_back(id)
+}
+
 pub fn Notebook.set_present(edit self, seen: Poet, is_present: Bool) {
   claim succeeds == (old @team.poets).has(seen)
   claim every id: PoetId {
@@ -57,7 +77,6 @@ pub fn Notebook.set_present(edit self, seen: Poet, is_present: Bool) {
   @bout.set_present(seen.id, is_present)
 }
 
-// `seen` is the poem that the coach was asked about. Another tab may have changed it since.
 pub fn Notebook.delete_poem(edit self, seen: Poem) {
   claim every was in old @team.poems { was == seen or @team.poems.has(was) }
 
@@ -116,12 +135,12 @@ pub fn Notebook.remove_poet(edit self, seen: Poet) {
   @team.remove_poet(seen.id)
 }
 
-// `seen` is the notebook when the coach was asked. Another tab may have changed it since.
 pub fn Notebook.start_new_bout(edit self, seen: Notebook) {
   spec is_as_seen = old @bout.performed == seen.bout.performed
-    and every past in seen.bout.performed { past.reads_the_same(old @team, seen.team) }
+    and every past in seen.bout.performed { past.has_same_title_and_names(old @team, seen.team) }
   claim succeeds == (old @tournament is none and is_as_seen)
-  claim if succeeds { @has_set_list([], old self) } else { identical(self, old self) }
+  claim if succeeds { @bout.performed.is_empty() } else { identical(self, old self) }
+  claim @keeps_team_rules_and_absences(old self)
   claim identical(@tournament, old @tournament)
 
   // No poem comes back on offer unless its title was on the set list that she was asked about.
@@ -131,25 +150,15 @@ pub fn Notebook.start_new_bout(edit self, seen: Notebook) {
     }
   }
 
+  check_set_list(self, seen)
+
   // In a tournament this would forget a set list that later bouts depend on.
-  if @tournament is not none or not @has_set_list_of(seen) { fail Refusal.out_of_date }
+  if @tournament is not none { fail Refusal.out_of_date }
   @bout.start_over()
 }
 
-fn Notebook.has_set_list_of(self, seen: Notebook) -> Bool {
-  @bout.performed == seen.bout.performed and @reads_as(seen.team, seen.bout.performed)
-}
-
-fn Notebook.reads_as(self, seen: Team, rounds: [Performance]) -> Bool {
-  rounds.all(past => past.reads_the_same(@team, seen))
-}
-
-// Says that this is the set list, and that the team, the rules and the absences are as they were.
-pub spec fn Notebook.has_set_list(self, performed: [Performance], was: Notebook) -> Bool {
-  @bout.performed == performed
-    and @team == was.team
-    and @bout.rules == was.bout.rules
-    and @bout.absent == was.bout.absent
+pub spec fn Notebook.keeps_team_rules_and_absences(self, was: Notebook) -> Bool {
+  @team == was.team and @bout.rules == was.bout.rules and @bout.absent == was.bout.absent
 }
 
 pub spec fn Notebook.is_used_up(self, poem: Poem) -> Bool {

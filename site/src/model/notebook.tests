@@ -68,7 +68,7 @@ fn Night.compare_tournament(self, choices: [Choice]) {
 }
 
 fn Night.change_tournament(edit self) {
-  under_way = copy @notebook.tournament else {
+  if not @paper.is_in_tournament {
     @notebook.start_tournament()
     @paper.is_in_tournament = true
     return
@@ -82,18 +82,18 @@ fn Night.change_tournament(edit self) {
       @set_held(listed, @rng.below(3) > 0)
     }
     else => {
-      @notebook.end_tournament(under_way, copy @notebook.team)
+      @notebook.end_tournament(copy @notebook)
       @paper = Paper { ..@paper, is_in_tournament: false, earlier: [], held: [] }
     }
   }
 }
 
 fn Night.start_next_bout(edit self) {
-  (number, seen) = (@paper.earlier.size + 1, copy @notebook)
+  seen = copy @notebook
   if @paper.played.is_empty() {
-    expect @notebook.start_next_bout(number, seen) fails NotAllowed {}
+    expect @notebook.start_next_bout(seen) fails NotAllowed {}
   } else {
-    @notebook.start_next_bout(number, seen)
+    @notebook.start_next_bout(seen)
     @paper.earlier.push(PaperBout { played: replace(edit @paper.played, []) })
   }
 }
@@ -109,7 +109,7 @@ fn Night.reopen_last_bout(edit self) {
 
 fn Night.flip_switch(edit self, at: Int) {
   is_on = not @paper.earlier[at].may_be_repeated
-  @notebook.set_repeatable(at + 1, copy @notebook.earlier_bouts()[at], copy @notebook.team, is_on)
+  @notebook.set_repeatable(copy @notebook, at + 1, is_on)
   @paper.earlier[at].may_be_repeated = is_on
 }
 
@@ -153,7 +153,7 @@ fn Night.perform(edit self, chosen: Poem) {
 }
 
 fn Night.take_back(edit self, id: PoemId) {
-  @notebook.bout.take_back(id)
+  @notebook.take_back(copy @notebook, id)
   @paper.played.retain(past => past.id != id)
 }
 

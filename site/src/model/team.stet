@@ -189,7 +189,6 @@ pub fn Team.add_poet(edit self, name: Str) -> ignorable Poet {
   poet
 }
 
-// `seen` is the poet as the form showed them, since another tab may have renamed them meanwhile.
 pub fn Team.rename_poet(edit self, seen: Poet, name: Str) {
   claim succeeds == ((old @poets).has(seen) and (old self).accepts_name(name, seen.id))
   claim every was in old @poets { was == seen or @poets.has(was) }
@@ -240,7 +239,7 @@ pub fn Team.add_poem(edit self, details: Details, rehearsals: [RunTime]) -> igno
   id
 }
 
-// `seen` is the poem when its form opened. Another tab may have changed it since.
+// The form doesn't show a poem's runs, so those may have changed since it opened.
 pub fn Team.revise_poem(edit self, seen: Poem, details: Details) {
   // Nothing is overwritten that the coach hasn't seen.
   claim every at, was in old @poems { is_same_but_for_runs(was, seen) or @poems[at] == was }
@@ -265,7 +264,6 @@ pub fn Team.revise_poem(edit self, seen: Poem, details: Details) {
 
 pub fn Team.remove_poem(edit self, id: PoemId) { @poems.retain(poem => poem.id != id) }
 
-// `seen` is the poem that the coach was timing.
 pub fn Team.add_rehearsals(edit self, seen: Poem, runs: [RunTime]) {
   claim succeeds == (old @poems).any(poem => poem.id == seen.id and poem.title == seen.title)
   claim @poets == old @poets and @poems.size == old @poems.size

@@ -2,7 +2,6 @@
 import json { Json }
 import ./bout { Bout, Performance }
 import ./poem { PoemId, PoetId }
-import ./refusal { Refusal }
 
 pub type EarlierBout {
   pub readonly performed: List<Performance>,
@@ -42,10 +41,8 @@ pub fn Tournament.record(edit self, bout: Bout) {
 
 pub fn Tournament.remove_latest(edit self) -> EarlierBout? { @earlier.pop() }
 
-pub fn Tournament.set_repeatable(edit self, number: Int, seen: EarlierBout, is_on: Bool) {
-  if not (1 <= number <= @earlier.size) or @earlier[number - 1].performed != seen.performed {
-    fail Refusal.out_of_date
-  }
+pub fn Tournament.set_repeatable(edit self, number: Int, is_on: Bool) {
+  proved require 1 <= number <= @earlier.size
 
   @earlier[number - 1].may_be_repeated = is_on
 }

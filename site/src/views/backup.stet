@@ -76,7 +76,7 @@ view RestoreDialog(chosen: Chosen, forgotten: Forgotten, on.close) {
   live has_warning = forgotten != Forgotten {}
 
   fn restore() {
-    state.restore(chosen.backup, forgotten) catch _ {
+    state.restore(forgotten, chosen.backup) catch _ {
       @problem = "Another tab has changed the bout, so nothing was restored. Read this again first."
       return
     }

@@ -26,7 +26,7 @@ view EarlierSetList(number: Int, earlier: EarlierBout) {
           role="switch"
           aria-label="Bout {number} may be repeated"
           checked={earlier.may_be_repeated}
-          on.change={state.set_repeatable(number, earlier, checked)}
+          on.change={state.set_repeatable(number, checked)}
         />
         "May be repeated"
       </label>

@@ -131,9 +131,9 @@ fn Notebook.has_present(self, name: Str) -> Bool {
   @team.poets.any(poet => not @bout.absent.has(poet.id) and is_same_name(poet.name, name))
 }
 
-// `shown` is what the coach was warned of. Another tab may have changed the bout since.
-pub fn Notebook.restore(edit self, backup: Notebook, shown: Forgotten) {
-  claim succeeds == (shown == (old self).forgotten_by(backup))
+// `seen` is what the coach was warned of.
+pub fn Notebook.restore(edit self, seen: Forgotten, backup: Notebook) {
+  claim succeeds == (seen == (old self).forgotten_by(backup))
   claim if succeeds { self == backup } else { identical(self, old self) }
 
   // No poem stops being performed or spent, and no poet stops being away, unless she was told.
@@ -141,7 +141,7 @@ pub fn Notebook.restore(edit self, backup: Notebook, shown: Forgotten) {
     every now in @team.poems {
       is_same = reading_key(now.title) == reading_key(was.title)
       if succeeds and is_same and (old self).is_used_up(was) {
-        @is_used_up(now) or shown.titles.has(was.title)
+        @is_used_up(now) or seen.titles.has(was.title)
       }
     }
   }
@@ -150,11 +150,11 @@ pub fn Notebook.restore(edit self, backup: Notebook, shown: Forgotten) {
     every now in @team.poets {
       is_same = reading_key(now.name) == reading_key(was.name)
       if succeeds and is_same and (old @bout.absent).has(was.id) {
-        @bout.absent.has(now.id) or shown.names.has(was.name)
+        @bout.absent.has(now.id) or seen.names.has(was.name)
       }
     }
   }
 
-  if shown != @forgotten_by(backup) { fail Refusal.out_of_date }
+  if seen != @forgotten_by(backup) { fail Refusal.out_of_date }
   self = copy backup
 }

@@ -34,14 +34,15 @@ pub fn Notebook.start_tournament(edit self) {
   @tournament = Tournament()
 }
 
-// The coach was asked about ending bout `number` of `seen`. Another tab may have moved on since.
-pub fn Notebook.start_next_bout(edit self, number: Int, seen: Notebook) {
-  spec is_as_seen = (old self).bout_number() == number
+pub fn Notebook.start_next_bout(edit self, seen: Notebook) {
+  spec is_as_seen = seen.tournament is not none
+    and (old self).bout_number() == seen.bout_number()
     and old @bout.performed == seen.bout.performed
     and (old @bout).open_rounds() == seen.bout.open_rounds()
-    and every past in seen.bout.performed { past.reads_the_same(old @team, seen.team) }
+    and every past in seen.bout.performed { past.has_same_title_and_names(old @team, seen.team) }
   claim succeeds == (is_as_seen and not seen.bout.performed.is_empty())
-  claim if succeeds { @has_set_list([], old self) } else { identical(self, old self) }
+  claim if succeeds { @bout.performed.is_empty() } else { identical(self, old self) }
+  claim @keeps_team_rules_and_absences(old self)
   claim if succeeds {
     @earlier_bouts().last() is some(ended)
       and @earlier_bouts() == (old self).earlier_bouts() + [ended]
@@ -57,8 +58,11 @@ pub fn Notebook.start_next_bout(edit self, number: Int, seen: Notebook) {
     if succeeds { @is_spent(id) == (was_performed or (old self).is_spent(id)) }
   }
 
-  is_same_bout = @bout_number() == number and @has_set_list_of(seen)
-  if not is_same_bout or @bout.rounds_left() != seen.bout.rounds_left() { fail Refusal.out_of_date }
+  check_set_list(self, seen)
+
+  // The question also gave the bout's number, and how many rounds were open.
+  if @bout_number() != seen.bout_number() { fail Refusal.out_of_date }
+  if @bout.rounds_left() != seen.bout.rounds_left() { fail Refusal.out_of_date }
   if @bout.performed.is_empty() { fail NotAllowed {} }
   edit under_way = @tournament else fail Refusal.out_of_date
   under_way.record(@bout)
@@ -70,7 +74,8 @@ pub fn Notebook.reopen_last_bout(edit self) {
   claim if succeeds {
     (old self).earlier_bouts().last() is some(latest)
       and @earlier_bouts() + [latest] == (old self).earlier_bouts()
-      and @has_set_list(latest.performed, old self)
+      and @bout.performed == latest.performed
+      and @keeps_team_rules_and_absences(old self)
   } else {
     identical(self, old self)
   }
@@ -82,35 +87,28 @@ pub fn Notebook.reopen_last_bout(edit self) {
   @bout.resume(under_way.remove_latest() else fail NotAllowed {})
 }
 
-// `seen` is the tournament that the coach was asked about, and `seen_team` is the team then.
-pub fn Notebook.end_tournament(edit self, seen: Tournament, seen_team: Team) {
-  spec reads_the_same = every earlier in seen.earlier {
-    every past in earlier.performed { past.reads_the_same(old @team, seen_team) }
+pub fn Notebook.end_tournament(edit self, seen: Notebook) {
+  spec is_as_seen = old @tournament == seen.tournament and every earlier in seen.earlier_bouts() {
+    every past in earlier.performed { past.has_same_title_and_names(old @team, seen.team) }
   }
 
-  claim succeeds == (old @tournament == seen and reads_the_same)
+  claim succeeds == (old @tournament is not none and is_as_seen)
   claim if succeeds { @tournament is none } else { identical(self, old self) }
   claim identical(@team, old @team) and identical(@bout, old @bout)
 
-  if @tournament != seen or not seen.earlier.all(it => @reads_as(seen_team, it.performed)) {
-    fail Refusal.out_of_date
-  }
-
+  check_tournament(self, seen)
   @tournament = none
 }
 
-// `seen` is the bout beside the switch. Another tab may have put a different one in its place.
-pub fn Notebook.set_repeatable(
-  edit self,
-  number: Int,
-  seen: EarlierBout,
-  seen_team: Team,
-  is_on: Bool,
-) {
+// Turns the switch of bout `number`.
+pub fn Notebook.set_repeatable(edit self, seen: Notebook, number: Int, is_on: Bool) {
   spec before = (old self).earlier_bouts()
-  spec is_as_seen = 1 <= number <= before.size
-    and before[number - 1].performed == seen.performed
-    and every past in seen.performed { past.reads_the_same(old @team, seen_team) }
+  spec is_as_seen = 1 <= number <= min(before.size, seen.earlier_bouts().size)
+    and before[number - 1].performed == seen.earlier_bouts()[number - 1].performed
+    and every past in before[number - 1].performed {
+      past.has_same_title_and_names(old @team, seen.team)
+    }
+
   claim succeeds == is_as_seen
   claim identical(@team, old @team) and identical(@bout, old @bout)
   claim @earlier_bouts().size == before.size and @held() == (old self).held()
@@ -121,9 +119,9 @@ pub fn Notebook.set_repeatable(
         == if succeeds and at + 1 == number { is_on } else { was.may_be_repeated }
   }
 
-  if not @reads_as(seen_team, seen.performed) { fail Refusal.out_of_date }
+  check_earlier_bout(self, seen, number)
   edit under_way = @tournament else fail Refusal.out_of_date
-  under_way.set_repeatable(number, seen, is_on)
+  under_way.set_repeatable(number, is_on)
 }
 
 pub spec fn Notebook.is_spent(self, id: PoemId) -> Bool {
