@@ -3,15 +3,12 @@ import icons { Icon }
 import router
 import widgets/dialog
 
-pub fn confirm_leaving(question: Str) -> Bool {
-  await dialog.confirm(question, accept: "Leave", decline: "Stay")
-}
-
-// A dialog that asks before Escape or a reload loses what has been entered.
+// A dialog that asks before Escape, a reload or its Done button loses what has been entered.
 pub view FormDialog(
   label: Str,
   is_unsaved: Bool,
   question: Str = "Leave without saving?",
+  has_done_button: Bool = false,
   on.close,
   children: view(),
 ) {
@@ -24,10 +21,17 @@ pub view FormDialog(
   action leave() {
     skip if running
 
-    if not is_unsaved or await confirm_leaving(question) { await on.close() }
+    if not is_unsaved or await dialog.confirm(question, accept: "Leave", decline: "Stay") {
+      await on.close()
+    }
   }
 
-  <dialog.AlertDialog aria-label={label} on.close={leave()}>children()</dialog.AlertDialog>
+  <dialog.AlertDialog aria-label={label} on.close={leave()}>
+    children()
+    if has_done_button {
+      <footer class="dialog-buttons"><button on.click={leave()}>"Done"</button></footer>
+    }
+  </dialog.AlertDialog>
 }
 
 pub view IconButton(icon: icons.Drawing, verb: Str, subject: Str, on.click) {

@@ -4,11 +4,9 @@ import ../model/poem { Poem }
 import ../model/timing { RunTime, count_overtime, read_clocks, run_clock }
 import ../state
 import ../wording { unreadable_time }
-import ./forms { FormDialog, Problem, confirm_leaving }
+import ./forms { FormDialog, Problem }
 import ./stopwatch { Stopwatch, Watch }
 import ./timings { Legend, Timings }
-
-const question = "Leave without recording that run?"
 
 pub view RehearsalDialog(poem: Poem, on.close) {
   var watch = Watch.idle
@@ -27,13 +25,13 @@ pub view RehearsalDialog(poem: Poem, on.close) {
     (@typed, @problem) = ("", none)
   }
 
-  action leave() {
-    skip if running
-
-    if not @is_unsaved or await confirm_leaving(question) { await on.close() }
-  }
-
-  <FormDialog label="Rehearsals" is_unsaved={@is_unsaved} question={question} on.close={on.close()}>
+  <FormDialog
+    label="Rehearsals"
+    is_unsaved={@is_unsaved}
+    question="Leave without recording that run?"
+    has_done_button={true}
+    on.close={on.close()}
+  >
     <div class="stack">
       <hgroup tabindex="-1" autofocus>
         <p class="eyebrow">"Rehearsals"</p>
@@ -67,7 +65,6 @@ pub view RehearsalDialog(poem: Poem, on.close) {
       </ol>
       <Legend rules={state.bout.rules}/>
     </div>
-    <footer class="dialog-buttons"><button on.click={leave()}>"Done"</button></footer>
   </FormDialog>
 }
 
