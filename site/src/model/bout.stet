@@ -62,7 +62,7 @@ pub fn Bout.solos(self, poet: PoetId) -> Int {
   @performed.count(past => past.cast.size == 1 and past.cast.has(poet))
 }
 
-pub fn Bout.rounds_spent_on(self, kind: Kind) -> Int {
+pub fn Bout.rounds_taken_by(self, kind: Kind) -> Int {
   @performed.count(past => kind_of(past.cast) == kind)
 }
 
@@ -140,7 +140,7 @@ pub fn Bout.obstacle(self, poem: Poem) -> Obstacle? {
 
   if poem.cast is [poet] and @solos(poet) >= @rules.max_solos { return :out_of_solos(poet) }
   kind = kind_of(poem.cast)
-  if @rounds_spent_on(kind) >= @rules.rounds_for(kind) { return :no_round_for(kind) }
+  if @rounds_taken_by(kind) >= @rules.rounds_for(kind) { return :no_round_for(kind) }
   none
 }
 
@@ -201,7 +201,7 @@ pub fn Bout.is_past_a_limit(self) -> Bool {
   }
 
   @performed.size > @rules.rounds
-    or Kind.all.any(kind => @rounds_spent_on(kind) > @rules.rounds_for(kind))
+    or Kind.all.any(kind => @rounds_taken_by(kind) > @rules.rounds_for(kind))
     or @performed.any(past => past.cast.any(poet => @is_overused(poet)))
 }
 

@@ -116,6 +116,6 @@ fn poem_to_try(bout: Bout, pool: [Poem]) -> read Poem? {
 
 // The most rounds that one kind of poem could fill, if no poet ran out of appearances.
 fn most_rounds(bout: Bout, pool: [Poem], kind: Kind) -> Int {
-  open = max(0, bout.rules.rounds_for(kind) - bout.rounds_spent_on(kind))
+  open = max(0, bout.rules.rounds_for(kind) - bout.rounds_taken_by(kind))
   min(open, pool.count(poem => kind_of(poem.cast) == kind))
 }

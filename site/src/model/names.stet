@@ -7,9 +7,9 @@ const apostrophes = "´`ʼʻʽʹʾʿˈˊ\u{02cb}\u{02ee}΄᾽᾿῾ꞌ\u{ff40}�
 // Two names have the same key if they have the same words, apart from case and invisible
 // characters. Punctuation counts as a space, unless there's nothing else to go by.
 pub fn reading_key(name: Str) -> Text {
-  plain = plainly_typed(unicode.name_key(name))
-  words = unicode.split_where(plain, counts_as_space).filter(word => not word.is_empty())
-  if words.is_empty() { plain } else { words.join(" ") }
+  visible = without_invisibles(unicode.name_key(name))
+  words = unicode.split_where(visible, counts_as_space).filter(word => not word.is_empty())
+  if words.is_empty() { with_plain_marks(visible) } else { words.join(" ") }
 }
 
 fn counts_as_space(char: Char) -> Bool {
@@ -24,8 +24,19 @@ pub proof fn same_names_read_the_same(one: Str, other: Str) {
   claim reading_key(one) == reading_key(other)
 }
 
-// Drops invisible characters and extra spaces, and the styling of quotes, dashes and ellipses.
-fn plainly_typed(name: Str) -> Text {
+// Drops invisible characters and extra spaces.
+fn without_invisibles(name: Str) -> Text {
+  var visible = ""
+  for char in name.chars {
+    if not unicode.is_default_ignorable(char) { visible.push_char(char) }
+  }
+
+  unicode.words(visible).join(" ")
+}
+
+// Drops the styling of quotes, dashes and ellipses. That matters only in a name that's all
+// punctuation, since anywhere else these marks count as spaces.
+fn with_plain_marks(name: Str) -> Text {
   var plain = ""
   for char in name.chars {
     match char {
@@ -33,11 +44,11 @@ fn plainly_typed(name: Str) -> Text {
       '“' | '”' => plain.add("\"")
       '‐' | '‑' | '–' | '—' => plain.add("-")
       '…' => plain.add("...")
-      else => if not unicode.is_default_ignorable(char) { plain.push_char(char) }
+      else => plain.push_char(char)
     }
   }
 
-  unicode.words(plain).join(" ")
+  plain
 }
 
 // Returns the place of a key that repeats an earlier one.

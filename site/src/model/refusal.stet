@@ -1,15 +1,16 @@
 // Why a change to the notebook is refused.
 
-// A form shows the message. A button has its own, in state.stet.
-pub table Refusal | message: Str {
-  no_name         | "Type the poet's name."
-  name_taken      | "There's already a poet with that name."
-  no_title        | "Give the poem a title."
-  title_taken     | "There's already a poem with that title."
-  no_cast         | "Choose who performs it."
-  poet_gone       | "That poet has been removed from the team."
-  poem_gone       | "That poem has been deleted."
-  out_of_date     | "This was changed in another tab. Cancel, and open it again."
+// A form shows the message. A button has its own, in state.stet. A poem or a poet is unrecognized
+// if it has been removed, or has another title or name now.
+pub table Refusal   | message: Str {
+  no_name           | "Type the poet's name."
+  name_taken        | "There's already a poet with that name."
+  no_title          | "Give the poem a title."
+  title_taken       | "There's already a poem with that title."
+  no_cast           | "Choose who performs it."
+  poet_unrecognized | "That poet has been removed from the team."
+  poem_unrecognized | "That poem has been deleted."
+  out_of_date       | "This was changed in another tab. Cancel, and open it again."
 }
 
 // The rules don't allow it. The page doesn't offer such a change, so only another tab leads here.

@@ -15,12 +15,12 @@ import ./team { Poet, Team }
 
 // A poem is known by its id and its title. This returns it as it is now.
 pub fn check_poem(now: Team, seen: Poem) -> ignorable Poem {
-  now.recognize(seen) else fail Refusal.poem_gone
+  now.recognize(seen) else fail Refusal.poem_unrecognized
 }
 
 // A poet is known by their id and their name.
 pub fn check_poet(now: Team, seen: Poet) {
-  if not now.poets.has(seen) { fail Refusal.poet_gone }
+  if not now.poets.has(seen) { fail Refusal.poet_unrecognized }
 }
 
 // A round is known by its poem. An old set list may have one that has been deleted, and then

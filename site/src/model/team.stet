@@ -194,7 +194,7 @@ pub fn Team.rename_poet(edit self, seen: Poet, name: Str) {
   claim every was in old @poets { was == seen or @poets.has(was) }
   claim if succeeds { @poets.has(Poet { id: seen.id, name: unicode.trim(name) }) }
 
-  at = @poets.find_where(poet => poet.id == seen.id) else fail Refusal.poet_gone
+  at = @poets.find_where(poet => poet.id == seen.id) else fail Refusal.poet_unrecognized
   if @poets[at] != seen { fail Refusal.out_of_date }
   @poets[at].name = @checked_name(seen.id, name)
 }
@@ -311,7 +311,7 @@ pub spec fn is_same_but_for_runs(now: Poem, was: Poem) -> Bool {
 }
 
 fn Team.position_of(self, id: PoemId) -> Int {
-  @poems.find_where(poem => poem.id == id) else fail Refusal.poem_gone
+  @poems.find_where(poem => poem.id == id) else fail Refusal.poem_unrecognized
 }
 
 fn Team.checked_name(self, id: PoetId, typed: Str) -> Text {
@@ -330,7 +330,7 @@ fn Team.checked_poem(self, id: PoemId, details: Details, rehearsals: [RunTime]) 
   // The search for a lineup is quicker when equal casts are written in the same order.
   ids = details.cast.map(poet => poet.id)
   cast = Cast.of(ids.sorted_by(poet => Int(poet))) else fail Refusal.no_cast
-  if not details.cast.all(poet => @poets.has(poet)) { fail Refusal.poet_gone }
+  if not details.cast.all(poet => @poets.has(poet)) { fail Refusal.poet_unrecognized }
   Poem {
     id,
     title,

@@ -28,7 +28,10 @@ test "a poem needs a title of its own, and performers from the team" {
   expect team.add_poem(Details { title: "salt ", cast: [bo] }, []) fails Refusal.title_taken
   expect team.add_poem(Details { title: "Tide", cast: [] }, []) fails Refusal.no_cast
   for stranger in [Poet { ..ana, id: PoetId(9) }, Poet { ..ana, name: "Kai" }] {
-    expect team.add_poem(Details { title: "Tide", cast: [stranger] }, []) fails Refusal.poet_gone
+    expect team.add_poem(
+      Details { title: "Tide", cast: [stranger] },
+      [],
+    ) fails Refusal.poet_unrecognized
   }
 
   expect team == small_team()
@@ -51,7 +54,7 @@ test "a poet can leave only once their poems are recast" {
 test "a deleted poem's id is never used again" {
   var team = small_team()
   team.remove_poem(salt.id)
-  expect team.add_rehearsals(salt, [100]) fails Refusal.poem_gone
+  expect team.add_rehearsals(salt, [100]) fails Refusal.poem_unrecognized
   expect team.add_poem(Details { title: "Tide", cast: [ana] }, []) != salt.id
 }
 

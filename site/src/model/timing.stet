@@ -57,8 +57,8 @@ fn read_run(text: Str) -> RunTime? {
 
 pub data UnclearTime { word: Text }
 
-// Reads several times, with spaces or commas between them. If any is unclear, it reads none.
-pub fn read_clocks(text: Str) -> List<RunTime> {
+// Reads several runs, with spaces or commas between them. If any is unclear, it reads none.
+pub fn read_runs(text: Str) -> List<RunTime> {
   var times = List<RunTime>()
   for word in text.words() {
     // The comma in "3,05" is part of a time, but the one in "3:05,2:58" is between two.

@@ -38,34 +38,34 @@ test "a poem is often over once half of its runs are" {
 }
 
 test "several times are read together, or not at all" {
-  expect read_clocks(" 3:05,2:58, 3,05  3.05") == [185, 178, 185, 185]
-  expect read_clocks(" ").is_empty()
-  expect read_clocks("3:05 3,5") fails UnclearTime { word: "3,5" }
+  expect read_runs(" 3:05,2:58, 3,05  3.05") == [185, 178, 185, 185]
+  expect read_runs(" ").is_empty()
+  expect read_runs("3:05 3,5") fails UnclearTime { word: "3,5" }
 }
 
 test "pasted times with a no-break space or a direction mark are refused" {
   word = each("2:58\u{a0}3:04", "\u{200e}03:04.62")
-  expect read_clocks(word) fails UnclearTime { word }
+  expect read_runs(word) fails UnclearTime { word }
 }
 
 test "tenths or hundredths can follow each way of writing a time" {
   whole = each("2:47", "02:47", "2.47", "2,47")
-  expect read_clocks("{whole}.3 {whole}.30 {whole}.03 {whole}.0") == [167.3, 167.3, 167.03, 167]
+  expect read_runs("{whole}.3 {whole}.30 {whole}.03 {whole}.0") == [167.3, 167.3, 167.03, 167]
 }
 
 test "commas separate times with fractions too" {
-  expect read_clocks("2:51.2,3:24.75, 3:06,2.47.3,3.05 3,05.5")
+  expect read_runs("2:51.2,3:24.75, 3:06,2.47.3,3.05 3,05.5")
     == [171.2, 204.75, 186, 167.3, 185, 185.5]
 }
 
 test "a time is in range or not as it was typed, however it would be shown" {
-  expect read_clocks("0:01.0 59:58.99 59:59.00") == [1, 3598.99, 3599]
+  expect read_runs("0:01.0 59:58.99 59:59.00") == [1, 3598.99, 3599]
   expect read_run(each("0:00.5", "0:00.99", "59:59.01", "59:59.2", "60:00.0")) is none
 }
 
 test "a fraction is one or two digits after a full stop" {
   word = each("3:04.", "3:04.123", "3:04.000", "3:04,6", "3,04,6", "3:04:6", "3:04..6", "3:04.6.1")
-  expect read_clocks("2:58.4 {word}") fails UnclearTime { word }
+  expect read_runs("2:58.4 {word}") fails UnclearTime { word }
   expect read_run(each("3:04.-1", "3:04.+1", "3:04.x", "3:4.5", "3:60.1", "3.5", "184.6")) is none
 }
 
@@ -104,7 +104,7 @@ test "every entry of up to four numbers that could be typed before means what it
 
   for entry in entries.flat_map(start => numbers.map(number => "{start}{number}")) {
     before = read_as_before(entry) else continue
-    expect read_clocks(entry) == before.map(seconds => Elapsed(seconds))
+    expect read_runs(entry) == before.map(seconds => Elapsed(seconds))
   }
 }
 
@@ -120,5 +120,5 @@ test "any times are read back together, however each is written" (runs: List<Run
     entry.add(if mark == "," { " {time} " } else { "{time}{[" ", ",", ", "][rng.below(3)]}" })
   }
 
-  expect read_clocks(entry) == runs
+  expect read_runs(entry) == runs
 }

@@ -1,7 +1,7 @@
 // The form for a new poem, or for changing one.
 import ../model/poem { Poem }
 import ../model/team { Details }
-import ../model/timing { RunTime, read_clocks }
+import ../model/timing { RunTime, read_runs }
 import ../state
 import ../wording { unreadable_time }
 import ./cast_field { CastField }
@@ -33,7 +33,7 @@ pub view PoemDialog(poem: Poem?, on.close) {
       return
     }
 
-    rehearsals = read_clocks(@times) catch unclear {
+    rehearsals = read_runs(@times) catch unclear {
       @problem = unreadable_time(unclear.word)
       return
     }

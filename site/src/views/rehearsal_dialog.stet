@@ -1,7 +1,7 @@
 // A poem's recorded rehearsals, with ways to add to them and correct them.
 import icons { Icon }
 import ../model/poem { Poem }
-import ../model/timing { RunTime, count_overtime, read_clocks, run_clock }
+import ../model/timing { RunTime, count_overtime, read_runs, run_clock }
 import ../state
 import ../wording { unreadable_time }
 import ./forms { FormDialog, Problem }
@@ -16,7 +16,7 @@ pub view RehearsalDialog(poem: Poem, on.close) {
   live overtime = count_overtime(poem.rehearsals, state.bout.rules.cutoff())
 
   fn add_typed() {
-    runs = read_clocks(@typed) catch unclear {
+    runs = read_runs(@typed) catch unclear {
       @problem = unreadable_time(unclear.word)
       return
     }

@@ -17,7 +17,7 @@
 }
 .mood-picker small { color: inherit; font-weight: 400 }
 .mood-picker button:hover { border-color: var(--mood) }
-.mood-picker .spent { border-style: dashed; background: none; color: var(--muted-foreground) }
+.mood-picker .no-poems { border-style: dashed; background: none; color: var(--muted-foreground) }
 .mood-picker button[aria-pressed="true"] {
   background: var(--mood);
   box-shadow: 0 0 1.6rem color-mix(in srgb, var(--mood) 35%, transparent);

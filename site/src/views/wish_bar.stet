@@ -17,7 +17,7 @@ view MoodButton(mood: Mood?, edit wish: Wish) {
 
   <button
     class="plain mood-{mood?.name else "any"}"
-    class.spent={@count == 0}
+    class.no-poems={@count == 0}
     aria-label={@label}
     aria-description={@count.with_noun("poem", "poems")}
     aria-pressed={@wish.mood == mood}

@@ -95,7 +95,7 @@ proof fn kind_fits_its_rounds(bout: Bout, plan: [Poem], kind: Kind) {
   require every poem in plan { bout.has_rounds_for(plan, poem) }
 
   spec planned = plan.count(poem => kind_of(poem.cast) == kind)
-  claim planned == 0 or bout.rounds_spent_on(kind) + planned <= bout.rules.rounds_for(kind)
+  claim planned == 0 or bout.rounds_taken_by(kind) + planned <= bout.rules.rounds_for(kind)
 }
 
 proof fn kind_is_bounded(bout: Bout, pool: [Poem], plan: [Poem], kind: Kind) {
