@@ -8,6 +8,32 @@ import ./views/helpers {
 
 with test_tabs
 
+test "the example in README.md runs as shown" {
+  tab = open_tab("/")
+  expect tab.is_visible("Round 2 of 4") and not tab.is_checked("June is here")
+
+  tab.click("Fierce")
+  expect tab.is_visible("3 poems like that can go on, including 1 dead end.")
+  expect offered(tab) == ["Say My Whole Name", "Random Screening", "Fire Drill"]
+  expect tab.texts(css(".dead-end :is(h3, .overtime, .flag)"))
+    == ["Fire Drill", "Over in 0 of 6 runs", "Dead end. Leaves no way to fill rounds 3 and 4."]
+
+  tab.click("Say My Whole Name")
+  expect tab.texts(css("dialog .overtime")) == ["Over in 2 of 7 runs"]
+  expect tab.texts(css(".ruled-out span"))
+    == ["Fire Drill", "Hot Comb Gospel", "Duet for One Umbrella"]
+  expect tab.texts(css(".ruled-out small")).all(it => it == "Imani would have no appearances left")
+  expect tab.texts(css(".finish span"))
+    == ["Ode to My Father's Voicemail", "Inventory of My Brother's Room"]
+
+  tab.click("Mark performed")
+  expect performed(tab) == ["Group Chat, 3 A.M.", "Say My Whole Name"]
+  expect tab.is_visible("Round 3 of 4") and tab.is_visible("7 poems can go on.")
+
+  tab.click("Undo")
+  expect tab.is_visible("Round 2 of 4")
+}
+
 test "a coach goes from the sample to a bout with her own team" {
   tab = open_tab("/")
   tab.click("Start your own")
