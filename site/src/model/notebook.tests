@@ -22,6 +22,10 @@ test "so does a night of tournaments" (seed: u32) {
   play(seed, has_tournaments: true)
 }
 
+test "so does a night that tries to mark a removed poet as here" {
+  play(12906, has_tournaments: false)
+}
+
 fn play(seed: u32, has_tournaments: Bool) {
   var night = Night { rng: random.new(seed), notebook: Notebook.blank(), paper: Paper {} }
   for _ in 0..=night.rng.below(7) { night.add_poet() }
@@ -166,7 +170,13 @@ fn Night.start_over(edit self) {
   }
 }
 
+// A poet who was removed while they were away is still among the absent, and can't be marked.
 fn Night.set_present(edit self, poet: PoetId, is_present: Bool) {
+  if not @paper.poets.has(poet) {
+    expect @notebook.set_present(@poet(poet), is_present) fails Refusal.poet_unrecognized
+    return
+  }
+
   @notebook.set_present(@poet(poet), is_present)
   if is_present { @paper.away.retain(other => other != poet) } else { @paper.away.push(poet) }
 }
